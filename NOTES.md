@@ -1,0 +1,20 @@
+# Notes
+
+## Open questions
+- **When does a packet stop being "under way"?** On a merging circuit, a packet whose end was lost
+  would keep its cells in the pool for good, and a few of those would shut out every new packet. So
+  the switch gives up on one that has been silent for longer than a time that the caller sets.
+- **What should happen to excess cells?** The spec only says that they're marked. Here they travel
+  on, but a crowded switch starts to refuse their circuit's new packets sooner than other circuits'.
+- **Does it have to talk to real ATM equipment?** We assume not. In ATM's format, a packet that loses
+  its last cell ruins the next one, which the spec forbids. So these cells have their own header.
+
+## Rules that must always hold
+1. If I keep to my agreed rate and burst, none of my cells is marked as excess.
+2. I'm never handed a packet that lost a cell. What I get is exactly what was sent.
+3. A packet whose cells all arrive is delivered, whatever happened to the one before it.
+4. Above the congestion threshold, a new packet is refused at its first cell, and a packet that's
+   under way keeps going for as long as the pool has room.
+5. Once a packet has lost a cell, the switch spends no more room on it.
+6. Packets from circuits that merge are never interleaved.
+7. The switch never holds more cells than its one pool has, and no room in the pool is lost.
