@@ -3,13 +3,15 @@
 pub module
 
 import ./src/cell
+import ./src/receiver
 import ./src/sender
-
-pub type PayloadSize = cell.PayloadSize
 
 pub const payload_size = cell.payload_size
 
 pub type Circuit = cell.Circuit
+pub type PayloadSize = cell.PayloadSize
 pub type Cell = cell.Cell
 
 pub type Sender = sender.Sender
+pub type Receiver = receiver.Receiver
+pub type Arrival = receiver.Arrival
