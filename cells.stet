@@ -3,6 +3,7 @@
 pub module
 
 import ./src/cell
+import ./src/policer
 import ./src/receiver
 import ./src/sender
 
@@ -15,3 +16,8 @@ pub type Cell = cell.Cell
 pub type Sender = sender.Sender
 pub type Receiver = receiver.Receiver
 pub type Arrival = receiver.Arrival
+
+pub type Tick = policer.Tick
+pub type Positive = policer.Positive
+pub type Contract = policer.Contract
+pub type Policer = policer.Policer

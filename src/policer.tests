@@ -1,0 +1,57 @@
+fn verdicts(contract: Contract, times: [Tick]) -> List<Bool> {
+  var policer = Policer.new(contract)
+  times.map(now => policer.admit(now))
+}
+
+test "a burst passes at once, and then the rate applies" {
+  contract = Contract { cells: 1, ticks: 10, burst: 3 }
+  expect verdicts(contract, [0, 0, 0, 0, 9, 10, 10])
+    == [true, true, true, false, false, true, false]
+}
+
+test "a long silence earns no more than one burst" {
+  contract = Contract { cells: 1, ticks: 10, burst: 2 }
+  expect verdicts(contract, [0, 9999, 9999, 9999]) == [true, true, true, false]
+}
+
+test "a flood gets exactly its rate, even if that isn't a whole number of ticks to the cell" {
+  contract = Contract { cells: 3, ticks: 7, burst: 2 }
+  flood = List.filled_by(7001, now => Tick(now))
+  expect verdicts(contract, flood).count(passed => passed) == 2 + 3000
+}
+
+test "the largest times and contracts don't overflow" {
+  end = Int.max_value()
+  most = u32.max_value()
+  slowest = Contract { cells: 1, ticks: most, burst: 1 }
+  expect verdicts(slowest, [0, end, end]) == [true, true, false]
+  largest = Contract { cells: most, ticks: most, burst: most }
+  expect verdicts(largest, [0, end, end]) == [true, true, true]
+}
+
+test "a clock that goes back earns nothing" {
+  contract = Contract { cells: 1, ticks: 10, burst: 1 }
+  expect verdicts(contract, [100, 0, 100, 110]) == [true, false, false, true]
+}
+
+type Small = u32 where 1 <= it <= 9
+type Gaps = List<u8> where it.size <= 100
+
+test "it agrees with a count of the cells in every stretch of time" (
+  cells: Small,
+  ticks: Small,
+  burst: Small,
+  gaps: Gaps,
+) {
+  var policer = Policer.new(Contract { cells, ticks, burst }), passed = List<Int>(), now = 0
+  for gap in gaps {
+    now += gap % 4
+    fits = (passed + [now]).all(start => {
+      count = passed.count(time => time >= start) + 1
+      count <= Int(burst) + (now - start) * cells / ticks
+    })
+
+    expect policer.admit(now) == fits
+    if fits { passed.push(now) }
+  }
+}
