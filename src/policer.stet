@@ -16,18 +16,56 @@ pub type Policer {
 
   // When the next cell would be due, if the circuit never sent ahead of its rate.
   due: i128 = 0,
-}
 
-pub fn Policer.new(contract: Contract) -> Policer { Policer { contract } }
+  // The times of the cells that were admitted.
+  pub readonly admitted: ProofOnly<List<Tick>> = proof_only([]),
+}
+  // No run of admitted cells goes beyond the contract.
+  claim every last in 0..@admitted.size {
+    every first in 0..last {
+      permits(@contract, last - first + 1, @admitted[last] - @admitted[first])
+    }
+  }
+  // `due` is the latest of the times that the admitted cells each set for the next one.
+  claim every at in 0..@admitted.size { due_after(@contract, @admitted, at) <= @due }
+  claim @due == 0 or any at in 0..@admitted.size { due_after(@contract, @admitted, at) == @due }
+
+pub fn Policer.new(contract: Contract) -> Policer {
+  claim result.contract == contract and result.admitted.size == 0
+
+  Policer { contract }
+}
 
 // Returns whether a cell at this time is within the contract, and counts it if it is. A cell that
 // isn't uses up nothing, so a sender can also call this to pace itself.
 pub fn Policer.admit(edit self, now: Tick) -> Bool {
+  spec earlier = old @admitted
+
+  // A cell is refused only if it and the cells since some earlier one would break the contract.
+  claim result == every first in 0..earlier.size {
+    permits(@contract, earlier.size - first + 1, now - earlier[first])
+  }
+
+  claim @admitted == if result { earlier + [now] } else { earlier }
+  claim @contract == old @contract
+  claim never panics
+
   arrival = i128(now) * i128(@contract.cells)
   interval = i128(@contract.ticks)
   tolerance = (i128(@contract.burst) - 1) * interval
   if @due > arrival + tolerance { return false }
 
   @due = max(@due, arrival) + interval
+  @admitted = proof_only(@admitted + [now])
   true
+}
+
+// Whether a contract allows `count` cells in a stretch of `elapsed` ticks.
+pub spec fn permits(contract: Contract, count: Int, elapsed: Int) -> Bool {
+  (count - contract.burst) * contract.ticks <= elapsed * contract.cells
+}
+
+// When the next cell is due, going by the one at `at` and those after it.
+spec fn due_after(contract: Contract, times: [Tick], at: Int) -> Int {
+  (times.get(at) else 0) * contract.cells + (times.size - at) * contract.ticks
 }
