@@ -21,8 +21,8 @@ pub type Receiver {
   pub readonly max_packet_size: Size,
 
   // The sequence number that continues the packet in `bytes`, or none if no packet is under way.
-  expected: u64? = none,
-  bytes: List<u8> = [],
+  pub readonly expected: u64? = none,
+  pub readonly bytes: List<u8> = [],
 }
 
 // `max_packet_size` is in bytes. It keeps a packet that never ends from filling the memory.

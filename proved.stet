@@ -1,0 +1,62 @@
+// Laws about several calls. This file is only here for its proofs, and users can't import it.
+
+import ./src/cell { payload_size }
+import ./src/receiver { Receiver }
+import ./src/sender { Sender, cell_count }
+
+// Sends a packet over a link that loses the cells whose positions are in `lost`, and returns all
+// that the receiver delivers meanwhile. It leaves the two ends as it needs to find them, so its
+// claims hold for each packet in turn, whatever became of the earlier ones.
+pub fn carry(
+  edit sender: Sender,
+  edit receiver: Receiver,
+  packet: [u8],
+  lost: [Int],
+) -> List<List<u8>> {
+  proved require are_connected(sender, receiver) and packet.size <= receiver.max_packet_size
+  proved require sender.next_sequence + cell_count(packet.size) < 1 << 64
+
+  claim are_connected(sender, receiver)
+  claim if any index in 0..cell_count(packet.size) { lost.has(index) } {
+    result.size == 0
+  } else {
+    result.size == 1 and result[0] == packet
+  }
+
+  spec start = sender.next_sequence
+  cells = sender.cut(packet)
+  var delivered = List<List<u8>>()
+  spec var is_whole = true
+  for index, cell in cells {
+    invariant is_whole == every earlier in 0..index { not lost.has(earlier) }
+    invariant receiver.circuit == sender.circuit and packet.size <= receiver.max_packet_size
+    invariant if receiver.expected is some(next) { next <= start + index }
+    invariant if not is_whole { receiver.expected != u64(start + index) }
+    invariant if is_whole and 0 < index < cells.size {
+      receiver.expected == u64(start + index) and receiver.bytes == packet[..index * payload_size]
+    }
+
+    invariant if is_whole and index == cells.size {
+      delivered.size == 1 and delivered[0] == packet
+    } else {
+      delivered.size == 0
+    }
+
+    if lost.has(index) {
+      spec is_whole = false
+    } else if receiver.push(cell) is :packet(bytes) {
+      delivered.push(bytes)
+    }
+  }
+
+  delivered
+}
+
+pub proof fn new_ends_are_connected(circuit: u16, max_packet_size: Size) {
+  claim are_connected(Sender.new(circuit), Receiver.new(circuit, max_packet_size))
+}
+
+// The two are on one circuit, and the receiver has had no cell that the sender has yet to make.
+pub spec fn are_connected(sender: Sender, receiver: Receiver) -> Bool {
+  sender.circuit == receiver.circuit and (receiver.expected else 0) <= sender.next_sequence
+}
