@@ -6,8 +6,10 @@ import ./src/cell
 import ./src/policer
 import ./src/receiver
 import ./src/sender
+import ./src/wire
 
 pub const payload_size = cell.payload_size
+pub const encoded_size = wire.encoded_size
 
 pub type Circuit = cell.Circuit
 pub type PayloadSize = cell.PayloadSize
@@ -21,3 +23,9 @@ pub type Tick = policer.Tick
 pub type Positive = policer.Positive
 pub type Contract = policer.Contract
 pub type Policer = policer.Policer
+
+// Returns a cell's bytes, with a checksum, for a real link.
+pub fn encode(value: Cell) -> [u8; encoded_size] { wire.encode(value) }
+
+// Returns none unless these are the bytes of exactly one cell. A corrupt cell is then a lost one.
+pub fn decode(bytes: [u8]) -> Cell? { wire.decode(bytes) }
