@@ -3,9 +3,11 @@
 pub module
 
 import ./src/cell
+import ./src/config
 import ./src/policer
 import ./src/receiver
 import ./src/sender
+import ./src/switch
 import ./src/wire
 
 pub const payload_size = cell.payload_size
@@ -23,6 +25,15 @@ pub type Tick = policer.Tick
 pub type Positive = policer.Positive
 pub type Contract = policer.Contract
 pub type Policer = policer.Policer
+
+pub type Port = config.Port
+pub type Endpoint = config.Endpoint
+pub type Route = config.Route
+pub type Limits = config.Limits
+pub type ConfigError = config.ConfigError
+
+pub type Switch = switch.Switch
+pub type Verdict = switch.Verdict
 
 // Returns a cell's bytes, with a checksum, for a real link.
 pub fn encode(value: Cell) -> [u8; encoded_size] { wire.encode(value) }

@@ -1,0 +1,93 @@
+// Forwards cells from circuit to circuit, and drops whole packets when it's crowded.
+
+import ./cell { Cell }
+import ./config { ConfigError, Endpoint, Limits, Port, Route }
+import ./pool { Pool, Queue }
+
+// What a switch did with a cell.
+pub type Verdict =
+  | accepted
+  // It began a packet while the switch was crowded.
+  | refused
+  // Its packet was under way, but the pool was full.
+  | overflowed
+  // It's part of a packet that had already been dropped, or had lost a cell.
+  | discarded
+  | no_route
+
+// The state of one route.
+type Input {
+  to: Endpoint,
+
+  // The sequence number that continues the packet that's under way, if there is one.
+  expected: u64? = none,
+}
+
+// The state of one port. Its two tables are indexed by circuit.
+type Link {
+  // Where each incoming circuit is in the switch's inputs.
+  input_of: List<u32?> = [],
+  next_sequence: List<u64> = [],
+  outgoing: Queue = Queue.new(),
+}
+
+pub type Switch { pub readonly limits: Limits, pool: Pool, inputs: List<Input>, links: List<Link> }
+
+// Makes a switch with these routes. It takes all of its memory now.
+pub fn Switch.new(limits: Limits, routes: [Route]) -> Switch fails ConfigError {
+  config.validate(limits, routes)
+
+  inputs = routes.map(route => Input { to: route.to })
+  Switch { limits, pool: Pool.new(limits.pool_size), inputs, links: links_for(routes) }
+}
+
+fn links_for(routes: [Route]) -> List<Link> {
+  var links = List<Link>()
+  for index, route in routes {
+    Route { from, to, .. } = route
+    links.grow_to(Int(max(from.port, to.port)) + 1, Link {})
+    links[from.port].input_of.grow_to(Int(from.circuit) + 1, none)
+    links[from.port].input_of[from.circuit] = u32(index)
+    links[to.port].next_sequence.grow_to(Int(to.circuit) + 1, 0)
+  }
+
+  links
+}
+
+// How many cells the switch holds.
+pub fn Switch.used(self) -> Size { @pool.used }
+
+// Takes in a cell that has arrived at a port.
+pub fn Switch.receive(edit self, port: Port, cell: Cell) -> Verdict {
+  index = @input_index(Endpoint { port, circuit: cell.circuit }) else return :no_route
+  edit input = @inputs[index]
+
+  continues = input.expected.take() == cell.sequence
+  if cell.is_first {
+    if @pool.used >= @limits.threshold { return :refused }
+  } else {
+    if not continues { return :discarded }
+    if @pool.used == @pool.capacity { return :overflowed }
+  }
+
+  @pool.push(edit @links[input.to.port].outgoing, Cell { ..cell, circuit: input.to.circuit })
+  if not cell.is_last { input.expected = cell.sequence +% 1 }
+  :accepted
+}
+
+// Returns the next cell to leave by a port. Call it each time that the port's link can take one.
+pub fn Switch.transmit(edit self, port: Port) -> Cell? {
+  edit link = try @links.get(port)
+  var cell = try @pool.pop(edit link.outgoing)
+
+  // Numbering the cells afresh hides those that were dropped here. That's safe, since a drop takes
+  // the rest of the packet with it, and what went before has no last cell.
+  cell.sequence = link.next_sequence[cell.circuit]
+  link.next_sequence[cell.circuit] +%= 1
+  cell
+}
+
+fn Switch.input_index(self, from: Endpoint) -> u32? {
+  link = try @links.get(from.port)
+  try link.input_of.get(from.circuit)
+}

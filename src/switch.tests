@@ -1,0 +1,95 @@
+import ./cell { Circuit, payload_size }
+import ./receiver { Receiver }
+import ./sender { Sender }
+
+fn at(port: Port, circuit: Circuit) -> Endpoint { Endpoint { port, circuit } }
+
+fn limits(pool_size: u32, threshold: u32) -> Limits { Limits { pool_size, threshold } }
+
+// Circuits 1 and 2 come in on port 0, and leave by port 1 as circuits 11 and 12.
+const side_by_side: List<Route> = [
+  Route { from: at(0, 1), to: at(1, 11) },
+  Route { from: at(0, 2), to: at(1, 12) },
+]
+
+fn packet(letter: u8, cells: Size) -> List<u8> { List.filled(cells * payload_size, letter) }
+
+fn Switch.offer(edit self, cells: [Cell]) -> List<Verdict> { cells.map(cell => @receive(0, cell)) }
+
+fn Switch.drain(edit self, port: Port = 1) -> List<Cell> {
+  var cells = List<Cell>()
+  while @transmit(port) is some(cell) { cells.push(cell) }
+  cells
+}
+
+fn deliveries(cells: [Cell], circuit: Circuit) -> List<List<u8>> {
+  var receiver = Receiver.new(circuit, 1 << 20)
+  cells.filter_map(cell => if receiver.push(cell) is :packet(bytes) { some(bytes) } else { none })
+}
+
+test "each cell leaves at once on its new circuit, so a packet can be larger than the pool" {
+  var switch = Switch.new(limits(1, 1), side_by_side), sender = Sender.new(2), sent = List<Cell>()
+  for cell in sender.cut(packet('a', 5)) {
+    expect switch.receive(0, cell) == :accepted
+    expect switch.transmit(0) is none
+    sent.append(switch.drain())
+  }
+
+  expect deliveries(sent, 12) == [packet('a', 5)]
+}
+
+test "a cell with no route takes no room" {
+  var switch = Switch.new(limits(4, 2), side_by_side)
+  from = each(at(0, 0), at(0, 3), at(1, 1), at(9, 1))
+  var sender = Sender.new(from.circuit)
+  expect switch.receive(from.port, sender.cut("x")[0]) == :no_route
+  expect switch.used() == 0 and switch.transmit(9) is none
+}
+
+test "at the threshold a new packet is refused whole, and one that's under way goes on" {
+  var switch = Switch.new(limits(4, 2), side_by_side), ann = Sender.new(1), bo = Sender.new(2)
+  early = ann.cut(packet('a', 4))
+  late = bo.cut(packet('b', 2))
+  expect switch.offer(early[..2]) == [:accepted, :accepted]
+  expect switch.offer(late[..1]) == [:refused]
+  expect switch.offer(early[2..]) == [:accepted, :accepted]
+  expect deliveries(switch.drain(), 11) == [packet('a', 4)]
+
+  // There's room again, but the rest of the refused packet would be no use to anyone.
+  expect switch.offer(late[1..]) == [:discarded]
+  expect switch.offer(bo.cut(packet('c', 2))) == [:accepted, :accepted]
+  expect deliveries(switch.drain(), 12) == [packet('c', 2)]
+}
+
+test "a packet that overflows the pool loses its remains, and the next one is unharmed" {
+  var switch = Switch.new(limits(2, 2), side_by_side), sender = Sender.new(1)
+  cells = sender.cut(packet('a', 5))
+  expect switch.offer(cells[..3]) == [:accepted, :accepted, :overflowed]
+  head = switch.drain()
+  expect switch.offer(cells[3..]) == [:discarded, :discarded]
+  expect switch.offer(sender.cut(packet('b', 2))) == [:accepted, :accepted]
+  expect deliveries(head + switch.drain(), 11) == [packet('b', 2)]
+}
+
+test "the remains of a packet that lost a cell on the way in are discarded" {
+  var switch = Switch.new(limits(9, 9), side_by_side), sender = Sender.new(1)
+  cells = sender.cut(packet('a', 4))
+  expect switch.offer([cells[0], cells[2], cells[3]]) == [:accepted, :discarded, :discarded]
+  expect deliveries(switch.drain(), 11).is_empty()
+}
+
+test "all ports share the pool" {
+  routes = [Route { from: at(0, 1), to: at(1, 1) }, Route { from: at(0, 2), to: at(65535, 65535) }]
+  var switch = Switch.new(limits(3, 2), routes), ann = Sender.new(1), bo = Sender.new(2)
+  expect switch.offer(ann.cut(packet('a', 2)) + bo.cut("b")) == [:accepted, :accepted, :refused]
+  _ = switch.transmit(1)
+  expect switch.offer(bo.cut(packet('c', 2))) == [:accepted, :accepted]
+  expect deliveries(switch.drain(65535), 65535) == [packet('c', 2)]
+}
+
+test "a switch isn't made from settings that contradict each other" {
+  expect Switch.new(limits(2, 3), side_by_side) fails :threshold_above_pool_size
+
+  twice = side_by_side + [Route { from: at(0, 2), to: at(2, 2) }]
+  expect Switch.new(limits(2, 2), twice) fails :routed_twice(Endpoint { port: 0, circuit: 2 })
+}
