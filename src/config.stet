@@ -1,14 +1,21 @@
 // What a switch is made from.
 
 import ./cell { Circuit }
-import ./policer { Positive }
+import ./policer { Contract, Positive }
 
 // One of a switch's links. It can carry cells both in and out.
 pub type Port = u16
 
 pub data Endpoint { port: Port, circuit: Circuit }
 
-pub data Route { from: Endpoint, to: Endpoint }
+pub data Route {
+  from: Endpoint,
+  to: Endpoint,
+
+  // The rate and burst to police. Give it only at a circuit's first switch. Queues bunch cells
+  // together, so at a later one it would mark cells that their sender had spaced correctly.
+  contract: Contract? = none,
+}
 
 pub data Limits {
   // How many cells the switch can hold, in all of its queues together.
@@ -17,14 +24,23 @@ pub data Limits {
   // A new packet is refused while the switch holds this many cells or more. The rest of the pool is
   // kept for packets that are under way.
   threshold: Positive,
+
+  // The same, for a new packet on a circuit that's going beyond its contract. It can't be greater
+  // than `threshold`, and at 0 such packets are always refused.
+  excess_threshold: u32,
 }
 
-pub type ConfigError = threshold_above_pool_size | routed_twice(Endpoint) | merged(Endpoint)
+pub type ConfigError =
+  | threshold_above_pool_size
+  | excess_threshold_above_threshold
+  | routed_twice(Endpoint)
+  | merged(Endpoint)
 
 ConfigError is Shown {
   fn text(self) -> Text {
     match self {
       :threshold_above_pool_size => "threshold is greater than pool_size"
+      :excess_threshold_above_threshold => "excess_threshold is greater than threshold"
       :routed_twice(from) => "circuit {from.circuit} on port {from.port} has two routes"
       :merged(to) => "two routes lead to circuit {to.circuit} on port {to.port}"
     }
@@ -33,6 +49,7 @@ ConfigError is Shown {
 
 pub fn validate(limits: Limits, routes: [Route]) fails ConfigError {
   if limits.threshold > limits.pool_size { fail :threshold_above_pool_size }
+  if limits.excess_threshold > limits.threshold { fail :excess_threshold_above_threshold }
 
   var sources = Set<Endpoint>(), targets = Set<Endpoint>()
   for route in routes {

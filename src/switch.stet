@@ -2,6 +2,7 @@
 
 import ./cell { Cell }
 import ./config { ConfigError, Endpoint, Limits, Port, Route }
+import ./policer { Policer, Tick }
 import ./pool { Pool, Queue }
 
 // What a switch did with a cell.
@@ -18,6 +19,10 @@ pub type Verdict =
 // The state of one route.
 type Input {
   to: Endpoint,
+  policer: Policer?,
+
+  // Whether the policer has marked a cell since the latest packet began.
+  has_overrun: Bool = false,
 
   // The sequence number that continues the packet that's under way, if there is one.
   expected: u64? = none,
@@ -31,13 +36,21 @@ type Link {
   outgoing: Queue = Queue.new(),
 }
 
-pub type Switch { pub readonly limits: Limits, pool: Pool, inputs: List<Input>, links: List<Link> }
+pub type Switch {
+  pub readonly limits: Limits,
+
+  // The latest time that the switch was given.
+  pub readonly now: Tick = 0,
+  pool: Pool,
+  inputs: List<Input>,
+  links: List<Link>,
+}
 
 // Makes a switch with these routes. It takes all of its memory now.
 pub fn Switch.new(limits: Limits, routes: [Route]) -> Switch fails ConfigError {
   config.validate(limits, routes)
 
-  inputs = routes.map(route => Input { to: route.to })
+  inputs = routes.map(route => Input { to: route.to, policer: route.contract.map(Policer.new) })
   Switch { limits, pool: Pool.new(limits.pool_size), inputs, links: links_for(routes) }
 }
 
@@ -57,22 +70,40 @@ fn links_for(routes: [Route]) -> List<Link> {
 // How many cells the switch holds.
 pub fn Switch.used(self) -> Size { @pool.used }
 
-// Takes in a cell that has arrived at a port.
-pub fn Switch.receive(edit self, port: Port, cell: Cell) -> Verdict {
+// Takes in a cell that has arrived at a port. Time can't go backward from one call to the next.
+pub fn Switch.receive(edit self, now: Tick, port: Port, cell: Cell) -> Verdict {
+  require now >= @now
+
+  @now = now
   index = @input_index(Endpoint { port, circuit: cell.circuit }) else return :no_route
   edit input = @inputs[index]
 
+  // A sender's burst lets its first cell pass however fast the rest follow, so a new packet is also
+  // judged by the one before it.
+  had_overrun = cell.is_first and replace(edit input.has_overrun, false)
+  is_excess = cell.is_excess or input.overruns(now)
+
   continues = input.expected.take() == cell.sequence
   if cell.is_first {
-    if @pool.used >= @limits.threshold { return :refused }
+    threshold = if is_excess or had_overrun { @limits.excess_threshold } else { @limits.threshold }
+    if @pool.used >= threshold { return :refused }
   } else {
     if not continues { return :discarded }
     if @pool.used == @pool.capacity { return :overflowed }
   }
 
-  @pool.push(edit @links[input.to.port].outgoing, Cell { ..cell, circuit: input.to.circuit })
+  forwarded = Cell { ..cell, circuit: input.to.circuit, is_excess }
+  @pool.push(edit @links[input.to.port].outgoing, forwarded)
   if not cell.is_last { input.expected = cell.sequence +% 1 }
   :accepted
+}
+
+// Polices a cell, and returns whether it goes beyond the route's contract.
+fn Input.overruns(edit self, now: Tick) -> Bool {
+  edit policer = @policer else return false
+  if policer.admit(now) { return false }
+  @has_overrun = true
+  true
 }
 
 // Returns the next cell to leave by a port. Call it each time that the port's link can take one.

@@ -1,10 +1,13 @@
 import ./cell { Circuit, payload_size }
+import ./policer { Contract }
 import ./receiver { Receiver }
 import ./sender { Sender }
 
 fn at(port: Port, circuit: Circuit) -> Endpoint { Endpoint { port, circuit } }
 
-fn limits(pool_size: u32, threshold: u32) -> Limits { Limits { pool_size, threshold } }
+fn limits(pool_size: u32, threshold: u32) -> Limits {
+  Limits { pool_size, threshold, excess_threshold: threshold }
+}
 
 // Circuits 1 and 2 come in on port 0, and leave by port 1 as circuits 11 and 12.
 const side_by_side: List<Route> = [
@@ -14,7 +17,9 @@ const side_by_side: List<Route> = [
 
 fn packet(letter: u8, cells: Size) -> List<u8> { List.filled(cells * payload_size, letter) }
 
-fn Switch.offer(edit self, cells: [Cell]) -> List<Verdict> { cells.map(cell => @receive(0, cell)) }
+fn Switch.offer(edit self, cells: [Cell], now: Tick = 0) -> List<Verdict> {
+  cells.map(cell => @receive(now, 0, cell))
+}
 
 fn Switch.drain(edit self, port: Port = 1) -> List<Cell> {
   var cells = List<Cell>()
@@ -30,7 +35,7 @@ fn deliveries(cells: [Cell], circuit: Circuit) -> List<List<u8>> {
 test "each cell leaves at once on its new circuit, so a packet can be larger than the pool" {
   var switch = Switch.new(limits(1, 1), side_by_side), sender = Sender.new(2), sent = List<Cell>()
   for cell in sender.cut(packet('a', 5)) {
-    expect switch.receive(0, cell) == :accepted
+    expect switch.receive(0, 0, cell) == :accepted
     expect switch.transmit(0) is none
     sent.append(switch.drain())
   }
@@ -42,7 +47,7 @@ test "a cell with no route takes no room" {
   var switch = Switch.new(limits(4, 2), side_by_side)
   from = each(at(0, 0), at(0, 3), at(1, 1), at(9, 1))
   var sender = Sender.new(from.circuit)
-  expect switch.receive(from.port, sender.cut("x")[0]) == :no_route
+  expect switch.receive(0, from.port, sender.cut("x")[0]) == :no_route
   expect switch.used() == 0 and switch.transmit(9) is none
 }
 
@@ -90,6 +95,42 @@ test "all ports share the pool" {
 test "a switch isn't made from settings that contradict each other" {
   expect Switch.new(limits(2, 3), side_by_side) fails :threshold_above_pool_size
 
+  lenient = Limits { ..limits(3, 2), excess_threshold: 3 }
+  expect Switch.new(lenient, side_by_side) fails :excess_threshold_above_threshold
+
   twice = side_by_side + [Route { from: at(0, 2), to: at(2, 2) }]
   expect Switch.new(limits(2, 2), twice) fails :routed_twice(Endpoint { port: 0, circuit: 2 })
+}
+
+// Circuit 1 may send a cell every 10 ticks, and two at once. Circuit 2 isn't policed.
+const policed: List<Route> = [
+  Route { ..side_by_side[0], contract: Contract { cells: 1, ticks: 10, burst: 2 } },
+  side_by_side[1],
+]
+
+test "only the cells beyond the contract are marked, and they still arrive" {
+  var switch = Switch.new(limits(9, 9), policed), ann = Sender.new(1), bo = Sender.new(2)
+  _ = switch.offer(ann.cut(packet('a', 3)) + bo.cut(packet('b', 3)))
+  _ = switch.offer(ann.cut(packet('c', 1)), now: 10)
+  cells = switch.drain()
+  expect cells.map(cell => cell.is_excess) == [false, false, true, false, false, false, false]
+  expect deliveries(cells, 11) == [packet('a', 3), packet('c', 1)]
+}
+
+test "a cell that comes in marked stays marked, and uses none of the allowance" {
+  var switch = Switch.new(limits(9, 9), policed), sender = Sender.new(1)
+  var cells = sender.cut(packet('a', 3))
+  cells[0].is_excess = true
+  _ = switch.offer(cells)
+  expect switch.drain().map(cell => cell.is_excess) == [true, false, false]
+}
+
+test "a circuit that overran is refused sooner, until it has kept its contract for a packet" {
+  var switch = Switch.new(Limits { ..limits(9, 9), excess_threshold: 1 }, policed)
+  var ann = Sender.new(1), bo = Sender.new(2)
+  expect switch.offer(ann.cut(packet('a', 3))) == [:accepted, :accepted, :accepted]
+  expect switch.offer(ann.cut("too fast")) == [:refused]
+  expect switch.offer(bo.cut("innocent")) == [:accepted]
+  expect switch.offer(ann.cut("on probation"), now: 100) == [:refused]
+  expect switch.offer(ann.cut("forgiven"), now: 200) == [:accepted]
 }
