@@ -8,6 +8,7 @@ pub type Port = u16
 
 pub data Endpoint { port: Port, circuit: Circuit }
 
+// Routes that have the same `to` merge there.
 pub data Route {
   from: Endpoint,
   to: Endpoint,
@@ -34,7 +35,6 @@ pub type ConfigError =
   | threshold_above_pool_size
   | excess_threshold_above_threshold
   | routed_twice(Endpoint)
-  | merged(Endpoint)
 
 ConfigError is Shown {
   fn text(self) -> Text {
@@ -42,7 +42,6 @@ ConfigError is Shown {
       :threshold_above_pool_size => "threshold is greater than pool_size"
       :excess_threshold_above_threshold => "excess_threshold is greater than threshold"
       :routed_twice(from) => "circuit {from.circuit} on port {from.port} has two routes"
-      :merged(to) => "two routes lead to circuit {to.circuit} on port {to.port}"
     }
   }
 }
@@ -51,11 +50,9 @@ pub fn validate(limits: Limits, routes: [Route]) fails ConfigError {
   if limits.threshold > limits.pool_size { fail :threshold_above_pool_size }
   if limits.excess_threshold > limits.threshold { fail :excess_threshold_above_threshold }
 
-  var sources = Set<Endpoint>(), targets = Set<Endpoint>()
+  var sources = Set<Endpoint>()
   for route in routes {
     if sources.has(route.from) { fail :routed_twice(route.from) }
-    if targets.has(route.to) { fail :merged(route.to) }
     sources.add(route.from)
-    targets.add(route.to)
   }
 }

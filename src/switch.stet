@@ -26,6 +26,11 @@ type Input {
 
   // The sequence number that continues the packet that's under way, if there is one.
   expected: u64? = none,
+
+  // Whether other routes lead to the same circuit. If so, a packet waits in `held` until it's
+  // whole, and then joins the outgoing queue in one piece.
+  is_merging: Bool,
+  held: Queue = Queue.new(),
 }
 
 // The state of one port. Its two tables are indexed by circuit.
@@ -50,7 +55,15 @@ pub type Switch {
 pub fn Switch.new(limits: Limits, routes: [Route]) -> Switch fails ConfigError {
   config.validate(limits, routes)
 
-  inputs = routes.map(route => Input { to: route.to, policer: route.contract.map(Policer.new) })
+  var routes_to = Map<Endpoint, Int>()
+  for route in routes { routes_to.increment(route.to) }
+
+  inputs = routes.map(route => Input {
+    to: route.to,
+    policer: route.contract.map(Policer.new),
+    is_merging: routes_to.get(route.to) != 1,
+  })
+
   Switch { limits, pool: Pool.new(limits.pool_size), inputs, links: links_for(routes) }
 }
 
@@ -83,19 +96,37 @@ pub fn Switch.receive(edit self, now: Tick, port: Port, cell: Cell) -> Verdict {
   had_overrun = cell.is_first and replace(edit input.has_overrun, false)
   is_excess = cell.is_excess or input.overruns(now)
 
-  continues = input.expected.take() == cell.sequence
+  continues = not cell.is_first and input.expected == cell.sequence
+  if not continues { input.drop_packet(edit @pool) }
+
   if cell.is_first {
     threshold = if is_excess or had_overrun { @limits.excess_threshold } else { @limits.threshold }
     if @pool.used >= threshold { return :refused }
   } else {
     if not continues { return :discarded }
-    if @pool.used == @pool.capacity { return :overflowed }
+    if @pool.used == @pool.capacity {
+      input.drop_packet(edit @pool)
+      return :overflowed
+    }
   }
 
   forwarded = Cell { ..cell, circuit: input.to.circuit, is_excess }
-  @pool.push(edit @links[input.to.port].outgoing, forwarded)
-  if not cell.is_last { input.expected = cell.sequence +% 1 }
+  edit outgoing = @links[input.to.port].outgoing
+  if input.is_merging {
+    @pool.push(edit input.held, forwarded)
+    if cell.is_last { @pool.move_all(edit input.held, edit outgoing) }
+  } else {
+    @pool.push(edit outgoing, forwarded)
+  }
+
+  input.expected = if cell.is_last { none } else { cell.sequence +% 1 }
   :accepted
+}
+
+// Gives up on the packet that's under way, if there is one.
+fn Input.drop_packet(edit self, edit cells: Pool) {
+  @expected = none
+  cells.clear(edit @held)
 }
 
 // Polices a cell, and returns whether it goes beyond the route's contract.

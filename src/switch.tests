@@ -134,3 +134,35 @@ test "a circuit that overran is refused sooner, until it has kept its contract f
   expect switch.offer(ann.cut("on probation"), now: 100) == [:refused]
   expect switch.offer(ann.cut("forgiven"), now: 200) == [:accepted]
 }
+
+// Circuits 1 and 2 both leave as circuit 10.
+const merging: List<Route> = side_by_side.map(route => Route { ..route, to: at(1, 10) })
+
+test "merging packets leave whole, in the order that they finished" {
+  var switch = Switch.new(limits(9, 9), merging), ann = Sender.new(1), bo = Sender.new(2)
+  a = ann.cut(packet('a', 3))
+  b = bo.cut(packet('b', 2))
+  _ = switch.offer([a[0], b[0], a[1]])
+  expect switch.transmit(1) is none
+  _ = switch.offer([b[1], a[2]])
+  expect deliveries(switch.drain(), 10) == [packet('b', 2), packet('a', 3)]
+}
+
+test "a merging packet that lost any cell takes no time on the link, and gives back its room" {
+  var switch = Switch.new(limits(3, 1), merging), sender = Sender.new(1)
+  var cells = sender.cut(packet('a', 3))
+  cells.remove(each(0..3))
+  _ = switch.offer(cells + sender.cut(packet('b', 3)))
+  sent = switch.drain()
+  expect sent.size == 3 and deliveries(sent, 10) == [packet('b', 3)]
+  expect switch.used() == 0
+}
+
+test "when merging packets fill the pool, dropping one lets the other finish" {
+  var switch = Switch.new(limits(4, 4), merging), ann = Sender.new(1), bo = Sender.new(2)
+  a = ann.cut(packet('a', 3))
+  b = bo.cut(packet('b', 3))
+  _ = switch.offer(a[..2] + b[..2])
+  expect switch.offer([a[2], b[2]]) == [:overflowed, :accepted]
+  expect deliveries(switch.drain(), 10) == [packet('b', 3)]
+}
