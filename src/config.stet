@@ -1,7 +1,7 @@
 // What a switch is made from.
 
 import ./cell { Circuit }
-import ./policer { Contract, Positive }
+import ./policer { Contract, Positive, Tick }
 
 // One of a switch's links. It can carry cells both in and out.
 pub type Port = u16
@@ -29,6 +29,10 @@ pub data Limits {
   // The same, for a new packet on a circuit that's going beyond its contract. It can't be greater
   // than `threshold`, and at 0 such packets are always refused.
   excess_threshold: u32,
+
+  // How many ticks a merging packet may wait for its next cell. After that it's dropped, since its
+  // end may have been lost. Make it longer than the gap between the slowest circuit's cells.
+  max_silence: Tick,
 }
 
 pub type ConfigError =

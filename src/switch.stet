@@ -4,6 +4,7 @@ import ./cell { Cell }
 import ./config { ConfigError, Endpoint, Limits, Port, Route }
 import ./policer { Policer, Tick }
 import ./pool { Pool, Queue }
+import ./recency { Recency }
 
 // What a switch did with a cell.
 pub type Verdict =
@@ -49,6 +50,9 @@ pub type Switch {
   pool: Pool,
   inputs: List<Input>,
   links: List<Link>,
+
+  // The inputs that hold part of a merging packet.
+  holding: Recency,
 }
 
 // Makes a switch with these routes. It takes all of its memory now.
@@ -64,7 +68,13 @@ pub fn Switch.new(limits: Limits, routes: [Route]) -> Switch fails ConfigError {
     is_merging: routes_to.get(route.to) != 1,
   })
 
-  Switch { limits, pool: Pool.new(limits.pool_size), inputs, links: links_for(routes) }
+  Switch {
+    limits,
+    pool: Pool.new(limits.pool_size),
+    inputs,
+    links: links_for(routes),
+    holding: Recency.new(routes.size),
+  }
 }
 
 fn links_for(routes: [Route]) -> List<Link> {
@@ -85,48 +95,77 @@ pub fn Switch.used(self) -> Size { @pool.used }
 
 // Takes in a cell that has arrived at a port. Time can't go backward from one call to the next.
 pub fn Switch.receive(edit self, now: Tick, port: Port, cell: Cell) -> Verdict {
+  @advance(now)
+  index = @input_index(Endpoint { port, circuit: cell.circuit }) else return :no_route
+  if cell.is_first { @start_packet(index, cell) } else { @continue_packet(index, cell) }
+}
+
+// Moves the clock on, and drops the merging packets that have been silent for too long. `receive`
+// does this itself, so it's only needed to bring an idle switch up to date.
+pub fn Switch.advance(edit self, now: Tick) {
   require now >= @now
 
   @now = now
-  index = @input_index(Endpoint { port, circuit: cell.circuit }) else return :no_route
-  edit input = @inputs[index]
+  while @holding.oldest_before(now - @limits.max_silence) is some(index) { @drop_packet(index) }
+}
+
+fn Switch.start_packet(edit self, index: Size, cell: Cell) -> Verdict {
+  if @inputs[index].expected is not none { @drop_packet(index) }
 
   // A sender's burst lets its first cell pass however fast the rest follow, so a new packet is also
   // judged by the one before it.
-  had_overrun = cell.is_first and replace(edit input.has_overrun, false)
-  is_excess = cell.is_excess or input.overruns(now)
+  had_overrun = replace(edit @inputs[index].has_overrun, false)
+  is_excess = cell.is_excess or @inputs[index].overruns(@now)
+  threshold = if is_excess or had_overrun { @limits.excess_threshold } else { @limits.threshold }
+  if @pool.used >= threshold { return :refused }
 
-  continues = not cell.is_first and input.expected == cell.sequence
-  if not continues { input.drop_packet(edit @pool) }
-
-  if cell.is_first {
-    threshold = if is_excess or had_overrun { @limits.excess_threshold } else { @limits.threshold }
-    if @pool.used >= threshold { return :refused }
-  } else {
-    if not continues { return :discarded }
-    if @pool.used == @pool.capacity {
-      input.drop_packet(edit @pool)
-      return :overflowed
-    }
-  }
-
-  forwarded = Cell { ..cell, circuit: input.to.circuit, is_excess }
-  edit outgoing = @links[input.to.port].outgoing
-  if input.is_merging {
-    @pool.push(edit input.held, forwarded)
-    if cell.is_last { @pool.move_all(edit input.held, edit outgoing) }
-  } else {
-    @pool.push(edit outgoing, forwarded)
-  }
-
-  input.expected = if cell.is_last { none } else { cell.sequence +% 1 }
+  @store(index, cell, is_excess)
   :accepted
 }
 
-// Gives up on the packet that's under way, if there is one.
-fn Input.drop_packet(edit self, edit cells: Pool) {
-  @expected = none
-  cells.clear(edit @held)
+fn Switch.continue_packet(edit self, index: Size, cell: Cell) -> Verdict {
+  is_excess = cell.is_excess or @inputs[index].overruns(@now)
+  expected = @inputs[index].expected else return :discarded
+  if cell.sequence != expected {
+    @drop_packet(index)
+    return :discarded
+  }
+
+  if @pool.used == @pool.capacity {
+    @drop_packet(index)
+    return :overflowed
+  }
+
+  @store(index, cell, is_excess)
+  :accepted
+}
+
+fn Switch.store(edit self, index: Size, cell: Cell, is_excess: Bool) {
+  edit input = @inputs[index]
+  edit outgoing = @links[input.to.port].outgoing
+  input.expected = if cell.is_last { none } else { cell.sequence +% 1 }
+
+  forwarded = Cell { ..cell, circuit: input.to.circuit, is_excess }
+  if not input.is_merging {
+    @pool.push(edit outgoing, forwarded)
+    return
+  }
+
+  @pool.push(edit input.held, forwarded)
+  if cell.is_last {
+    @pool.move_all(edit input.held, edit outgoing)
+    @holding.remove(index)
+  } else {
+    @holding.touch(index, @now)
+  }
+}
+
+// Gives up on the packet that's under way at an input.
+fn Switch.drop_packet(edit self, index: Size) {
+  edit input = @inputs[index]
+  input.expected = none
+  @pool.clear(edit input.held)
+  @holding.remove(index)
 }
 
 // Polices a cell, and returns whether it goes beyond the route's contract.

@@ -6,7 +6,7 @@ import ./sender { Sender }
 fn at(port: Port, circuit: Circuit) -> Endpoint { Endpoint { port, circuit } }
 
 fn limits(pool_size: u32, threshold: u32) -> Limits {
-  Limits { pool_size, threshold, excess_threshold: threshold }
+  Limits { pool_size, threshold, excess_threshold: threshold, max_silence: 100 }
 }
 
 // Circuits 1 and 2 come in on port 0, and leave by port 1 as circuits 11 and 12.
@@ -165,4 +165,27 @@ test "when merging packets fill the pool, dropping one lets the other finish" {
   _ = switch.offer(a[..2] + b[..2])
   expect switch.offer([a[2], b[2]]) == [:overflowed, :accepted]
   expect deliveries(switch.drain(), 10) == [packet('b', 3)]
+}
+
+test "a merging packet whose end was lost can't shut the others out for good" {
+  var switch = Switch.new(limits(4, 2), merging), ann = Sender.new(1), bo = Sender.new(2)
+  a = ann.cut(packet('a', 3))
+  _ = switch.offer(a[..2])
+  expect switch.offer(bo.cut("early"), now: 100) == [:refused]
+  expect switch.offer(bo.cut("later"), now: 101) == [:accepted]
+  expect switch.offer(a[2..], now: 101) == [:discarded]
+  expect switch.drain().size == 1 and switch.used() == 0
+}
+
+test "a slow merging packet is kept for as long as its cells keep coming" {
+  var switch = Switch.new(limits(9, 9), merging), sender = Sender.new(1)
+  for index, cell in sender.cut(packet('a', 5)) { _ = switch.receive(index * 100, 0, cell) }
+  switch.advance(Int.max_value())
+  expect deliveries(switch.drain(), 10) == [packet('a', 5)]
+}
+
+test "a packet that doesn't merge holds no room while it's silent, so it never times out" {
+  var switch = Switch.new(limits(9, 9), side_by_side), sender = Sender.new(1)
+  cells = sender.cut(packet('a', 2))
+  expect switch.offer(cells[..1]) + switch.offer(cells[1..], now: 9999) == [:accepted, :accepted]
 }
