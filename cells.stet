@@ -34,6 +34,7 @@ pub type ConfigError = config.ConfigError
 
 pub type Switch = switch.Switch
 pub type Verdict = switch.Verdict
+pub type Counts = switch.Counts
 
 // Returns a cell's bytes, with a checksum, for a real link.
 pub fn encode(value: Cell) -> [u8; encoded_size] { wire.encode(value) }

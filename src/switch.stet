@@ -17,6 +17,24 @@ pub type Verdict =
   | discarded
   | no_route
 
+// What has happened on one route. Each packet whose first cell arrived is counted once, when its
+// fate is settled.
+pub data Counts {
+  // Its last cell joined the outgoing queue.
+  passed: Size = 0,
+  refused: Size = 0,
+  overflowed: Size = 0,
+
+  // It lost a cell on its way to this switch.
+  damaged: Size = 0,
+  timed_out: Size = 0,
+
+  // How many cells, not packets, this switch marked as excess.
+  marked_cells: Size = 0,
+}
+
+type DropReason = overflowed | damaged | timed_out
+
 // The state of one route.
 type Input {
   to: Endpoint,
@@ -32,6 +50,7 @@ type Input {
   // whole, and then joins the outgoing queue in one piece.
   is_merging: Bool,
   held: Queue = Queue.new(),
+  counts: Counts = Counts {},
 }
 
 // The state of one port. Its two tables are indexed by circuit.
@@ -93,6 +112,9 @@ fn links_for(routes: [Route]) -> List<Link> {
 // How many cells the switch holds.
 pub fn Switch.used(self) -> Size { @pool.used }
 
+// Returns the counts for the route that starts at an endpoint, if there is one.
+pub fn Switch.counts(self, from: Endpoint) -> Counts? { @inputs[try @input_index(from)].counts }
+
 // Takes in a cell that has arrived at a port. Time can't go backward from one call to the next.
 pub fn Switch.receive(edit self, now: Tick, port: Port, cell: Cell) -> Verdict {
   @advance(now)
@@ -106,18 +128,23 @@ pub fn Switch.advance(edit self, now: Tick) {
   require now >= @now
 
   @now = now
-  while @holding.oldest_before(now - @limits.max_silence) is some(index) { @drop_packet(index) }
+  while @holding.oldest_before(now - @limits.max_silence) is some(index) {
+    @drop_packet(index, :timed_out)
+  }
 }
 
 fn Switch.start_packet(edit self, index: Size, cell: Cell) -> Verdict {
-  if @inputs[index].expected is not none { @drop_packet(index) }
+  if @inputs[index].expected is not none { @drop_packet(index, :damaged) }
 
   // A sender's burst lets its first cell pass however fast the rest follow, so a new packet is also
   // judged by the one before it.
   had_overrun = replace(edit @inputs[index].has_overrun, false)
   is_excess = cell.is_excess or @inputs[index].overruns(@now)
   threshold = if is_excess or had_overrun { @limits.excess_threshold } else { @limits.threshold }
-  if @pool.used >= threshold { return :refused }
+  if @pool.used >= threshold {
+    @inputs[index].counts.refused += 1
+    return :refused
+  }
 
   @store(index, cell, is_excess)
   :accepted
@@ -127,12 +154,12 @@ fn Switch.continue_packet(edit self, index: Size, cell: Cell) -> Verdict {
   is_excess = cell.is_excess or @inputs[index].overruns(@now)
   expected = @inputs[index].expected else return :discarded
   if cell.sequence != expected {
-    @drop_packet(index)
+    @drop_packet(index, :damaged)
     return :discarded
   }
 
   if @pool.used == @pool.capacity {
-    @drop_packet(index)
+    @drop_packet(index, :overflowed)
     return :overflowed
   }
 
@@ -144,6 +171,7 @@ fn Switch.store(edit self, index: Size, cell: Cell, is_excess: Bool) {
   edit input = @inputs[index]
   edit outgoing = @links[input.to.port].outgoing
   input.expected = if cell.is_last { none } else { cell.sequence +% 1 }
+  if cell.is_last { input.counts.passed += 1 }
 
   forwarded = Cell { ..cell, circuit: input.to.circuit, is_excess }
   if not input.is_merging {
@@ -161,11 +189,17 @@ fn Switch.store(edit self, index: Size, cell: Cell, is_excess: Bool) {
 }
 
 // Gives up on the packet that's under way at an input.
-fn Switch.drop_packet(edit self, index: Size) {
+fn Switch.drop_packet(edit self, index: Size, reason: DropReason) {
   edit input = @inputs[index]
   input.expected = none
   @pool.clear(edit input.held)
   @holding.remove(index)
+
+  match reason {
+    :overflowed => input.counts.overflowed += 1
+    :damaged => input.counts.damaged += 1
+    :timed_out => input.counts.timed_out += 1
+  }
 }
 
 // Polices a cell, and returns whether it goes beyond the route's contract.
@@ -173,6 +207,7 @@ fn Input.overruns(edit self, now: Tick) -> Bool {
   edit policer = @policer else return false
   if policer.admit(now) { return false }
   @has_overrun = true
+  @counts.marked_cells += 1
   true
 }
 

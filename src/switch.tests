@@ -189,3 +189,27 @@ test "a packet that doesn't merge holds no room while it's silent, so it never t
   cells = sender.cut(packet('a', 2))
   expect switch.offer(cells[..1]) + switch.offer(cells[1..], now: 9999) == [:accepted, :accepted]
 }
+
+test "each packet is counted once, by its fate" {
+  routes = [
+    Route { ..merging[0], contract: Contract { cells: 1, ticks: 1, burst: 10 } },
+    merging[1],
+  ]
+  var switch = Switch.new(limits(3, 1), routes), sender = Sender.new(1)
+  _ = switch.offer(sender.cut(packet('o', 5)))
+  _ = switch.offer(sender.cut(packet('d', 2))[..1])
+  _ = switch.offer(sender.cut(packet('t', 2))[..1])
+  _ = switch.offer(sender.cut(packet('p', 2)) + sender.cut(packet('r', 11)), now: 101)
+
+  expected = Counts {
+    passed: 1,
+    refused: 1,
+    overflowed: 1,
+    damaged: 1,
+    timed_out: 1,
+    marked_cells: 3,
+  }
+
+  expect switch.counts(at(0, 1)) == expected
+  expect switch.counts(at(0, 2)) == Counts {} and switch.counts(at(0, 3)) is none
+}
