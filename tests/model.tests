@@ -1,0 +1,151 @@
+// Compares the switch with a slow, plain one that's written from the rules and shares no code with
+// it.
+
+import cells { Cell, Contract, Endpoint, Limits, Route, Sender, Switch, Verdict }
+import random
+
+type PlainRoute {
+  route: Route,
+  conforming_times: List<Int> = [],
+
+  // Whether each cell was marked here, since the latest packet began.
+  marks: List<Bool> = [],
+
+  // The accepted cells of the packet that's under way.
+  packet: List<Cell> = [],
+  heard_at: Int = 0,
+}
+
+type PlainSwitch {
+  limits: Limits,
+  routes: List<PlainRoute>,
+  queued: List<(Endpoint, Cell)> = [],
+  sent: Map<Endpoint, Int> = Map(),
+}
+
+fn PlainSwitch.merges(self, route: Route) -> Bool {
+  @routes.any(other => other.route.to == route.to and other.route.from != route.from)
+}
+
+fn PlainSwitch.used(self) -> Int {
+  @queued.size + @routes.sum(state => if @merges(state.route) { state.packet.size } else { 0 })
+}
+
+fn PlainRoute.marks_cell(edit self, now: Int, cell: Cell) -> Bool {
+  contract = @route.contract else return false
+  if cell.is_excess { return false }
+
+  for first, start in @conforming_times {
+    allowed = Int(contract.burst) + (now - start) * contract.cells / contract.ticks
+    if @conforming_times.size - first + 1 > allowed { return true }
+  }
+
+  @conforming_times.push(now)
+  false
+}
+
+fn PlainSwitch.receive(edit self, now: Int, port: u16, cell: Cell) -> Verdict {
+  for at in 0..@routes.size {
+    if @merges(@routes[at].route) and now - @routes[at].heard_at > @limits.max_silence {
+      @routes[at].packet.clear()
+    }
+  }
+
+  from = Endpoint { port, circuit: cell.circuit }
+  at = @routes.find_where(state => state.route.from == from) else return :no_route
+  route = @routes[at].route
+  is_marked = @routes[at].marks_cell(now, cell)
+  is_suspect = cell.is_excess or is_marked or @routes[at].marks.has(true)
+  if cell.is_first { @routes[at].marks.clear() }
+  @routes[at].marks.push(is_marked)
+
+  follows = @routes[at].packet.last() is some(last) and last.sequence + 1 == cell.sequence
+  if cell.is_first or not follows { @routes[at].packet.clear() }
+  if cell.is_first and @used() >= @limits.threshold { return :refused }
+  if cell.is_first and is_suspect and @used() >= @limits.excess_threshold { return :refused }
+  if not cell.is_first and not follows { return :discarded }
+
+  if @used() >= @limits.pool_size {
+    @routes[at].packet.clear()
+    return :overflowed
+  }
+
+  kept = Cell { ..cell, is_excess: cell.is_excess or is_marked }
+  @routes[at].packet.push(kept)
+  @routes[at].heard_at = now
+  if not @merges(route) {
+    @queued.push((route.to, kept))
+  } else if cell.is_last {
+    for held in @routes[at].packet { @queued.push((route.to, held)) }
+  }
+
+  if cell.is_last { @routes[at].packet.clear() }
+  :accepted
+}
+
+fn PlainSwitch.transmit(edit self, port: u16) -> Cell? {
+  at = try @queued.find_where(((to, _)) => to.port == port)
+  (to, cell) = @queued.remove(at)
+  sequence = u64(@sent.get(to) else 0)
+  @sent.increment(to)
+  Cell { ..cell, circuit: to.circuit, sequence }
+}
+
+fn up_to(edit rng: random.Rng, most: Int) -> u32 { u32(1 + rng.below(most)) }
+
+fn random_limits(edit rng: random.Rng) -> Limits {
+  pool_size = up_to(edit rng, 16)
+  threshold = up_to(edit rng, pool_size)
+  excess_threshold = u32(rng.below(threshold + 1))
+  Limits { pool_size, threshold, excess_threshold, max_silence: rng.below(20) }
+}
+
+// Endpoints are few, so that routes often merge or share a port.
+fn endpoint(number: Int) -> Endpoint {
+  Endpoint { port: u16(number % 2), circuit: u16(number / 2) }
+}
+
+fn random_route(edit rng: random.Rng, from: Int) -> Route {
+  contract = Contract {
+    cells: up_to(edit rng, 3),
+    ticks: up_to(edit rng, 12),
+    burst: up_to(edit rng, 5),
+  }
+
+  Route {
+    from: endpoint(from),
+    to: endpoint(rng.below(4)),
+    contract: if rng.chance(0.7) { contract } else { none },
+  }
+}
+
+test "the switch agrees with a plain one, cell for cell" (seed: u64) {
+  var rng = random.new(seed)
+  limits = random_limits(edit rng)
+  routes = List.filled_by(1 + rng.below(6), from => random_route(edit rng, from))
+  var switch = Switch.new(limits, routes)
+  var plain = PlainSwitch { limits, routes: routes.map(route => PlainRoute { route }) }
+
+  // The last sender has no route.
+  var senders = List.filled_by(routes.size + 1, from => Sender.new(endpoint(from).circuit))
+  var unsent = List.filled(senders.size, List<Cell>()), now = 0
+  drain_rate = 0.2 + 0.8 * rng.float()
+  for _ in 0..600 {
+    now += rng.below(2)
+    from = rng.below(senders.size)
+    if unsent[from].is_empty() { unsent[from] = senders[from].cut(rng.bytes(rng.below(300))) }
+    cell = Cell { ..unsent[from].remove(0), is_excess: rng.chance(0.05) }
+
+    if rng.chance(0.95) {
+      port = endpoint(from).port
+      expect switch.receive(now, port, cell) == plain.receive(now, port, cell)
+    }
+
+    if rng.chance(drain_rate) {
+      port = u16(rng.below(2))
+      expect switch.transmit(port) == plain.transmit(port)
+    }
+
+    expect switch.used() == plain.used()
+  }
+}
