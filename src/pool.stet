@@ -19,6 +19,7 @@ pub type Pool {
   pub readonly used: u32 = 0,
   pub readonly capacity: u32,
 }
+  claim @used <= @capacity
 
 pub fn Queue.new() -> Queue { Queue {} }
 
@@ -40,7 +41,7 @@ pub fn Pool.new(capacity: u32) -> Pool {
 }
 
 pub fn Pool.push(edit self, edit queue: Queue, cell: Cell) {
-  require @used < @capacity
+  proved require @used < @capacity
 
   slot = @first_free
   @first_free = @next[slot]

@@ -73,6 +73,8 @@ pub type Switch {
   // The inputs that hold part of a merging packet.
   holding: Recency,
 }
+  claim @pool.capacity == @limits.pool_size
+  claim @limits.excess_threshold <= @limits.threshold <= @limits.pool_size
 
 // Makes a switch with these routes. It takes all of its memory now.
 pub fn Switch.new(limits: Limits, routes: [Route]) -> Switch fails ConfigError {
@@ -117,6 +119,29 @@ pub fn Switch.counts(self, from: Endpoint) -> Counts? { @inputs[try @input_index
 
 // Takes in a cell that has arrived at a port. Time can't go backward from one call to the next.
 pub fn Switch.receive(edit self, now: Tick, port: Port, cell: Cell) -> Verdict {
+  spec from = Endpoint { port, circuit: cell.circuit }
+  spec continues = not cell.is_first and (old self).awaited(from) == cell.sequence
+
+  // A new packet never takes the switch above its threshold, and is only refused if it's crowded.
+  claim if cell.is_first and result is :accepted { @used() <= @limits.threshold }
+  claim if cell.is_first and @has_route(from) and result is not :accepted {
+    result is :refused and @used() >= @limits.excess_threshold
+  }
+
+  // A packet that's under way goes on while there's any room, unless it has just timed out.
+  claim if continues and (old self).used() < @limits.pool_size {
+    result is :accepted or @timeouts(from) > (old self).timeouts(from)
+  }
+
+  // Once a packet has lost a cell, here or earlier, its other cells get no room.
+  claim if not cell.is_first and not continues { result is not :accepted }
+  claim if result is not :accepted { @used() <= (old self).used() }
+  claim if result is :accepted and not cell.is_last {
+    @awaited(from) == cell.sequence +% 1
+  } else {
+    @awaited(from) is none
+  }
+
   @advance(now)
   index = @input_index(Endpoint { port, circuit: cell.circuit }) else return :no_route
   if cell.is_first { @start_packet(index, cell) } else { @continue_packet(index, cell) }
@@ -126,9 +151,12 @@ pub fn Switch.receive(edit self, now: Tick, port: Port, cell: Cell) -> Verdict {
 // does this itself, so it's only needed to bring an idle switch up to date.
 pub fn Switch.advance(edit self, now: Tick) {
   require now >= @now
+  claim @has_only_timed_out_since(old self)
 
   @now = now
   while @holding.oldest_before(now - @limits.max_silence) is some(index) {
+    invariant @has_only_timed_out_since(old self)
+
     @drop_packet(index, :timed_out)
   }
 }
@@ -168,6 +196,8 @@ fn Switch.continue_packet(edit self, index: Size, cell: Cell) -> Verdict {
 }
 
 fn Switch.store(edit self, index: Size, cell: Cell, is_excess: Bool) {
+  proved require @pool.used < @pool.capacity
+
   edit input = @inputs[index]
   edit outgoing = @links[input.to.port].outgoing
   input.expected = if cell.is_last { none } else { cell.sequence +% 1 }
@@ -226,4 +256,31 @@ pub fn Switch.transmit(edit self, port: Port) -> Cell? {
 fn Switch.input_index(self, from: Endpoint) -> u32? {
   link = try @links.get(from.port)
   try link.input_of.get(from.circuit)
+}
+
+// The claims above are written in terms of these definitions.
+
+pub spec fn Switch.has_route(self, from: Endpoint) -> Bool { @input_index(from) is not none }
+
+// The sequence number that continues the packet that's under way on a route, if there is one.
+pub spec fn Switch.awaited(self, from: Endpoint) -> u64? {
+  input = try @inputs.get(try @input_index(from))
+  input.expected
+}
+
+pub spec fn Switch.timeouts(self, from: Endpoint) -> Int {
+  index = @input_index(from) else return 0
+  @inputs.get(index)?.counts.timed_out else 0
+}
+
+pub spec fn Switch.has_only_timed_out_since(self, before: Switch) -> Bool {
+  @limits == before.limits
+    and identical(@links, before.links)
+    and @pool.used <= before.pool.used
+    and @inputs.size == before.inputs.size
+    and every index, input in @inputs {
+      was = before.inputs[index]
+      identical(input, was)
+        or (input.expected is none and input.counts.timed_out > was.counts.timed_out)
+    }
 }
