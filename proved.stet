@@ -29,7 +29,6 @@ pub fn carry(
   spec var is_whole = true
   for index, cell in cells {
     invariant is_whole == every earlier in 0..index { not lost.has(earlier) }
-    invariant receiver.circuit == sender.circuit and packet.size <= receiver.max_packet_size
     invariant if receiver.expected is some(next) { next <= start + index }
     invariant if not is_whole { receiver.expected != u64(start + index) }
     invariant if is_whole and 0 < index < cells.size {

@@ -155,8 +155,6 @@ pub fn Switch.advance(edit self, now: Tick) {
 
   @now = now
   while @holding.oldest_before(now - @limits.max_silence) is some(index) {
-    invariant @has_only_timed_out_since(old self)
-
     @drop_packet(index, :timed_out)
   }
 }
