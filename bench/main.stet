@@ -1,6 +1,6 @@
 // Times cutting, policing, switching and reassembly together, on one core.
 
-import cells { Cell, Contract, Endpoint, Limits, Receiver, Route, Sender, Switch }
+import cellswitch { Cell, Contract, Endpoint, Limits, Receiver, Route, Sender, Switch }
 
 // Each round sends one packet on every circuit, with their cells interleaved.
 fn time_rounds(circuits: Size, packet_size: Size, rounds: Size, merge: Bool) {
@@ -10,7 +10,7 @@ fn time_rounds(circuits: Size, packet_size: Size, rounds: Size, merge: Bool) {
     contract: Contract { cells: 1, ticks: u32(circuits), burst: 4 },
   })
 
-  packet_cells = packet_size.ceil_div(cells.payload_size)
+  packet_cells = packet_size.ceil_div(cellswitch.payload_size)
   pool_size = u32(if merge { 2 * circuits * packet_cells } else { 64 })
   limits = Limits { pool_size, threshold: pool_size, excess_threshold: 0, max_silence: circuits }
   var switch = Switch.new(limits, routes)

@@ -1,7 +1,7 @@
 // Eight senders offer a link about twice what it can carry. This shows how much of the link is
 // spent on packets that arrive whole, with and without a congestion threshold.
 
-import cells { Cell, Endpoint, Limits, Receiver, Route, Sender, Switch }
+import cellswitch { Cell, Endpoint, Limits, Receiver, Route, Sender, Switch }
 import random
 
 const sender_count = 8
@@ -22,7 +22,7 @@ fn simulate_overload(threshold: u32, merge: Bool) -> Outcome {
   limits = Limits { pool_size, threshold, excess_threshold: threshold, max_silence: 200 }
   var switch = Switch.new(limits, routes)
 
-  packet = List.filled(packet_cells * cells.payload_size, u8('x'))
+  packet = List.filled(packet_cells * cellswitch.payload_size, u8('x'))
   var senders = List.filled_by(sender_count, id => Sender.new(u16(id)))
   var receivers = List.filled_by(sender_count, id => Receiver.new(u16(id), packet.size))
   var unsent = List.filled(sender_count, Deque<Cell>())

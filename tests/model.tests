@@ -1,7 +1,7 @@
 // Compares the switch with a slow, plain one that's written from the rules and shares no code with
 // it.
 
-import cells { Cell, Contract, Endpoint, Limits, Route, Sender, Switch, Verdict }
+import cellswitch { Cell, Contract, Endpoint, Limits, Route, Sender, Switch, Verdict }
 import random
 
 type PlainRoute {

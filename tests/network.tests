@@ -1,6 +1,6 @@
 // Checks what senders and receivers see across two crowded switches and links that lose cells.
 
-import cells { Cell, Contract, Endpoint, Limits, Policer, Receiver, Route, Sender, Switch }
+import cellswitch { Cell, Contract, Endpoint, Limits, Policer, Receiver, Route, Sender, Switch }
 import random
 
 // Source 0 ignores the contract, and the others keep to it. Sources 0 and 1 merge at the edge
@@ -56,7 +56,7 @@ fn Network.new(seed: u64, limits: Limits, loss: F64) -> Network {
 // Every cell begins with its source's number. The rest is random, so no two packets are alike.
 fn Network.new_packet(edit self, id: Int) {
   var packet = @rng.bytes(16 + @rng.below(250))
-  for at in 0..packet.size by cells.payload_size { packet[at] = u8(id) }
+  for at in 0..packet.size by cellswitch.payload_size { packet[at] = u8(id) }
   @sources[id].unsent = Deque.of(@sources[id].sender.cut(packet))
   @sent.push(packet)
 }
