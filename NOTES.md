@@ -18,3 +18,18 @@
 5. Once a packet has lost a cell, the switch spends no more room on it.
 6. Packets from circuits that merge are never interleaved.
 7. The switch never holds more cells than its one pool has, and no room in the pool is lost.
+
+## Other rules
+- A switch's routes are fixed when it's made. Each has one way out, so there's no multicast.
+- Cells leave a port in the order that they were queued, and a merging packet is queued at its last cell.
+- One busy port can crowd the pool, and new packets are then refused for every port.
+- A new packet has to meet `excess_threshold` if its first cell is marked, or if this switch has marked
+  any of the circuit's cells since the packet before it began.
+- Once a packet is under way, its excess cells are treated like any others.
+- A cell that arrives marked stays marked. Neither it nor a cell that's marked here uses up any of the
+  contract's allowance, but a cell within the contract does, even if the switch then drops it.
+- On a route that doesn't merge, the cells that were queued before a packet was damaged still leave.
+  The receiver throws them away.
+- A cell that's repeated or out of order in the middle of a packet counts as a loss. A whole packet
+  that's repeated is delivered again.
+- An empty packet takes one cell, and is delivered like any other.
