@@ -1,7 +1,7 @@
 // Compares the switch with a slow, plain one that's written from the rules and shares no code with
 // it.
 
-import cellswitch { Cell, Contract, Endpoint, Limits, Route, Sender, Switch, Verdict }
+import cellswitch { Cell, Contract, Counts, Endpoint, Limits, Route, Sender, Switch, Verdict }
 import random
 
 type PlainRoute {
@@ -14,6 +14,7 @@ type PlainRoute {
   // The accepted cells of the packet that's under way.
   packet: List<Cell> = [],
   heard_at: Int = 0,
+  counts: Counts = Counts {},
 }
 
 type PlainSwitch {
@@ -44,13 +45,18 @@ fn PlainRoute.marks_cell(edit self, now: Int, cell: Cell) -> Bool {
   false
 }
 
-fn PlainSwitch.receive(edit self, now: Int, port: u16, cell: Cell) -> Verdict {
+fn PlainSwitch.advance(edit self, now: Int) {
   for at in 0..@routes.size {
-    if @merges(@routes[at].route) and now - @routes[at].heard_at > @limits.max_silence {
+    if @routes[at].packet.is_empty() or not @merges(@routes[at].route) { continue }
+    if now - @routes[at].heard_at > @limits.max_silence {
       @routes[at].packet.clear()
+      @routes[at].counts.timed_out += 1
     }
   }
+}
 
+fn PlainSwitch.receive(edit self, now: Int, port: u16, cell: Cell) -> Verdict {
+  @advance(now)
   from = Endpoint { port, circuit: cell.circuit }
   at = @routes.find_where(state => state.route.from == from) else return :no_route
   route = @routes[at].route
@@ -58,15 +64,25 @@ fn PlainSwitch.receive(edit self, now: Int, port: u16, cell: Cell) -> Verdict {
   is_suspect = cell.is_excess or is_marked or @routes[at].marks.has(true)
   if cell.is_first { @routes[at].marks.clear() }
   @routes[at].marks.push(is_marked)
+  if is_marked { @routes[at].counts.marked_cells += 1 }
 
-  follows = @routes[at].packet.last() is some(last) and last.sequence + 1 == cell.sequence
-  if cell.is_first or not follows { @routes[at].packet.clear() }
-  if cell.is_first and @used() >= @limits.threshold { return :refused }
-  if cell.is_first and is_suspect and @used() >= @limits.excess_threshold { return :refused }
+  follows = @routes[at].packet.last() is some(last) and last.sequence +% 1 == cell.sequence
+  if (cell.is_first or not follows) and not @routes[at].packet.is_empty() {
+    @routes[at].packet.clear()
+    @routes[at].counts.damaged += 1
+  }
+
+  is_crowded = @used() >= @limits.threshold or (is_suspect and @used() >= @limits.excess_threshold)
+  if cell.is_first and is_crowded {
+    @routes[at].counts.refused += 1
+    return :refused
+  }
+
   if not cell.is_first and not follows { return :discarded }
 
   if @used() >= @limits.pool_size {
     @routes[at].packet.clear()
+    @routes[at].counts.overflowed += 1
     return :overflowed
   }
 
@@ -79,7 +95,11 @@ fn PlainSwitch.receive(edit self, now: Int, port: u16, cell: Cell) -> Verdict {
     for held in @routes[at].packet { @queued.push((route.to, held)) }
   }
 
-  if cell.is_last { @routes[at].packet.clear() }
+  if cell.is_last {
+    @routes[at].packet.clear()
+    @routes[at].counts.passed += 1
+  }
+
   :accepted
 }
 
@@ -119,6 +139,11 @@ fn random_route(edit rng: random.Rng, from: Int) -> Route {
   }
 }
 
+fn expect_same_totals(switch: Switch, plain: PlainSwitch) {
+  expect switch.used() == plain.used()
+  for state in plain.routes { expect switch.counts(state.route.from) == state.counts }
+}
+
 test "the switch agrees with a plain one, cell for cell" (seed: u64) {
   var rng = random.new(seed)
   limits = random_limits(edit rng)
@@ -146,6 +171,6 @@ test "the switch agrees with a plain one, cell for cell" (seed: u64) {
       expect switch.transmit(port) == plain.transmit(port)
     }
 
-    expect switch.used() == plain.used()
+    expect_same_totals(switch, plain)
   }
 }
