@@ -213,3 +213,23 @@ test "each packet is counted once, by its fate" {
   expect switch.counts(at(0, 1)) == expected
   expect switch.counts(at(0, 2)) == Counts {} and switch.counts(at(0, 3)) is none
 }
+
+test "a merging packet may be silent for exactly max_silence, however long that is" {
+  max_silence = each(0, 1, 5001, 1 << 32, Int.max_value() - 8)
+  var switch = Switch.new(Limits { ..limits(9, 9), max_silence }, merging), sender = Sender.new(1)
+  _ = switch.offer(sender.cut(packet('a', 2))[..1], now: 7)
+  switch.advance(7 + max_silence)
+  expect switch.used() == 1 and switch.counts(at(0, 1)) == Counts {}
+  switch.advance(8 + max_silence)
+  expect switch.used() == 0 and switch.counts(at(0, 1)) == Counts { timed_out: 1 }
+}
+
+test "a packet is unharmed wherever it falls in the outgoing circuit's numbering" {
+  var switch = Switch.new(limits(9, 9), side_by_side), sender = Sender.new(1)
+  start = u64.max_value() >> each(0..64)
+  switch.links[1].next_sequence[11] = start
+  _ = switch.offer(sender.cut(packet('a', 3)))
+  cells = switch.drain()
+  expect cells.map(cell => cell.sequence) == [start, start +% 1, start +% 2]
+  expect deliveries(cells, 11) == [packet('a', 3)]
+}

@@ -174,3 +174,61 @@ test "the switch agrees with a plain one, cell for cell" (seed: u64) {
     expect_same_totals(switch, plain)
   }
 }
+
+// The test above is small and busy. This one has a fast clock, long silences, large numbers, and a
+// link that also repeats cells and loses long runs of them.
+test "the switch agrees with a plain one at any scale, over an unruly link" (seed: u64) {
+  var rng = random.new(seed)
+  step = 1 << rng.below(48)
+  limits = Limits { ..random_limits(edit rng), max_silence: rng.below(20 * step) }
+  routes = List.filled_by(1 + rng.below(6), from => {
+    route = random_route(edit rng, from)
+    contract =
+      route.contract.map(it => Contract { ..it, ticks: it.ticks * u32(min(step, 1 << 28)) })
+    Route { from: spread(route.from), to: spread(route.to), contract }
+  })
+
+  var switch = Switch.new(limits, routes)
+  var plain = PlainSwitch { limits, routes: routes.map(route => PlainRoute { route }) }
+  var senders = routes.map(route => Sender.new(route.from.circuit))
+  var unsent = List.filled(routes.size, List<Cell>()), now = rng.below(1000 * step)
+
+  // Each circuit's numbers are about to pass a power of two, or to start again from 0.
+  var offsets = routes.map(_ => u64.wrap((i128(1) << (8 * up_to(edit rng, 8))) - rng.below(50)))
+  for _ in 0..600 {
+    from = rng.below(routes.size)
+    now += rng.below(2) * step
+
+    // Waits until a packet has one tick left, or none, or has just run out.
+    if rng.chance(0.05) {
+      now = max(now, plain.routes[from].heard_at + limits.max_silence + rng.between(-1, 1))
+    }
+
+    if rng.chance(0.1) {
+      switch.advance(now)
+      plain.advance(now)
+      expect_same_totals(switch, plain)
+    }
+
+    if rng.chance(0.02) { offsets[from] +%= u64(1) << rng.below(64) }
+    if unsent[from].is_empty() { unsent[from] = senders[from].cut(rng.bytes(rng.below(300))) }
+    at = if rng.chance(0.03) { rng.below(unsent[from].size) } else { 0 }
+    var cell = if rng.chance(0.03) { copy unsent[from][at] } else { unsent[from].remove(at) }
+    cell.sequence +%= offsets[from]
+    cell.is_excess = rng.chance(0.05)
+
+    port = routes[from].from.port
+    expect switch.receive(now, port, cell) == plain.receive(now, port, cell)
+    if rng.chance(0.8) {
+      out = routes[rng.below(routes.size)].to.port
+      expect switch.transmit(out) == plain.transmit(out)
+    }
+
+    expect_same_totals(switch, plain)
+  }
+}
+
+// Gives endpoints numbers that only differ above their lowest byte.
+fn spread(near: Endpoint) -> Endpoint {
+  Endpoint { port: near.port * 256, circuit: near.circuit * 256 }
+}
