@@ -13,11 +13,13 @@ pub fn carry(
   packet: [u8],
   lost: [Int],
 ) -> List<List<u8>> {
-  proved require are_connected(sender, receiver) and packet.size <= receiver.max_packet_size
+  proved require are_connected(sender, receiver)
   proved require sender.next_sequence + cell_count(packet.size) < 1 << 64
 
-  claim are_connected(sender, receiver)
-  claim if any index in 0..cell_count(packet.size) { lost.has(index) } {
+  claim are_connected(sender, receiver) and receiver.max_packet_size == old receiver.max_packet_size
+  claim sender.next_sequence == old sender.next_sequence + cell_count(packet.size)
+  claim if packet.size > receiver.max_packet_size
+      or any index in 0..cell_count(packet.size) { lost.has(index) } {
     result.size == 0
   } else {
     result.size == 1 and result[0] == packet
@@ -28,7 +30,9 @@ pub fn carry(
   var delivered = List<List<u8>>()
   spec var is_whole = true
   for index, cell in cells {
-    invariant is_whole == every earlier in 0..index { not lost.has(earlier) }
+    invariant is_whole
+      == (min(index * payload_size, packet.size) <= receiver.max_packet_size
+        and every earlier in 0..index { not lost.has(earlier) })
     invariant if receiver.expected is some(next) { next <= start + index }
     invariant if not is_whole { receiver.expected != u64(start + index) }
     invariant if is_whole and 0 < index < cells.size {
@@ -41,11 +45,9 @@ pub fn carry(
       delivered.size == 0
     }
 
-    if lost.has(index) {
-      spec is_whole = false
-    } else if receiver.push(cell) is :packet(bytes) {
-      delivered.push(bytes)
-    }
+    spec size_so_far = min((index + 1) * payload_size, packet.size)
+    spec is_whole = is_whole and not lost.has(index) and size_so_far <= receiver.max_packet_size
+    if not lost.has(index) and receiver.push(cell) is :packet(bytes) { delivered.push(bytes) }
   }
 
   delivered

@@ -24,6 +24,7 @@ pub type Receiver {
   pub readonly expected: u64? = none,
   pub readonly bytes: List<u8> = [],
 }
+  claim @bytes.size <= @max_packet_size
 
 // `max_packet_size` is in bytes. It keeps a packet that never ends from filling the memory.
 pub fn Receiver.new(circuit: Circuit, max_packet_size: Size) -> Receiver {

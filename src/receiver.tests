@@ -38,6 +38,19 @@ test "whichever cells are lost, exactly the packets that lost none are delivered
   }
 }
 
+// The short last cell of the first packet would fit after any of its others.
+test "whichever cells a packet that's too long loses, none of it is delivered" {
+  limit = each(4, 47, 48, 60, 96, 100, 147)
+  var sender = Sender.new(1)
+  long = sender.cut(packet_of(148, 0))
+  next = sender.cut(packet_of(limit, 1))
+
+  for losses in 0..1 << long.size {
+    kept = long.filter(cell => ((losses >> Int(cell.sequence)) & 1) == 0)
+    expect deliveries(kept + next, limit) == [packet_of(limit, 1)]
+  }
+}
+
 test "a long outage can't join two packets" {
   var sender = Sender.new(1)
   var cells = sender.cut(packet_of(60, 0))
