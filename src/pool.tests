@@ -5,7 +5,8 @@ type Step = push(Side) | fill(Side) | pop(Side) | move_all(Side) | clear(Side)
 type Capacity = u32 where it <= 6
 
 test "queues in a pool behave like separate lists" (capacity: Capacity, steps: List<Step>) {
-  var pool = Pool.new(capacity), queues = [Queue.new(); 2], sender = Sender.new(1)
+  var pool = Pool.new(capacity, 2), sender = Sender.new(1)
+  var queues = [Queue.new(0), Queue.new(1)]
   var lists: List<List<Cell>> = [[], []]
   for step in steps {
     room = Int(capacity) - lists.sum(list => list.size)

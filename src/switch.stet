@@ -49,7 +49,7 @@ type Input {
   // Whether other routes lead to the same circuit. If so, a packet waits in `held` until it's
   // whole, and then joins the outgoing queue in one piece.
   is_merging: Bool,
-  held: Queue = Queue.new(),
+  held: Queue,
   counts: Counts = Counts {},
 }
 
@@ -58,7 +58,7 @@ type Link {
   // Where each incoming circuit is in the switch's inputs.
   input_of: List<u32?> = [],
   next_sequence: List<u64> = [],
-  outgoing: Queue = Queue.new(),
+  outgoing: Queue,
 }
 
 pub type Switch {
@@ -75,6 +75,13 @@ pub type Switch {
 }
   claim @pool.capacity == @limits.pool_size
   claim @limits.excess_threshold <= @limits.threshold <= @limits.pool_size
+  // The pool's queues are those of the inputs and then those of the links, and it holds nothing
+  // else.
+  claim @pool.queues.size == @inputs.size + @links.size
+  claim every index, input in @inputs { @pool.queues[index] == input.held }
+  claim every port, link in @links { @pool.queues[@inputs.size + port] == link.outgoing }
+  claim @pool.used
+    == @inputs.sum(input => input.held.cells.size) + @links.sum(link => link.outgoing.cells.size)
 
 // Makes a switch with these routes. It takes all of its memory now.
 pub fn Switch.new(limits: Limits, routes: [Route]) -> Switch fails ConfigError {
@@ -83,26 +90,34 @@ pub fn Switch.new(limits: Limits, routes: [Route]) -> Switch fails ConfigError {
   var routes_to = Map<Endpoint, Int>()
   for route in routes { routes_to.increment(route.to) }
 
-  inputs = routes.map(route => Input {
-    to: route.to,
-    policer: route.contract.map(Policer.new),
-    is_merging: routes_to.get(route.to) != 1,
+  inputs = List.filled_by(routes.size, index => Input {
+    to: routes[index].to,
+    policer: routes[index].contract.map(Policer.new),
+    is_merging: routes_to.get(routes[index].to) != 1,
+    held: Queue.new(index),
   })
 
+  links = links_for(routes)
   Switch {
     limits,
-    pool: Pool.new(limits.pool_size),
+    pool: Pool.new(limits.pool_size, inputs.size + links.size),
     inputs,
-    links: links_for(routes),
+    links,
     holding: Recency.new(routes.size),
   }
 }
 
 fn links_for(routes: [Route]) -> List<Link> {
-  var links = List<Link>()
+  claim every port, link in result { link.outgoing == Queue.new(routes.size + port) }
+
+  var port_count = 0
+  for route in routes {
+    port_count = max(port_count, Int(max(route.from.port, route.to.port)) + 1)
+  }
+
+  var links = List.filled_by(port_count, port => Link { outgoing: Queue.new(routes.size + port) })
   for index, route in routes {
     Route { from, to, .. } = route
-    links.grow_to(Int(max(from.port, to.port)) + 1, Link {})
     links[from.port].input_of.grow_to(Int(from.circuit) + 1, none)
     links[from.port].input_of[from.circuit] = u32(index)
     links[to.port].next_sequence.grow_to(Int(to.circuit) + 1, 0)
