@@ -82,6 +82,15 @@ pub type Switch {
   claim every port, link in @links { @pool.queues[@inputs.size + port] == link.outgoing }
   claim @pool.used
     == @inputs.sum(input => input.held.cells.size) + @links.sum(link => link.outgoing.cells.size)
+  // Only a merging packet that's under way holds cells back, and every such packet is being timed.
+  claim @holding.times.size == @inputs.size
+  claim every index, input in @inputs {
+    if input.is_merging and input.expected is not none {
+      @holding.times[index] is some(heard_at) and heard_at <= @now
+    } else {
+      @holding.times[index] is none and input.held.cells.size == 0
+    }
+  }
 
 // Makes a switch with these routes. It takes all of its memory now.
 pub fn Switch.new(limits: Limits, routes: [Route]) -> Switch fails ConfigError {
@@ -167,9 +176,18 @@ pub fn Switch.receive(edit self, now: Tick, port: Port, cell: Cell) -> Verdict {
 pub fn Switch.advance(edit self, now: Tick) {
   require now >= @now
   claim @has_only_timed_out_since(old self)
+  claim @now == now and @used() == (old self).used_at(now)
+  claim every index in 0..@inputs.size {
+    @input_state(index) == (old self).input_state_at(index, now)
+  }
 
   @now = now
   while @holding.oldest_before(now - @limits.max_silence) is some(index) {
+    invariant @now == now and @has_only_timed_out_since(old self)
+    invariant every at in 0..@inputs.size {
+      @input_state_at(at, now) == (old self).input_state_at(at, now)
+    }
+
     @drop_packet(index, :timed_out)
   }
 }
@@ -296,4 +314,64 @@ pub spec fn Switch.has_only_timed_out_since(self, before: Switch) -> Bool {
       identical(input, was)
         or (input.expected is none and input.counts.timed_out > was.counts.timed_out)
     }
+}
+
+// All that the switch remembers about one route.
+pub spec data RouteState {
+  // The sequence number that continues the packet that's under way, if there is one.
+  awaited: u64? = none,
+
+  // The cells of a merging packet that's under way, and when the latest of them arrived.
+  held: List<Cell> = [],
+  heard_at: Tick? = none,
+  policer: Policer? = none,
+  has_overrun: Bool = false,
+  counts: Tally = Tally {},
+}
+
+// Counts with no upper limit.
+pub spec data Tally {
+  passed: Int = 0,
+  refused: Int = 0,
+  overflowed: Int = 0,
+  damaged: Int = 0,
+  timed_out: Int = 0,
+  marked_cells: Int = 0,
+}
+
+pub spec fn tally(counts: Counts) -> Tally {
+  Counts { passed, refused, overflowed, damaged, timed_out, marked_cells } = counts
+  Tally { passed, refused, overflowed, damaged, timed_out, marked_cells }
+}
+
+// What becomes of a route if none of its cells arrives before `now`.
+pub spec fn RouteState.at(self, now: Tick, limits: Limits) -> RouteState {
+  if @heard_at is some(heard_at) and now - heard_at > limits.max_silence {
+    counts = Tally { ..@counts, timed_out: @counts.timed_out + 1 }
+    RouteState { ..self, awaited: none, held: [], heard_at: none, counts }
+  } else {
+    self
+  }
+}
+
+// How many cells the switch will hold at a time, if none comes or goes before then.
+pub spec fn Switch.used_at(self, now: Tick) -> Int {
+  range_list(0, @inputs.size).sum(index => @input_state_at(index, now).held.size)
+    + @links.sum(link => link.outgoing.cells.size)
+}
+
+spec fn Switch.input_state(self, index: Int) -> RouteState {
+  input = @inputs.get(index) else return RouteState {}
+  RouteState {
+    awaited: input.expected,
+    held: input.held.cells,
+    heard_at: @holding.times[index],
+    policer: input.policer,
+    has_overrun: input.has_overrun,
+    counts: tally(input.counts),
+  }
+}
+
+spec fn Switch.input_state_at(self, index: Int, now: Tick) -> RouteState {
+  @input_state(index).at(now, @limits)
 }
