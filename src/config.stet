@@ -51,12 +51,34 @@ ConfigError is Shown {
 }
 
 pub fn validate(limits: Limits, routes: [Route]) fails ConfigError {
+  claim succeeds == are_valid(limits, routes)
+
   if limits.threshold > limits.pool_size { fail :threshold_above_pool_size }
   if limits.excess_threshold > limits.threshold { fail :excess_threshold_above_threshold }
 
   var sources = Set<Endpoint>()
-  for route in routes {
+  for at, route in routes {
+    invariant every from: Endpoint {
+      sources.has(from) == any earlier in 0..at { routes[earlier].from == from }
+    }
+
     if sources.has(route.from) { fail :routed_twice(route.from) }
     sources.add(route.from)
   }
+}
+
+pub spec fn are_valid(limits: Limits, routes: [Route]) -> Bool {
+  limits.excess_threshold <= limits.threshold <= limits.pool_size and are_distinct(routes)
+}
+
+// Whether no two routes start at the same endpoint.
+pub spec fn are_distinct(routes: [Route]) -> Bool {
+  every later in 0..routes.size {
+    every at in 0..later { routes[at].from != routes[later].from }
+  }
+}
+
+// Whether more than one route leads to a circuit.
+pub spec fn merges(routes: [Route], to: Endpoint) -> Bool {
+  routes.count(route => route.to == to) > 1
 }

@@ -1,7 +1,7 @@
 // Forwards cells from circuit to circuit, and drops whole packets when it's crowded.
 
 import ./cell { Cell }
-import ./config { ConfigError, Endpoint, Limits, Port, Route }
+import ./config { ConfigError, Endpoint, Limits, Port, Route, are_distinct, are_valid, merges }
 import ./policer { Policer, Tick }
 import ./pool { Pool, Queue }
 import ./recency { Recency }
@@ -63,6 +63,7 @@ type Link {
 
 pub type Switch {
   pub readonly limits: Limits,
+  pub readonly routes: ProofOnly<List<Route>>,
 
   // The latest time that the switch was given.
   pub readonly now: Tick = 0,
@@ -74,7 +75,15 @@ pub type Switch {
   holding: Recency,
 }
   claim @pool.capacity == @limits.pool_size
-  claim @limits.excess_threshold <= @limits.threshold <= @limits.pool_size
+  claim are_valid(@limits, @routes)
+  // The inputs and the links' tables say what the routes do.
+  claim @inputs.size == @routes.size
+  claim every index, input in @inputs {
+    input.to == @routes[index].to
+      and input.policer?.contract == @routes[index].contract
+      and input.is_merging == merges(@routes, input.to)
+  }
+  claim has_tables_for(@links, @routes)
   // The pool's queues are those of the inputs and then those of the links, and it holds nothing
   // else.
   claim @pool.queues.size == @inputs.size + @links.size
@@ -94,10 +103,21 @@ pub type Switch {
 
 // Makes a switch with these routes. It takes all of its memory now.
 pub fn Switch.new(limits: Limits, routes: [Route]) -> Switch fails ConfigError {
+  claim succeeds == are_valid(limits, routes)
+  claim if succeeds {
+    result.limits == limits and result.routes == routes and result.used() == 0
+  }
+
   config.validate(limits, routes)
 
   var routes_to = Map<Endpoint, Int>()
-  for route in routes { routes_to.increment(route.to) }
+  for at, route in routes {
+    invariant every to: Endpoint {
+      (routes_to.get(to) else 0) == routes[..at].count(other => other.to == to)
+    }
+
+    routes_to.increment(route.to)
+  }
 
   inputs = List.filled_by(routes.size, index => Input {
     to: routes[index].to,
@@ -109,6 +129,7 @@ pub fn Switch.new(limits: Limits, routes: [Route]) -> Switch fails ConfigError {
   links = links_for(routes)
   Switch {
     limits,
+    routes: proof_only(routes),
     pool: Pool.new(limits.pool_size, inputs.size + links.size),
     inputs,
     links,
@@ -117,6 +138,8 @@ pub fn Switch.new(limits: Limits, routes: [Route]) -> Switch fails ConfigError {
 }
 
 fn links_for(routes: [Route]) -> List<Link> {
+  proved require are_distinct(routes)
+  claim has_tables_for(result, routes)
   claim every port, link in result { link.outgoing == Queue.new(routes.size + port) }
 
   var port_count = 0
@@ -126,6 +149,8 @@ fn links_for(routes: [Route]) -> List<Link> {
 
   var links = List.filled_by(port_count, port => Link { outgoing: Queue.new(routes.size + port) })
   for index, route in routes {
+    invariant has_tables_for(links, routes[..index])
+
     Route { from, to, .. } = route
     links[from.port].input_of.grow_to(Int(from.circuit) + 1, none)
     links[from.port].input_of[from.circuit] = u32(index)
@@ -374,4 +399,24 @@ spec fn Switch.input_state(self, index: Int) -> RouteState {
 
 spec fn Switch.input_state_at(self, index: Int, now: Tick) -> RouteState {
   @input_state(index).at(now, @limits)
+}
+
+// Whether the links find each route by where it starts, find no other, and can number its cells.
+spec fn has_tables_for(links: [Link], routes: [Route]) -> Bool {
+  (every index, route in routes {
+    links.get(route.from.port) is some(entry)
+      and entry.input_of.get(route.from.circuit) is some(some(found))
+      and found == index
+      and links.get(route.to.port) is some(exit)
+      and route.to.circuit < exit.next_sequence.size
+  })
+    and every port, link in links {
+      every circuit, found in link.input_of {
+        if found is some(index) {
+          index < routes.size
+            and routes[index].from.port == port
+            and routes[index].from.circuit == circuit
+        }
+      }
+    }
 }
