@@ -36,6 +36,10 @@ pub type Switch = switch.Switch
 pub type Verdict = switch.Verdict
 pub type Counts = switch.Counts
 
+// These are only for claims about a switch.
+pub type RouteState = switch.RouteState
+pub type Tally = switch.Tally
+
 // Returns a cell's bytes, with a checksum, for a real link.
 pub fn encode(value: Cell) -> [u8; encoded_size] { wire.encode(value) }
 

@@ -42,10 +42,7 @@ pub fn Policer.admit(edit self, now: Tick) -> Bool {
   spec earlier = old @admitted
 
   // A cell is refused only if it and the cells since some earlier one would break the contract.
-  claim result == every first in 0..earlier.size {
-    permits(@contract, earlier.size - first + 1, now - earlier[first])
-  }
-
+  claim result == fits(@contract, earlier, now)
   claim @admitted == if result { earlier + [now] } else { earlier }
   claim @contract == old @contract
   claim never panics
@@ -63,6 +60,13 @@ pub fn Policer.admit(edit self, now: Tick) -> Bool {
 // Whether a contract allows `count` cells in a stretch of `elapsed` ticks.
 pub spec fn permits(contract: Contract, count: Int, elapsed: Int) -> Bool {
   (count - contract.burst) * contract.ticks <= elapsed * contract.cells
+}
+
+// Whether a cell at `now` is within a contract, after cells at the `earlier` times.
+pub spec fn fits(contract: Contract, earlier: [Tick], now: Tick) -> Bool {
+  every first in 0..earlier.size {
+    permits(contract, earlier.size - first + 1, now - earlier[first])
+  }
 }
 
 // When the next cell is due, going by the one at `at` and those after it.

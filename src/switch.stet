@@ -4,7 +4,7 @@ part switch_terms
 
 import ./cell { Cell }
 import ./config { ConfigError, Endpoint, Limits, Port, Route, are_distinct, are_valid, merges }
-import ./policer { Policer, Tick }
+import ./policer { Contract, Policer, Tick, fits }
 import ./pool { Pool, Queue }
 import ./recency { Recency }
 
@@ -78,6 +78,7 @@ pub type Switch {
 }
   claim @pool.capacity == @limits.pool_size
   claim are_valid(@limits, @routes)
+  claim every method { @limits == old @limits and @routes == old @routes }
   // The inputs and the links' tables say what the routes do.
   claim @inputs.size == @routes.size
   claim every index, input in @inputs {
@@ -166,32 +167,45 @@ fn links_for(routes: [Route]) -> List<Link> {
 pub fn Switch.used(self) -> Size { @pool.used }
 
 // Returns the counts for the route that starts at an endpoint, if there is one.
-pub fn Switch.counts(self, from: Endpoint) -> Counts? { @inputs[try @input_index(from)].counts }
+pub fn Switch.counts(self, from: Endpoint) -> Counts? {
+  claim if result is some(counts) { tally(counts) == @state(from).counts }
+  claim (result is none) == (@state(from).to is none)
+
+  @inputs[try @input_index(from)].counts
+}
 
 // Takes in a cell that has arrived at a port. Time can't go backward from one call to the next.
 pub fn Switch.receive(edit self, now: Tick, port: Port, cell: Cell) -> Verdict {
   spec from = Endpoint { port, circuit: cell.circuit }
-  spec continues = not cell.is_first and (old self).awaited(from) == cell.sequence
+  spec was = (old self).state_at(from, now)
+
+  // The verdict, and all that follows from it, are exactly as switch_terms.stet defines them.
+  claim result == was.verdict(cell, now, (old self).used_at(now), @limits)
+  claim @state(from) == was.after(cell, now, result)
+  claim every out: Port {
+    @queued(out) == (old self).queued(out) + was.released(cell, now, result, out)
+  }
+
+  // To every other circuit, it's only the passing of time.
+  claim every other: Endpoint {
+    other == from or @state(other) == (old self).state_at(other, now)
+  }
+
+  claim every to: Endpoint { @next_sequence(to) == (old self).next_sequence(to) }
+  claim @now == now
 
   // A new packet never takes the switch above its threshold, and is only refused if it's crowded.
   claim if cell.is_first and result is :accepted { @used() <= @limits.threshold }
-  claim if cell.is_first and @has_route(from) and result is not :accepted {
+  claim if cell.is_first and was.to is not none and result is not :accepted {
     result is :refused and @used() >= @limits.excess_threshold
   }
 
-  // A packet that's under way goes on while there's any room, unless it has just timed out.
-  claim if continues and (old self).used() < @limits.pool_size {
-    result is :accepted or @timeouts(from) > (old self).timeouts(from)
-  }
+  // A packet that's under way goes on while there's any room.
+  claim if was.awaits(cell) and (old self).used() < @limits.pool_size { result is :accepted }
 
   // Once a packet has lost a cell, here or earlier, its other cells get no room.
-  claim if not cell.is_first and not continues { result is not :accepted }
+  claim if not cell.is_first and not was.awaits(cell) { result is not :accepted }
   claim if result is not :accepted { @used() <= (old self).used() }
-  claim if result is :accepted and not cell.is_last {
-    @awaited(from) == cell.sequence +% 1
-  } else {
-    @awaited(from) is none
-  }
 
   @advance(now)
   index = @input_index(Endpoint { port, circuit: cell.circuit }) else return :no_route
@@ -202,15 +216,14 @@ pub fn Switch.receive(edit self, now: Tick, port: Port, cell: Cell) -> Verdict {
 // does this itself, so it's only needed to bring an idle switch up to date.
 pub fn Switch.advance(edit self, now: Tick) {
   require now >= @now
-  claim @has_only_timed_out_since(old self)
-  claim @now == now and @used() == (old self).used_at(now)
-  claim every index in 0..@inputs.size {
-    @input_state(index) == (old self).input_state_at(index, now)
-  }
+  claim every from: Endpoint { @state(from) == (old self).state_at(from, now) }
+  claim identical(@links, old @links)
+  claim @now == now and @used() == (old self).used_at(now) and @used() <= (old self).used()
 
   @now = now
   while @holding.oldest_before(now - @limits.max_silence) is some(index) {
-    invariant @now == now and @has_only_timed_out_since(old self)
+    invariant @now == now and identical(@links, old @links) and @used() <= (old self).used()
+    invariant @limits == old @limits and @routes == old @routes
     invariant every at in 0..@inputs.size {
       @input_state_at(at, now) == (old self).input_state_at(at, now)
     }
@@ -220,6 +233,9 @@ pub fn Switch.advance(edit self, now: Tick) {
 }
 
 fn Switch.start_packet(edit self, index: Size, cell: Cell) -> Verdict {
+  proved require index < @inputs.size and cell.is_first
+  claim @has_handled(old self, index, cell, result)
+
   if @inputs[index].expected is not none { @drop_packet(index, :damaged) }
 
   // A sender's burst lets its first cell pass however fast the rest follow, so a new packet is also
@@ -237,6 +253,9 @@ fn Switch.start_packet(edit self, index: Size, cell: Cell) -> Verdict {
 }
 
 fn Switch.continue_packet(edit self, index: Size, cell: Cell) -> Verdict {
+  proved require index < @inputs.size and not cell.is_first
+  claim @has_handled(old self, index, cell, result)
+
   is_excess = cell.is_excess or @inputs[index].overruns(@now)
   expected = @inputs[index].expected else return :discarded
   if cell.sequence != expected {

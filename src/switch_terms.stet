@@ -2,41 +2,23 @@
 
 part of switch
 
-pub spec fn Switch.has_route(self, from: Endpoint) -> Bool { @input_index(from) is not none }
-
-// The sequence number that continues the packet that's under way on a route, if there is one.
-pub spec fn Switch.awaited(self, from: Endpoint) -> u64? {
-  input = try @inputs.get(try @input_index(from))
-  input.expected
-}
-
-pub spec fn Switch.timeouts(self, from: Endpoint) -> Int {
-  index = @input_index(from) else return 0
-  @inputs.get(index)?.counts.timed_out else 0
-}
-
-pub spec fn Switch.has_only_timed_out_since(self, before: Switch) -> Bool {
-  @limits == before.limits
-    and identical(@links, before.links)
-    and @pool.used <= before.pool.used
-    and @inputs.size == before.inputs.size
-    and every index, input in @inputs {
-      was = before.inputs[index]
-      identical(input, was)
-        or (input.expected is none and input.counts.timed_out > was.counts.timed_out)
-    }
-}
-
-// All that the switch remembers about one route.
+// All that a switch knows about one route.
 pub spec data RouteState {
+  to: Endpoint? = none,
+  is_merging: Bool = false,
+  contract: Contract? = none,
+
+  // The times of the cells that were within the contract, and whether any cell has been beyond it
+  // since the latest packet began.
+  admitted: List<Tick> = [],
+  has_overrun: Bool = false,
+
   // The sequence number that continues the packet that's under way, if there is one.
   awaited: u64? = none,
 
   // The cells of a merging packet that's under way, and when the latest of them arrived.
   held: List<Cell> = [],
   heard_at: Tick? = none,
-  policer: Policer? = none,
-  has_overrun: Bool = false,
   counts: Tally = Tally {},
 }
 
@@ -55,7 +37,35 @@ pub spec fn tally(counts: Counts) -> Tally {
   Tally { passed, refused, overflowed, damaged, timed_out, marked_cells }
 }
 
-// What becomes of a route if none of its cells arrives before `now`.
+// The state of the route that starts at an endpoint. It's blank if there's no such route.
+pub spec fn Switch.state(self, from: Endpoint) -> RouteState {
+  if @input_index(from) is some(index) { @input_state(index) } else { RouteState {} }
+}
+
+// What that state will be at a time, if none of the route's cells arrives before then.
+pub spec fn Switch.state_at(self, from: Endpoint, now: Tick) -> RouteState {
+  @state(from).at(now, @limits)
+}
+
+// How many cells the switch will hold at a time, if none comes or goes before then.
+pub spec fn Switch.used_at(self, now: Tick) -> Int {
+  range_list(0, @inputs.size).sum(index => @input_state_at(index, now).held.size)
+    + @links.sum(link => link.outgoing.cells.size)
+}
+
+// The cells that are waiting to leave by a port, in order.
+pub spec fn Switch.queued(self, port: Port) -> [Cell] {
+  if @links.get(port) is some(link) { link.outgoing.cells } else { [] }
+}
+
+// The number that the next cell to leave on a circuit will have.
+pub spec fn Switch.next_sequence(self, to: Endpoint) -> u64 {
+  link = @links.get(to.port) else return 0
+  link.next_sequence.get(to.circuit) else 0
+}
+
+// A merging packet is dropped once it has been silent for longer than `max_silence`. Nothing else
+// changes with time.
 pub spec fn RouteState.at(self, now: Tick, limits: Limits) -> RouteState {
   if @heard_at is some(heard_at) and now - heard_at > limits.max_silence {
     counts = Tally { ..@counts, timed_out: @counts.timed_out + 1 }
@@ -65,26 +75,126 @@ pub spec fn RouteState.at(self, now: Tick, limits: Limits) -> RouteState {
   }
 }
 
-// How many cells the switch will hold at a time, if none comes or goes before then.
-pub spec fn Switch.used_at(self, now: Tick) -> Int {
-  range_list(0, @inputs.size).sum(index => @input_state_at(index, now).held.size)
-    + @links.sum(link => link.outgoing.cells.size)
+// A cell is marked only if it isn't marked yet, and it goes beyond the route's contract.
+pub spec fn RouteState.marks(self, cell: Cell, now: Tick) -> Bool {
+  not cell.is_excess and @contract is some(contract) and not fits(contract, @admitted, now)
+}
+
+// Whether a cell is the next one of the packet that's under way.
+pub spec fn RouteState.awaits(self, cell: Cell) -> Bool {
+  not cell.is_first and @awaited == cell.sequence
+}
+
+// What to do with a cell, when the switch holds `used` cells.
+pub spec fn RouteState.verdict(self, cell: Cell, now: Tick, used: Int, limits: Limits) -> Verdict {
+  if @to is none { return :no_route }
+
+  // A new packet first frees whatever is held of the one before it.
+  if cell.is_first {
+    is_suspect = cell.is_excess or @marks(cell, now) or @has_overrun
+    threshold = if is_suspect { limits.excess_threshold } else { limits.threshold }
+    return if used - @held.size < threshold { :accepted } else { :refused }
+  }
+
+  if not @awaits(cell) {
+    :discarded
+  } else if used < limits.pool_size {
+    :accepted
+  } else {
+    :overflowed
+  }
+}
+
+// The cells of its packet that the switch has yet to queue, once it has accepted this one. Only
+// the cell's circuit and its mark can change.
+pub spec fn RouteState.unqueued(self, cell: Cell, now: Tick) -> [Cell] {
+  to = @to else return []
+  forwarded = Cell { ..cell, circuit: to.circuit, is_excess: cell.is_excess or @marks(cell, now) }
+  if cell.is_first { [forwarded] } else { @held + [forwarded] }
+}
+
+// The cells that join a port's queue because of this one. A merging packet joins it in one piece.
+pub spec fn RouteState.released(
+  self,
+  cell: Cell,
+  now: Tick,
+  verdict: Verdict,
+  port: Port,
+) -> [Cell] {
+  is_ready = verdict is :accepted and (cell.is_last or not @is_merging)
+  if is_ready and @to?.port == port { @unqueued(cell, now) } else { [] }
+}
+
+// What a route's state becomes when a cell gets this verdict.
+pub spec fn RouteState.after(self, cell: Cell, now: Tick, verdict: Verdict) -> RouteState {
+  is_marked = @marks(cell, now)
+  is_admitted = @contract is not none and not cell.is_excess and not is_marked
+  goes_on = verdict is :accepted and not cell.is_last
+  RouteState {
+    ..self,
+    admitted: if is_admitted { @admitted + [now] } else { @admitted },
+    has_overrun: is_marked or (@has_overrun and not cell.is_first),
+    awaited: if goes_on { cell.sequence +% 1 } else { none },
+    held: if goes_on and @is_merging { @unqueued(cell, now) } else { [] },
+    heard_at: if goes_on and @is_merging { now } else { none },
+    counts: Tally {
+      passed: @counts.passed + Int(verdict is :accepted and cell.is_last),
+      refused: @counts.refused + Int(verdict is :refused),
+      overflowed: @counts.overflowed + Int(verdict is :overflowed),
+      damaged: @counts.damaged + Int(@awaited is not none and not @awaits(cell)),
+      timed_out: @counts.timed_out,
+      marked_cells: @counts.marked_cells + Int(is_marked),
+    },
+  }
 }
 
 spec fn Switch.input_state(self, index: Int) -> RouteState {
   input = @inputs.get(index) else return RouteState {}
   RouteState {
+    to: input.to,
+    is_merging: input.is_merging,
+    contract: input.policer?.contract,
+    admitted: if input.policer is some(policer) { policer.admitted } else { [] },
+    has_overrun: input.has_overrun,
     awaited: input.expected,
     held: input.held.cells,
     heard_at: @holding.times[index],
-    policer: input.policer,
-    has_overrun: input.has_overrun,
     counts: tally(input.counts),
   }
 }
 
 spec fn Switch.input_state_at(self, index: Int, now: Tick) -> RouteState {
   @input_state(index).at(now, @limits)
+}
+
+// Whether the switch has dealt with a cell at this input as the rules say, and done nothing else.
+spec fn Switch.has_handled(self, before: Switch, index: Int, cell: Cell, verdict: Verdict) -> Bool {
+  was = before.input_state(index)
+  verdict == was.verdict(cell, @now, before.used(), @limits)
+    and @input_state(index) == was.after(cell, @now, verdict)
+    and @used()
+      == before.used()
+        + Int(verdict is :accepted)
+        - if verdict is :accepted and not cell.is_first { 0 } else { was.held.size }
+    and (every port: Port {
+      @queued(port) == before.queued(port) + was.released(cell, @now, verdict, port)
+    })
+    and @is_same_except(before, index)
+}
+
+// Whether nothing has changed but one input and what's in the queues.
+spec fn Switch.is_same_except(self, before: Switch, index: Int) -> Bool {
+  @now == before.now
+    and @limits == before.limits
+    and @routes == before.routes
+    and @links.size == before.links.size
+    and (every port, link in @links {
+      link.input_of == before.links[port].input_of
+        and link.next_sequence == before.links[port].next_sequence
+    })
+    and every other in 0..@inputs.size {
+      other == index or @input_state(other) == before.input_state(other)
+    }
 }
 
 // Whether the links find each route by where it starts, find no other, and can number its cells.
