@@ -108,7 +108,23 @@ pub type Switch {
 pub fn Switch.new(limits: Limits, routes: [Route]) -> Switch fails ConfigError {
   claim succeeds == are_valid(limits, routes)
   claim if succeeds {
-    result.limits == limits and result.routes == routes and result.used() == 0
+    result.limits == limits and result.routes == routes and result.used() == 0 and result.now == 0
+  }
+
+  // It starts with just these routes, and nothing has happened on them.
+  claim if succeeds {
+    (every route in routes {
+      result.state(route.from) == RouteState {
+        to: route.to,
+        is_merging: merges(routes, route.to),
+        contract: route.contract,
+      }
+    })
+      and (every from: Endpoint {
+        result.state(from) == RouteState {} or any route in routes { route.from == from }
+      })
+      and (every port: Port { result.queued(port).size == 0 })
+      and every to: Endpoint { result.next_sequence(to) == 0 }
   }
 
   config.validate(limits, routes)
@@ -144,6 +160,9 @@ fn links_for(routes: [Route]) -> List<Link> {
   proved require are_distinct(routes)
   claim has_tables_for(result, routes)
   claim every port, link in result { link.outgoing == Queue.new(routes.size + port) }
+  claim every link in result {
+    every sequence in link.next_sequence { sequence == 0 }
+  }
 
   var port_count = 0
   for route in routes {
@@ -320,6 +339,27 @@ fn Input.overruns(edit self, now: Tick) -> Bool {
 
 // Returns the next cell to leave by a port. Call it each time that the port's link can take one.
 pub fn Switch.transmit(edit self, port: Port) -> Cell? {
+  spec waiting = (old self).queued(port)
+
+  // The cell at the front leaves, unchanged but for its number, which is its circuit's next one.
+  claim if waiting.first() is some(front) {
+    to = Endpoint { port, circuit: front.circuit }
+    result == Cell { ..front, sequence: (old self).next_sequence(to) }
+      and @queued(port) == waiting[1..]
+      and @used() == (old self).used() - 1
+  } else {
+    result is none and @queued(port) == waiting and @used() == (old self).used()
+  }
+
+  claim every to: Endpoint {
+    @next_sequence(to)
+      == (old self).next_sequence(to) +% u64(Int(to.port == port and result?.circuit == to.circuit))
+  }
+
+  claim every other: Port { other == port or @queued(other) == (old self).queued(other) }
+  claim every from: Endpoint { @state(from) == (old self).state(from) }
+  claim @now == old @now
+
   edit link = try @links.get(port)
   var cell = try @pool.pop(edit link.outgoing)
 
