@@ -2,6 +2,8 @@
 
 pub module
 
+must only panic explicitly
+
 import ./src/cell
 import ./src/config
 import ./src/policer

@@ -155,6 +155,8 @@ pub fn Pool.clear(edit self, edit queue: Queue) {
 }
 
 fn Queue.link(edit self, edit next: [Slot], chain: Queue) {
+  proved require (@size == 0 or @last < next.size) and @size + chain.size < 1 << 32
+
   if @size == 0 { @first = chain.first } else { next[@last] = chain.first }
   @last = chain.last
   @size += chain.size

@@ -87,6 +87,13 @@ pub type Switch {
       and input.is_merging == merges(@routes, input.to)
   }
   claim has_tables_for(@links, @routes)
+  // Each cell is on a circuit that its port can number.
+  claim every input in @inputs {
+    every cell in input.held.cells { cell.circuit == input.to.circuit }
+  }
+  claim every link in @links {
+    every cell in link.outgoing.cells { cell.circuit < link.next_sequence.size }
+  }
   // The pool's queues are those of the inputs and then those of the links, and it holds nothing
   // else.
   claim @pool.queues.size == @inputs.size + @links.size
@@ -165,10 +172,19 @@ fn links_for(routes: [Route]) -> List<Link> {
   }
 
   var port_count = 0
-  for route in routes {
+  for at, route in routes {
+    invariant every earlier in routes[..at] { max(earlier.from.port, earlier.to.port) < port_count }
+
     port_count = max(port_count, Int(max(route.from.port, route.to.port)) + 1)
   }
 
+  // There are only so many endpoints, so a route's position fits in a u32.
+  proof pigeonhole_in_range(
+    routes,
+    route => Int(route.from.port) * 65_536 + route.from.circuit,
+    0,
+    1 << 32,
+  )
   var links = List.filled_by(port_count, port => Link { outgoing: Queue.new(routes.size + port) })
   for index, route in routes {
     invariant has_tables_for(links, routes[..index])
@@ -195,6 +211,9 @@ pub fn Switch.counts(self, from: Endpoint) -> Counts? {
 
 // Takes in a cell that has arrived at a port. Time can't go backward from one call to the next.
 pub fn Switch.receive(edit self, now: Tick, port: Port, cell: Cell) -> Verdict {
+  require now >= @now
+  claim terminates
+
   spec from = Endpoint { port, circuit: cell.circuit }
   spec was = (old self).state_at(from, now)
 
@@ -247,6 +266,8 @@ pub fn Switch.advance(edit self, now: Tick) {
       @input_state_at(at, now) == (old self).input_state_at(at, now)
     }
 
+    decreases @holding.times.count(time => time is not none)
+
     @drop_packet(index, :timed_out)
   }
 }
@@ -292,7 +313,7 @@ fn Switch.continue_packet(edit self, index: Size, cell: Cell) -> Verdict {
 }
 
 fn Switch.store(edit self, index: Size, cell: Cell, is_excess: Bool) {
-  proved require @pool.used < @pool.capacity
+  proved require index < @inputs.size and @pool.used < @pool.capacity
 
   edit input = @inputs[index]
   edit outgoing = @links[input.to.port].outgoing
@@ -316,6 +337,8 @@ fn Switch.store(edit self, index: Size, cell: Cell, is_excess: Bool) {
 
 // Gives up on the packet that's under way at an input.
 fn Switch.drop_packet(edit self, index: Size, reason: DropReason) {
+  proved require index < @inputs.size
+
   edit input = @inputs[index]
   input.expected = none
   @pool.clear(edit input.held)
@@ -340,6 +363,8 @@ fn Input.overruns(edit self, now: Tick) -> Bool {
 // Returns the next cell to leave by a port. Call it each time that the port's link can take one.
 pub fn Switch.transmit(edit self, port: Port) -> Cell? {
   spec waiting = (old self).queued(port)
+
+  claim never panics
 
   // The cell at the front leaves, unchanged but for its number, which is its circuit's next one.
   claim if waiting.first() is some(front) {
