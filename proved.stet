@@ -1,8 +1,10 @@
 // Laws about several calls. This file is only here for its proofs, and users can't import it.
 
-import ./src/cell { payload_size }
-import ./src/receiver { Receiver }
-import ./src/sender { Sender, cell_count }
+part laws/stream
+
+import ./src/cell { Cell, Circuit, payload_size }
+import ./src/receiver { Arrival, Receiver }
+import ./src/sender { Sender, cell_count, is_piece }
 
 // Sends a packet over a link that loses the cells whose positions are in `lost`, and returns all
 // that the receiver delivers meanwhile. It leaves the two ends as it needs to find them, so its
