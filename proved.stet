@@ -1,10 +1,13 @@
 // Laws about several calls. This file is only here for its proofs, and users can't import it.
 
-part laws/stream
+part laws/relay, laws/stream
 
 import ./src/cell { Cell, Circuit, payload_size }
+import ./src/config { ConfigError, Endpoint, Limits, Port, Route, are_valid }
+import ./src/policer { Tick }
 import ./src/receiver { Arrival, Receiver }
 import ./src/sender { Sender, cell_count, is_piece }
+import ./src/switch { RouteState, Switch, Verdict, shared_routes_merge }
 
 // Sends a packet over a link that loses the cells whose positions are in `lost`, and returns all
 // that the receiver delivers meanwhile. It leaves the two ends as it needs to find them, so its

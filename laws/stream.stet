@@ -34,6 +34,18 @@ pub spec fn first_pieces(packet: Packet, count: Int) -> [Piece] {
   range_list(0, count).map(index => Piece { packet, index })
 }
 
+// In an orderly stream, each piece comes straight after all the earlier ones of its packet.
+proof fn follows_its_packet(stream: [Piece], at: Int) {
+  require is_orderly(stream), 0 <= at < stream.size, stream[at].index >= 0
+  decreases at
+
+  claim stream[at].index <= at
+  claim stream[at - stream[at].index..at + 1]
+    == first_pieces(stream[at].packet, stream[at].index + 1)
+
+  if stream[at].index > 0 { follows_its_packet(stream, at - 1) }
+}
+
 // Cuts a packet, and adds its pieces to the stream of all that the sender has cut.
 pub fn send(
   edit sender: Sender,

@@ -148,6 +148,13 @@ pub spec fn RouteState.after(self, cell: Cell, now: Tick, verdict: Verdict) -> R
   }
 }
 
+// A route that doesn't merge has its outgoing circuit to itself.
+pub proof fn shared_routes_merge(switch: Switch, one: Endpoint, other: Endpoint) {
+  claim if one != other and switch.state(one).to is some(to) and switch.state(other).to == to {
+    switch.state(one).is_merging
+  }
+}
+
 spec fn Switch.input_state(self, index: Int) -> RouteState {
   input = @inputs.get(index) else return RouteState {}
   RouteState {

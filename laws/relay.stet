@@ -1,0 +1,149 @@
+// What a switch does to streams. If those that come in are orderly, so is the one that goes out,
+// whatever the links and the other circuits do. So a stream can cross any number of switches.
+
+part of proved
+
+// All that's ever sent to one of a switch's endpoints.
+pub spec data Feed { from: Endpoint, stream: List<Piece> }
+
+pub spec fn stream_at(feeds: [Feed], from: Endpoint) -> [Piece] {
+  opaque
+  if feeds.first_where(feed => feed.from == from) is some(feed) { feed.stream } else { [] }
+}
+
+// A real switch, with a record of the stream that it has made for the circuit `to`.
+pub type Relay {
+  pub readonly switch: Switch,
+  pub readonly to: Endpoint,
+  pub readonly feeds: ProofOnly<List<Feed>>,
+  pub readonly stream: ProofOnly<List<Piece>> = proof_only([]),
+}
+  // Packets are never interleaved, and none goes on after it has lost a cell.
+  claim is_orderly(@stream)
+  // The stream's first pieces have left, and the rest are waiting in order.
+  claim @stream.size == @switch.next_sequence(@to) + waiting(@switch, @to).size
+  claim every at, cell in waiting(@switch, @to) {
+    carries(cell, @stream[@switch.next_sequence(@to) + at])
+  }
+  claim @stream.size < 1 << 64
+  claim every from: Endpoint {
+    if @switch.state(from).to == @to {
+      keeps_up(@switch.state(from), stream_at(@feeds, from), @stream)
+    }
+  }
+  claim every method { @to == old @to and @feeds == old @feeds }
+
+// The cells that are queued for a circuit.
+pub spec fn waiting(switch: Switch, to: Endpoint) -> [Cell] {
+  switch.queued(to.port).filter(cell => cell.circuit == to.circuit)
+}
+
+// Whether all of a route's packet so far is either held, or else at the end of the outgoing stream.
+spec fn keeps_up(state: RouteState, incoming: [Piece], outgoing: [Piece]) -> Bool {
+  if not is_orderly(incoming) or incoming.size >= 1 << 64 { return false }
+  awaited = state.awaited else return true
+  latest = incoming.get(Int(awaited) - 1) else return false
+  if not state.is_merging { return outgoing.last() == latest }
+
+  state.held.size == latest.index + 1
+    and every index, cell in state.held { carries(cell, Piece { ..latest, index }) }
+}
+
+pub fn Relay.new(
+  limits: Limits,
+  routes: [Route],
+  to: Endpoint,
+  feeds: ProofOnly<List<Feed>>,
+) -> Relay fails ConfigError {
+  proved require every from: Endpoint {
+    is_orderly(stream_at(feeds, from)) and stream_at(feeds, from).size < 1 << 64
+  }
+
+  claim succeeds == are_valid(limits, routes)
+  claim if succeeds {
+    result.to == to and result.feeds == feeds and result.stream.size == 0
+  }
+
+  Relay { switch: Switch.new(limits, routes), to, feeds }
+}
+
+// A route that leads to `to` may be given any of its stream's cells, in any order. Other endpoints
+// may be given anything at all.
+pub fn Relay.receive(edit self, now: Tick, port: Port, cell: Cell) -> Verdict {
+  spec from = Endpoint { port, circuit: cell.circuit }
+  spec route = (old @switch).state(from)
+  spec incoming = stream_at(old @feeds, from)
+
+  proved require if route.to == @to { is_from(cell, incoming) }
+  proved require @stream.size + route.held.size + 1 < 1 << 64
+
+  // Once a packet's last cell is accepted, all of the packet is in the stream, in one run.
+  claim if route.to == @to and result is :accepted and cell.is_last {
+    packet = incoming[cell.sequence].packet
+    count = cell_count(packet.bytes.size)
+    count <= @stream.size and @stream[@stream.size - count..] == first_pieces(packet, count)
+  }
+
+  // The stream gains nothing else, and never part of a merging packet.
+  claim @stream
+    == old @stream
+      + if route.to == @to and result is :accepted { gained(route, cell, incoming) } else { [] }
+
+  spec before = @switch
+  verdict = @switch.receive(now, port, cell)
+  spec is_kept = route.to == @to and verdict is :accepted
+  spec pieces = if is_kept { gained(route, cell, incoming) } else { [] }
+  @stream = proof_only(@stream + pieces)
+
+  spec was = before.state_at(from, now)
+  spec released = was.released(cell, now, verdict, @to.port)
+  spec added = if route.to == @to { released } else { [] }
+  prove every other in released { was.to?.circuit == other.circuit }
+  prove released.filter(other => other.circuit == @to.circuit) == added
+  prove waiting(@switch, @to) == waiting(before, @to) + added
+  prove added.size == pieces.size
+  prove every at, other in added { carries(other, pieces[at]) }
+  prove is_orderly(@stream)
+  prove every other: Endpoint {
+    other == from
+      or route.to != @to
+      or before.state(other).to != @to
+      or before.state(other).is_merging
+  } by {
+    shared_routes_merge(before, other, from)
+  }
+
+  prove if route.to == @to { keeps_up(@switch.state(from), incoming, @stream) }
+  proof if is_kept and not route.is_merging { follows_its_packet(@stream, @stream.size - 1) }
+
+  verdict
+}
+
+// What the outgoing stream gains when a route accepts a cell.
+pub spec fn gained(route: RouteState, cell: Cell, incoming: [Piece]) -> [Piece] {
+  piece = incoming.get(cell.sequence) else return []
+  if not route.is_merging { return [piece] }
+  if cell.is_last { first_pieces(piece.packet, piece.index + 1) } else { [] }
+}
+
+pub fn Relay.advance(edit self, now: Tick) {
+  claim @stream == old @stream
+
+  @switch.advance(now)
+}
+
+// The cells that leave on `to` are the stream's, each once and in order, until none is left.
+pub fn Relay.transmit(edit self, port: Port) -> Cell? {
+  spec sent = (old @switch).next_sequence(old @to)
+
+  claim @stream == old @stream
+  claim if port == @to.port and result is some(cell) and cell.circuit == @to.circuit {
+    cell.sequence == sent and is_from(cell, @stream) and @switch.next_sequence(@to) == sent + 1
+  } else {
+    @switch.next_sequence(@to) == sent
+  }
+
+  claim if port == @to.port and result is none { sent == @stream.size }
+
+  @switch.transmit(port)
+}
