@@ -1,10 +1,10 @@
 // Laws about several calls. This file is only here for its proofs, and users can't import it.
 
-part laws/relay, laws/stream
+part laws/contract, laws/relay, laws/stream
 
 import ./src/cell { Cell, Circuit, payload_size }
 import ./src/config { ConfigError, Endpoint, Limits, Port, Route, are_valid }
-import ./src/policer { Tick }
+import ./src/policer { Contract, Tick, fits, permits }
 import ./src/receiver { Arrival, Receiver }
 import ./src/sender { Sender, cell_count, is_piece }
 import ./src/switch { RouteState, Switch, Verdict, shared_routes_merge }

@@ -1,0 +1,77 @@
+// What a switch owes to a circuit that keeps to its contract, in terms of when its cells arrive and
+// not of anything that the switch keeps.
+
+part of proved
+
+// Gives a switch the next cell of a circuit whose cells have all arrived within its contract.
+// `times` are those of the earlier ones. The lemma below covers what may happen between two calls.
+pub fn arrive_on_time(
+  edit switch: Switch,
+  times: ProofOnly<List<Tick>>,
+  now: Tick,
+  port: Port,
+  cell: Cell,
+) -> Verdict {
+  spec from = Endpoint { port, circuit: cell.circuit }
+
+  proved require is_in_good_standing(switch.state(from), times) and not cell.is_excess
+  proved require switch.state(from).contract is some(contract) and keeps_to(contract, times + [now])
+
+  claim is_in_good_standing(switch.state(from), times + [now])
+
+  // None of its cells is marked.
+  claim every out: Port {
+    every at, queued in switch.queued(out) {
+      at < (old switch).queued(out).size or not queued.is_excess
+    }
+  }
+
+  // Its packets never have to meet `excess_threshold`.
+  claim if cell.is_first and (old switch).used() < switch.limits.threshold { result is :accepted }
+
+  proof if switch.state(from).contract is some(contract) { latest_fits(contract, times, now) }
+  switch.receive(now, port, cell)
+}
+
+// A route starts in good standing. The other circuits can't spoil that, since to this one their
+// cells are only the passing of time.
+pub proof fn standing_is_kept(state: RouteState, times: [Tick], now: Tick, limits: Limits) {
+  claim is_in_good_standing(
+    RouteState { to: state.to, is_merging: state.is_merging, contract: state.contract },
+    [],
+  )
+  claim if is_in_good_standing(state, times) { is_in_good_standing(state.at(now, limits), times) }
+}
+
+// Whether no stretch of time holds more of these cells than the contract allows.
+pub spec fn keeps_to(contract: Contract, times: [Tick]) -> Bool {
+  every last in 0..times.size {
+    every first in 0..last {
+      last - first + 1
+          <= contract.burst + (times[last] - times[first]) * contract.cells / contract.ticks
+        and times[first] <= times[last]
+    }
+  }
+}
+
+pub spec fn is_in_good_standing(state: RouteState, times: [Tick]) -> Bool {
+  state.admitted == times
+    and not state.has_overrun
+    and state.counts.marked_cells == 0
+    and every cell in state.held { not cell.is_excess }
+}
+
+proof fn latest_fits(contract: Contract, times: [Tick], now: Tick) {
+  require keeps_to(contract, times + [now])
+  claim fits(contract, times, now)
+
+  all = times + [now]
+  prove all[times.size] == now
+  prove every first in 0..times.size {
+    permits(contract, times.size - first + 1, now - times[first])
+  } by {
+    prove all[first] == times[first]
+    prove times.size - first + 1 - contract.burst
+      <= (now - times[first]) * contract.cells / contract.ticks
+  }
+}
