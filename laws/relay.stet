@@ -11,6 +11,12 @@ pub spec fn stream_at(feeds: [Feed], from: Endpoint) -> [Piece] {
   if feeds.first_where(feed => feed.from == from) is some(feed) { feed.stream } else { [] }
 }
 
+pub spec fn are_orderly(feeds: [Feed]) -> Bool {
+  every from: Endpoint {
+    is_orderly(stream_at(feeds, from)) and stream_at(feeds, from).size < 1 << 64
+  }
+}
+
 // A real switch, with a record of the stream that it has made for the circuit `to`.
 pub type Relay {
   pub readonly switch: Switch,
@@ -55,10 +61,7 @@ pub fn Relay.new(
   to: Endpoint,
   feeds: ProofOnly<List<Feed>>,
 ) -> Relay fails ConfigError {
-  proved require every from: Endpoint {
-    is_orderly(stream_at(feeds, from)) and stream_at(feeds, from).size < 1 << 64
-  }
-
+  proved require are_orderly(feeds)
   claim succeeds == are_valid(limits, routes)
   claim if succeeds {
     result.to == to and result.feeds == feeds and result.stream.size == 0
@@ -146,4 +149,66 @@ pub fn Relay.transmit(edit self, port: Port) -> Cell? {
   claim if port == @to.port and result is none { sent == @stream.size }
 
   @switch.transmit(port)
+}
+
+pub type Event = arrive(Tick, Port, Cell) | wait(Tick) | leave(Port)
+
+// Puts the laws together. A new switch goes through any events, and a receiver on `to` then gets
+// the cells that left for it, picked by position so that any may be lost, repeated or reordered.
+pub fn cross(
+  limits: Limits,
+  routes: [Route],
+  to: Endpoint,
+  feeds: ProofOnly<List<Feed>>,
+  events: [Event],
+  picks: [Int],
+  max_packet_size: Size,
+) -> List<Arrival> fails ConfigError {
+  proved require are_orderly(feeds)
+  proved require every event in events {
+    if event is :arrive(_, port, cell)
+        and leads(routes, Endpoint { port, circuit: cell.circuit }, to) {
+      is_from(cell, stream_at(feeds, Endpoint { port, circuit: cell.circuit }))
+    }
+  }
+
+  // Whatever is delivered is a whole packet that was sent on a route to that receiver.
+  claim if succeeds {
+    every arrival in result {
+      if arrival is :packet(bytes) { was_sent(bytes, routes, to, feeds) }
+    }
+  }
+
+  var relay = Relay.new(limits, routes, to, feeds), left = List<Cell>()
+  for at, event in events {
+    invariant relay.to == to and relay.feeds == feeds and relay.switch.next_sequence(to) <= at
+    invariant every from: Endpoint {
+      if relay.switch.state(from).to == to { leads(routes, from, to) }
+    }
+
+    invariant every piece in relay.stream { was_sent(piece.packet.bytes, routes, to, feeds) }
+    invariant every cell in left { cell.circuit == to.circuit and is_from(cell, relay.stream) }
+
+    match event {
+      :arrive(now, port, cell) => _ = relay.receive(now, port, cell)
+      :wait(now) => relay.advance(now)
+      :leave(port) => if relay.transmit(port) is some(cell)
+          and port == to.port
+          and cell.circuit == to.circuit {
+        left.push(cell)
+      }
+    }
+  }
+
+  hear(to.circuit, max_packet_size, relay.stream, picks.filter_map(at => left.get(at)))
+}
+
+pub spec fn leads(routes: [Route], from: Endpoint, to: Endpoint) -> Bool {
+  any route in routes { route.from == from and route.to == to }
+}
+
+pub spec fn was_sent(bytes: [u8], routes: [Route], to: Endpoint, feeds: [Feed]) -> Bool {
+  any from: Endpoint {
+    leads(routes, from, to) and any piece in stream_at(feeds, from) { piece.packet.bytes == bytes }
+  }
 }
