@@ -32,6 +32,10 @@ pub fn Receiver.new(circuit: Circuit, max_packet_size: Size) -> Receiver {
 }
 
 pub fn Receiver.push(edit self, cell: Cell) -> Arrival {
+  // Another circuit's cell changes nothing.
+  claim (result is :wrong_circuit) == (cell.circuit != @circuit)
+  claim if result is :wrong_circuit { identical(self, old self) }
+
   if cell.circuit != @circuit { return :wrong_circuit }
 
   expected = @expected.take()
