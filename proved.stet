@@ -4,7 +4,7 @@ part laws/contract, laws/relay, laws/stream
 
 import ./src/cell { Cell, Circuit, payload_size }
 import ./src/config { ConfigError, Endpoint, Limits, Port, Route, are_valid }
-import ./src/policer { Contract, Tick, fits, permits }
+import ./src/policer { Contract, Tick, fits }
 import ./src/receiver { Arrival, Receiver }
 import ./src/sender { Sender, cell_count, is_piece }
 import ./src/switch { RouteState, Switch, Verdict, shared_routes_merge }

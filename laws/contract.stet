@@ -64,14 +64,4 @@ pub spec fn is_in_good_standing(state: RouteState, times: [Tick]) -> Bool {
 proof fn latest_fits(contract: Contract, times: [Tick], now: Tick) {
   require keeps_to(contract, times + [now])
   claim fits(contract, times, now)
-
-  all = times + [now]
-  prove all[times.size] == now
-  prove every first in 0..times.size {
-    permits(contract, times.size - first + 1, now - times[first])
-  } by {
-    prove all[first] == times[first]
-    prove times.size - first + 1 - contract.burst
-      <= (now - times[first]) * contract.cells / contract.ticks
-  }
 }

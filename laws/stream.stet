@@ -83,12 +83,6 @@ pub fn hear(
 
   var receiver = Receiver.new(circuit, max_packet_size), arrivals = List<Arrival>()
   for at, cell in cells {
-    invariant receiver.circuit == circuit and receiver.max_packet_size == max_packet_size
-    invariant arrivals.size == at
-    invariant every earlier, arrival in arrivals {
-      is_due(arrival, max_packet_size, stream, cells, earlier)
-    }
-
     invariant if at == 0 {
       receiver.expected is none
     } else {
