@@ -25,6 +25,8 @@
 - One busy port can crowd the pool, and new packets are then refused for every port.
 - A new packet has to meet `excess_threshold` if its first cell is marked, or if this switch has marked
   any of the circuit's cells since the packet before it began.
+- A first cell, even a repeated one, ends any packet that's under way on its route, which counts as
+  damaged. What was held of that one is freed before the new one is compared with a threshold.
 - Once a packet is under way, its excess cells are treated like any others.
 - A cell that arrives marked stays marked. Neither it nor a cell that's marked here uses up any of the
   contract's allowance, but a cell within the contract does, even if the switch then drops it.

@@ -74,22 +74,56 @@ bench/main.stet times cutting, policing, switching and reassembly together. On o
 took 30 to 45 ns a cell with 16 circuits, and 170 to 270 ns with 65,536.
 
 ## What's proved
-- A policer refuses a cell exactly when that cell, with those that it admitted before, would go beyond
-  the contract. So it never refuses a circuit that keeps to its rate and burst.
-- Over a link that loses any cells but keeps the rest in order, a packet within the receiver's size
-  limit is delivered, once and byte for byte, exactly if it lost no cell. Nothing else is delivered,
-  and what became of earlier packets makes no difference. This covers a circuit's first 2^64 - 1 cells.
-- A switch's count of the cells that it holds never goes above `pool_size`, and accepting a new
-  packet's first cell never takes it above `threshold`. Below `excess_threshold`, none is refused.
-- The next cell of a packet that's under way is accepted whenever the pool has room, unless the packet
-  has timed out. A cell that neither begins a packet nor continues one is never accepted, and a
-  dropped cell ends its packet.
-- A cell reads back from its bytes unchanged, and no bytes can make `decode` panic.
+The numbers are those of the rules in NOTES.md.
+
+- **Marking (1).** A switch marks a cell exactly when that cell, with the earlier ones that were within
+  the contract, would go beyond it. If all of a circuit's cells arrive within its contract and
+  unmarked, none is marked, and none of its packets is refused below `threshold`.
+- **Delivery (2, 3).** Over a link that loses any cells, a packet is delivered, once and byte for byte,
+  exactly if it lost no cell and is within the receiver's size limit. What became of earlier packets
+  makes no difference, even if they were too long. If the link also repeats or reorders cells, a
+  packet within the limit is delivered each time that all of its cells arrive in a row and in order,
+  and nothing else ever is. Another circuit's cell changes nothing at a receiver.
+- **Across a switch (2, 3, 6).** Whatever cells are lost, repeated or reordered on either side of a
+  switch, a receiver is only handed whole packets that were sent on a route to it. A packet whose last
+  cell was accepted is queued whole. Queued cells leave in order, each once and numbered without
+  gaps, and no other packet's cell comes between two of a packet's on their circuit. A merging packet
+  is queued whole or not at all.
+- **Crowding (4, 5).** A new packet is refused exactly when the switch holds as many cells as the
+  threshold that applies to it, or more. The next cell of a packet that's under way is accepted exactly
+  when the pool has room. A cell that neither begins a packet nor continues one is never accepted,
+  and a dropped cell ends its packet.
+- **Timeouts (4).** `receive` and `advance` time a packet out exactly when it's merging and has been
+  silent for more than `max_silence` ticks.
+- **The pool (7).** `used()` is the number of cells that are queued or held for merging, and never goes
+  above `pool_size`. All the rest of the pool is free, and no queue disturbs another's cells.
+- **Routes and counts.** A switch is made exactly when its thresholds are in order and no endpoint has
+  two routes. Each cell follows its own route, and only its circuit, its number and its mark change.
+  Each count goes up exactly when what it counts happens.
+- **Bytes.** A cell reads back from its bytes unchanged, no other bytes read as that cell, and no bytes
+  can make `decode` panic.
+- No index or conversion in the package can be out of range, and `transmit` never panics.
+
+### Where the proofs stop
+- Those about delivery cover a circuit's first 2^64 - 1 cells. They suppose that a circuit has one
+  sender, and that links don't make cells up or change them, except to mark them.
+- The whole path is proved for one switch. A switch's output is proved to be the kind of stream that
+  the next one needs, but no one claim follows a packet through several.
+- A contract is judged by the times that you pass to `receive`, and not by when the cells were sent.
+- A queued cell only leaves when you call `transmit`. Nothing is proved about speed or memory.
+
+The claims on a switch's methods are written in the terms of src/switch_terms.stet. proved.stet and
+laws/ have those about several calls.
 
 ## What's only tested
-The rest of the switch is tested cell for cell against a plain model, and across two crowded switches
-with lossy links. That covers finding a cell's route, marking the cells that the policer refuses,
-choosing between the two thresholds, timing packets out, keeping merged packets apart, sending on the
-cells that were accepted, and losing no room in the pool. The counts, the receiver's size limit and
-the refusal of corrupt bytes have example tests. Indexes and counters in the switch are checked at run
-time.
+- Paths through two crowded switches with lossy links.
+- A packet that spans the point where a circuit's numbers start again from 0.
+- The byte layout, and that the checksum catches a flipped bit or a corrupt byte.
+- Which of `:partial`, `:damaged` and `:too_long` a receiver reports, and which `ConfigError` a bad
+  setting gives.
+
+The switch is also tested against a plain model, cell for cell and count for count, including with
+long silences, large numbers, and cells that are repeated or out of order.
+
+## What's checked at run time
+`receive` and `advance` panic if time goes backward, and a count would panic if it passed 2^56.

@@ -32,6 +32,7 @@ pub type Relay {
     carries(cell, @stream[@switch.next_sequence(@to) + at])
   }
   claim @stream.size < 1 << 64
+  // Each route to `to` can go on with its packet from where the stream or its held cells end.
   claim every from: Endpoint {
     if @switch.state(from).to == @to {
       keeps_up(@switch.state(from), stream_at(@feeds, from), @stream)

@@ -19,6 +19,7 @@ pub type Recency {
   claim @times.size == @nodes.size - 1
   claim @ring.size >= 2 and @ring[0] == @times.size and @ring[@ring.size - 1] == @times.size
   claim every at in 1..@ring.size - 1 { @ring[at] < @times.size and @times[@ring[at]] is not none }
+  // The links follow the ring, which has no number twice and is in order of time.
   claim every at in 1..@ring.size {
     @nodes[@ring[at - 1]].newer == @ring[at] and @nodes[@ring[at]].older == @ring[at - 1]
   }
@@ -27,6 +28,7 @@ pub type Recency {
       @ring[at] != @ring[later] and @nodes[@ring[at]].heard_at <= @nodes[@ring[later]].heard_at
     }
   }
+  // Every listed number is in the ring.
   claim every id, time in @times {
     if time is none {
       @nodes[id].older == id and @nodes[id].newer == id

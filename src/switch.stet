@@ -94,8 +94,7 @@ pub type Switch {
   claim every link in @links {
     every cell in link.outgoing.cells { cell.circuit < link.next_sequence.size }
   }
-  // The pool's queues are those of the inputs and then those of the links, and it holds nothing
-  // else.
+  // The pool has the inputs' queues and then the links', and holds no cell that isn't in one.
   claim @pool.queues.size == @inputs.size + @links.size
   claim every index, input in @inputs { @pool.queues[index] == input.held }
   claim every port, link in @links { @pool.queues[@inputs.size + port] == link.outgoing }
@@ -254,6 +253,8 @@ pub fn Switch.receive(edit self, now: Tick, port: Port, cell: Cell) -> Verdict {
 // does this itself, so it's only needed to bring an idle switch up to date.
 pub fn Switch.advance(edit self, now: Tick) {
   require now >= @now
+
+  // It drops every packet that has been silent for too long, and changes nothing else.
   claim every from: Endpoint { @state(from) == (old self).state_at(from, now) }
   claim identical(@links, old @links)
   claim @now == now and @used() == (old self).used_at(now) and @used() <= (old self).used()
