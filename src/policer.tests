@@ -20,6 +20,16 @@ test "a flood gets exactly its rate, even if that isn't a whole number of ticks 
   expect verdicts(contract, flood).count(passed => passed) == 2 + 3000
 }
 
+test "a circuit gets its whole rate, however small its burst" {
+  nine_in_ten = Contract { cells: 9, ticks: 10, burst: 1 }
+  expect verdicts(nine_in_ten, [0, 1, 2, 3, 4, 5, 6, 7, 8, 9, 10])
+    == List.filled(9, true) + [false, true]
+
+  three_a_tick = Contract { cells: 3, ticks: 1, burst: 2 }
+  expect verdicts(three_a_tick, [0, 0, 0, 0, 1, 1, 1, 1])
+    == [true, true, true, false, true, true, true, false]
+}
+
 test "the largest times and contracts don't overflow" {
   end = Int.max_value()
   most = u32.max_value()
