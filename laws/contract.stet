@@ -43,6 +43,21 @@ pub proof fn standing_is_kept(state: RouteState, times: [Tick], now: Tick, limit
   claim if is_in_good_standing(state, times) { is_in_good_standing(state.at(now, limits), times) }
 }
 
+// A circuit that never goes faster than its agreed rate keeps to its contract, whatever its burst,
+// though the clock only shows whole ticks. `exact` has its cells' true times, in parts of a tick,
+// `contract.cells` to the tick.
+pub proof fn agreed_rate_is_allowed(contract: Contract, exact: [Int], times: [Tick]) {
+  require exact.size == times.size
+  require every at, time in exact { time >= 0 and times[at] == time / contract.cells }
+  require every last in 0..exact.size {
+    every first in 0..last {
+      exact[last] - exact[first] >= (last - first) * contract.ticks
+    }
+  }
+
+  claim keeps_to(contract, times)
+}
+
 // Whether no stretch of time holds more of these cells than the contract allows.
 pub spec fn keeps_to(contract: Contract, times: [Tick]) -> Bool {
   every last in 0..times.size {

@@ -65,3 +65,8 @@ test "it agrees with a count of the cells in every stretch of time" (
     if fits { passed.push(now) }
   }
 }
+
+test "evenly spaced cells at any agreed rate all pass" (contract: Contract, start: u32) {
+  times = List.filled_by(50, at => Tick((start + at * contract.ticks) / contract.cells))
+  expect verdicts(contract, times).all(passed => passed)
+}
