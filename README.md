@@ -50,9 +50,10 @@ received 120 bytes
 | `encode(cell)`, `decode(bytes)` | Write and read a cell as 64 bytes with a checksum. It isn't ATM's format. |
 
 ## Setting up a switch
-- **`Contract`.** Any stretch of `t` ticks may hold `burst + t * cells / ticks` cells. The ones beyond
-  that are marked as excess. Give a contract only at a circuit's first switch, since queues bunch
-  cells together.
+- **`Contract`.** A circuit may send `burst + t * cells / ticks` cells between two times that are `t`
+  ticks apart. However small the burst, it gets its whole rate: `n` ticks in a row may always hold
+  `n * cells / ticks` cells, rounded up. Cells beyond both are marked as excess. Give a contract only
+  at a circuit's first switch, since queues bunch cells together.
 - **`pool_size`** is how many cells all of the switch's queues can hold together.
 - **`threshold`.** With this many cells in the pool, new packets are refused, and the rest of the pool
   is for packets that are under way. If it fills anyway, the packet whose cell doesn't fit is dropped.
@@ -78,7 +79,8 @@ The numbers are those of the rules in NOTES.md.
 
 - **Marking (1).** A switch marks a cell exactly when that cell, with the earlier ones that were within
   the contract, would go beyond it. If all of a circuit's cells arrive within its contract and
-  unmarked, none is marked, and none of its packets is refused below `threshold`.
+  unmarked, none is marked, and none of its packets is refused below `threshold`. Cells that never
+  come faster than the agreed rate are within the contract, whatever its burst.
 - **Delivery (2, 3).** Over a link that loses any cells, a packet is delivered, once and byte for byte,
   exactly if it lost no cell and is within the receiver's size limit. What became of earlier packets
   makes no difference, even if they were too long. If the link also repeats or reorders cells, a

@@ -62,9 +62,10 @@ pub proof fn agreed_rate_is_allowed(contract: Contract, exact: [Int], times: [Ti
 pub spec fn keeps_to(contract: Contract, times: [Tick]) -> Bool {
   every last in 0..times.size {
     every first in 0..last {
-      last - first + 1
-          <= contract.burst + (times[last] - times[first]) * contract.cells / contract.ticks
-        and times[first] <= times[last]
+      elapsed = times[last] - times[first]
+      with_burst = contract.burst + elapsed * contract.cells / contract.ticks
+      at_rate = ((elapsed + 1) * contract.cells + contract.ticks - 1) / contract.ticks
+      elapsed >= 0 and last - first + 1 <= max(with_burst, at_rate)
     }
   }
 }

@@ -6,7 +6,8 @@ pub type Tick = Int where it >= 0
 pub type Positive = u32 where it >= 1
 
 // A circuit may send `cells` cells every `ticks` ticks, and up to `burst` of them at once. That is,
-// any stretch of `t` ticks may hold at most `burst + t * cells / ticks` cells.
+// it may send `burst + t * cells / ticks` cells between two times that are `t` ticks apart. However
+// small the burst, `n` ticks in a row may hold `n * cells / ticks` cells, rounded up.
 pub data Contract { cells: Positive, ticks: Positive, burst: Positive }
 
 // This is the generic cell rate algorithm, in its virtual scheduling form. It counts time in parts
@@ -49,7 +50,9 @@ pub fn Policer.admit(edit self, now: Tick) -> Bool {
 
   arrival = i128(now) * i128(@contract.cells)
   interval = i128(@contract.ticks)
-  tolerance = (i128(@contract.burst) - 1) * interval
+
+  // The clock only shows whole ticks, so a cell that's on time can look almost a tick early.
+  tolerance = max((i128(@contract.burst) - 1) * interval, i128(@contract.cells) - 1)
   if @due > arrival + tolerance { return false }
 
   @due = max(@due, arrival) + interval
@@ -57,9 +60,10 @@ pub fn Policer.admit(edit self, now: Tick) -> Bool {
   true
 }
 
-// Whether a contract allows `count` cells in a stretch of `elapsed` ticks.
+// Whether a contract allows `count` cells, of which the last is `elapsed` ticks after the first.
 pub spec fn permits(contract: Contract, count: Int, elapsed: Int) -> Bool {
   (count - contract.burst) * contract.ticks <= elapsed * contract.cells
+    or (count - 1) * contract.ticks < (elapsed + 1) * contract.cells
 }
 
 // Whether a cell at `now` is within a contract, after cells at the `earlier` times.

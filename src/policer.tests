@@ -59,6 +59,7 @@ test "it agrees with a count of the cells in every stretch of time" (
     fits = (passed + [now]).all(start => {
       count = passed.count(time => time >= start) + 1
       count <= Int(burst) + (now - start) * cells / ticks
+        or count <= ((now - start + 1) * cells).ceil_div(ticks)
     })
 
     expect policer.admit(now) == fits

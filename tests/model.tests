@@ -37,8 +37,9 @@ fn PlainRoute.marks_cell(edit self, now: Int, cell: Cell) -> Bool {
   if cell.is_excess { return false }
 
   for first, start in @conforming_times {
-    allowed = Int(contract.burst) + (now - start) * contract.cells / contract.ticks
-    if @conforming_times.size - first + 1 > allowed { return true }
+    with_burst = Int(contract.burst) + (now - start) * contract.cells / contract.ticks
+    at_rate = ((now - start + 1) * contract.cells).ceil_div(contract.ticks)
+    if @conforming_times.size - first + 1 > max(with_burst, at_rate) { return true }
   }
 
   @conforming_times.push(now)
