@@ -135,6 +135,14 @@ test "a circuit that overran is refused sooner, until it has kept its contract f
   expect switch.offer(ann.cut("forgiven"), now: 200) == [:accepted]
 }
 
+test "a packet that loses its first cell doesn't get the next one refused in its place" {
+  var switch = Switch.new(Limits { ..limits(9, 9), excess_threshold: 1 }, policed)
+  var sender = Sender.new(1)
+  _ = switch.offer(sender.cut(packet('a', 3)))
+  expect switch.offer(sender.cut(packet('b', 2))[1..], now: 100) == [:discarded]
+  expect switch.offer(sender.cut("forgiven"), now: 200) == [:accepted]
+}
+
 // Circuits 1 and 2 both leave as circuit 10.
 const merging: List<Route> = side_by_side.map(route => Route { ..route, to: at(1, 10) })
 
