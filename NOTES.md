@@ -24,7 +24,7 @@
 - Cells leave a port in the order that they were queued, and a merging packet is queued at its last cell.
 - One busy port can crowd the pool, and new packets are then refused for every port.
 - A new packet has to meet `excess_threshold` if its first cell is marked, or if this switch has marked
-  any of the circuit's cells since the packet before it began.
+  a cell of the packet before it, and no cell has been lost, repeated or reordered since.
 - A first cell, even a repeated one, ends any packet that's under way on its route, which counts as
   damaged. What was held of that one is freed before the new one is compared with a threshold.
 - Once a packet is under way, its excess cells are treated like any others.

@@ -119,6 +119,7 @@ laws/ have those about several calls.
 
 ## What's only tested
 - Paths through two crowded switches with lossy links.
+- That no loss of cells makes a packet pay for an overrun older than the packet before it.
 - A packet that spans the point where a circuit's numbers start again from 0.
 - The byte layout, and that the checksum catches a flipped bit or a corrupt byte.
 - Which of `:partial`, `:damaged` and `:too_long` a receiver reports, and which `ConfigError` a bad

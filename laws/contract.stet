@@ -72,7 +72,7 @@ pub spec fn keeps_to(contract: Contract, times: [Tick]) -> Bool {
 
 pub spec fn is_in_good_standing(state: RouteState, times: [Tick]) -> Bool {
   state.admitted == times
-    and not state.has_overrun
+    and state.overrun_next is none
     and state.counts.marked_cells == 0
     and every cell in state.held { not cell.is_excess }
 }

@@ -42,8 +42,9 @@ type Input {
   to: Endpoint,
   policer: Policer?,
 
-  // Whether the policer has marked a cell since the latest packet began.
-  has_overrun: Bool = false,
+  // If the policer has marked a cell of the latest packet, the sequence number that comes next. Any
+  // other number ends the overrun, since a later packet may have begun in the gap.
+  overrun_next: u64? = none,
 
   // The sequence number that continues the packet that's under way, if there is one.
   expected: u64? = none,
@@ -281,8 +282,8 @@ fn Switch.start_packet(edit self, index: Size, cell: Cell) -> Verdict {
 
   // A sender's burst lets its first cell pass however fast the rest follow, so a new packet is also
   // judged by the one before it.
-  had_overrun = replace(edit @inputs[index].has_overrun, false)
-  is_excess = cell.is_excess or @inputs[index].overruns(@now)
+  had_overrun = @inputs[index].overrun_next == cell.sequence
+  is_excess = @inputs[index].police(cell, @now)
   threshold = if is_excess or had_overrun { @limits.excess_threshold } else { @limits.threshold }
   if @pool.used >= threshold {
     @inputs[index].counts.refused += 1
@@ -297,7 +298,7 @@ fn Switch.continue_packet(edit self, index: Size, cell: Cell) -> Verdict {
   proved require index < @inputs.size and not cell.is_first
   claim @has_handled(old self, index, cell, result)
 
-  is_excess = cell.is_excess or @inputs[index].overruns(@now)
+  is_excess = @inputs[index].police(cell, @now)
   expected = @inputs[index].expected else return :discarded
   if cell.sequence != expected {
     @drop_packet(index, :damaged)
@@ -352,13 +353,19 @@ fn Switch.drop_packet(edit self, index: Size, reason: DropReason) {
   }
 }
 
-// Polices a cell, and returns whether it goes beyond the route's contract.
-fn Input.overruns(edit self, now: Tick) -> Bool {
-  edit policer = @policer else return false
-  if policer.admit(now) { return false }
-  @has_overrun = true
-  @counts.marked_cells += 1
-  true
+// Returns whether a cell is excess, because it came marked or goes beyond the route's contract.
+fn Input.police(edit self, cell: Cell, now: Tick) -> Bool {
+  is_marked = not cell.is_excess and not @admit(now)
+  if is_marked { @counts.marked_cells += 1 }
+
+  has_overrun = is_marked or (not cell.is_first and @overrun_next == cell.sequence)
+  @overrun_next = if has_overrun { cell.sequence +% 1 } else { none }
+  cell.is_excess or is_marked
+}
+
+fn Input.admit(edit self, now: Tick) -> Bool {
+  edit policer = @policer else return true
+  policer.admit(now)
 }
 
 // Returns the next cell to leave by a port. Call it each time that the port's link can take one.

@@ -8,10 +8,12 @@ pub spec data RouteState {
   is_merging: Bool = false,
   contract: Contract? = none,
 
-  // The times of the cells that were within the contract, and whether any cell has been beyond it
-  // since the latest packet began.
+  // The times of the cells that were within the contract.
   admitted: List<Tick> = [],
-  has_overrun: Bool = false,
+
+  // The sequence number that comes next, if a cell has been beyond the contract with no first cell
+  // and no gap since.
+  overrun_next: u64? = none,
 
   // The sequence number that continues the packet that's under way, if there is one.
   awaited: u64? = none,
@@ -91,7 +93,7 @@ pub spec fn RouteState.verdict(self, cell: Cell, now: Tick, used: Int, limits: L
 
   // A new packet first frees whatever is held of the one before it.
   if cell.is_first {
-    is_suspect = cell.is_excess or @marks(cell, now) or @has_overrun
+    is_suspect = cell.is_excess or @marks(cell, now) or @overrun_next == cell.sequence
     threshold = if is_suspect { limits.excess_threshold } else { limits.threshold }
     return if used - @held.size < threshold { :accepted } else { :refused }
   }
@@ -129,11 +131,12 @@ pub spec fn RouteState.released(
 pub spec fn RouteState.after(self, cell: Cell, now: Tick, verdict: Verdict) -> RouteState {
   is_marked = @marks(cell, now)
   is_admitted = @contract is not none and not cell.is_excess and not is_marked
+  has_overrun = is_marked or (not cell.is_first and @overrun_next == cell.sequence)
   goes_on = verdict is :accepted and not cell.is_last
   RouteState {
     ..self,
     admitted: if is_admitted { @admitted + [now] } else { @admitted },
-    has_overrun: is_marked or (@has_overrun and not cell.is_first),
+    overrun_next: if has_overrun { cell.sequence +% 1 } else { none },
     awaited: if goes_on { cell.sequence +% 1 } else { none },
     held: if goes_on and @is_merging { @unqueued(cell, now) } else { [] },
     heard_at: if goes_on and @is_merging { now } else { none },
@@ -162,7 +165,7 @@ spec fn Switch.input_state(self, index: Int) -> RouteState {
     is_merging: input.is_merging,
     contract: input.policer?.contract,
     admitted: if input.policer is some(policer) { policer.admitted } else { [] },
-    has_overrun: input.has_overrun,
+    overrun_next: input.overrun_next,
     awaited: input.expected,
     held: input.held.cells,
     heard_at: @holding.times[index],

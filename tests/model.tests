@@ -8,8 +8,9 @@ type PlainRoute {
   route: Route,
   conforming_times: List<Int> = [],
 
-  // Whether each cell was marked here, since the latest packet began.
+  // Whether each cell was marked here, since the latest first cell or gap in the numbers.
   marks: List<Bool> = [],
+  latest_sequence: u64 = 0,
 
   // The accepted cells of the packet that's under way.
   packet: List<Cell> = [],
@@ -62,6 +63,8 @@ fn PlainSwitch.receive(edit self, now: Int, port: u16, cell: Cell) -> Verdict {
   at = @routes.find_where(state => state.route.from == from) else return :no_route
   route = @routes[at].route
   is_marked = @routes[at].marks_cell(now, cell)
+  if cell.sequence -% @routes[at].latest_sequence != 1 { @routes[at].marks.clear() }
+  @routes[at].latest_sequence = cell.sequence
   is_suspect = cell.is_excess or is_marked or @routes[at].marks.has(true)
   if cell.is_first { @routes[at].marks.clear() }
   @routes[at].marks.push(is_marked)
