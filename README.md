@@ -104,7 +104,8 @@ The numbers are those of the rules in NOTES.md.
   Each count goes up exactly when what it counts happens.
 - **Bytes.** A cell reads back from its bytes unchanged, no other bytes read as that cell, and no bytes
   can make `decode` panic.
-- No index or conversion in the package can be out of range, and `transmit` never panics.
+- **Panics.** No packet, cell or list of routes can make a sender, a receiver or a switch panic, apart
+  from the two checks at the end of this page. Running out of memory isn't covered.
 
 ### Where the proofs stop
 - Those about delivery cover a circuit's first 2^64 - 1 cells. They suppose that a circuit has one

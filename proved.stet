@@ -21,6 +21,7 @@ pub fn carry(
   proved require are_connected(sender, receiver)
   proved require sender.next_sequence + cell_count(packet.size) < 1 << 64
 
+  claim never panics
   claim are_connected(sender, receiver) and receiver.max_packet_size == old receiver.max_packet_size
   claim sender.next_sequence == old sender.next_sequence + cell_count(packet.size)
   claim if packet.size > receiver.max_packet_size

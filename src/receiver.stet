@@ -32,6 +32,8 @@ pub fn Receiver.new(circuit: Circuit, max_packet_size: Size) -> Receiver {
 }
 
 pub fn Receiver.push(edit self, cell: Cell) -> Arrival {
+  claim never panics
+
   // Another circuit's cell changes nothing.
   claim (result is :wrong_circuit) == (cell.circuit != @circuit)
   claim if result is :wrong_circuit { identical(self, old self) }

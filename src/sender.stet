@@ -36,6 +36,7 @@ pub fn Sender.cut_into(edit self, packet: [u8], edit cells: List<Cell>) {
 
   claim @circuit == old @circuit
   claim @next_sequence == old @next_sequence +% u64(cell_count(packet.size))
+  claim never panics
 
   count = max(1, packet.size.ceil_div(payload_size))
   cells.reserve(count)

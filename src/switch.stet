@@ -35,6 +35,9 @@ pub data Counts {
   marked_cells: Size = 0,
 }
 
+// It's a function so that the claims can allow a count to overflow, and no other panic.
+fn add_one(edit count: Size) { count += 1 }
+
 type DropReason = overflowed | damaged | timed_out
 
 // The state of one route.
@@ -113,6 +116,7 @@ pub type Switch {
 
 // Makes a switch with these routes. It takes all of its memory now.
 pub fn Switch.new(limits: Limits, routes: [Route]) -> Switch fails ConfigError {
+  claim never panics
   claim succeeds == are_valid(limits, routes)
   claim if succeeds {
     result.limits == limits and result.routes == routes and result.used() == 0 and result.now == 0
@@ -213,6 +217,7 @@ pub fn Switch.counts(self, from: Endpoint) -> Counts? {
 pub fn Switch.receive(edit self, now: Tick, port: Port, cell: Cell) -> Verdict {
   require now >= @now
   claim terminates
+  claim never panics except [add_one]
 
   spec from = Endpoint { port, circuit: cell.circuit }
   spec was = (old self).state_at(from, now)
@@ -254,6 +259,7 @@ pub fn Switch.receive(edit self, now: Tick, port: Port, cell: Cell) -> Verdict {
 // does this itself, so it's only needed to bring an idle switch up to date.
 pub fn Switch.advance(edit self, now: Tick) {
   require now >= @now
+  claim never panics except [add_one]
 
   // It drops every packet that has been silent for too long, and changes nothing else.
   claim every from: Endpoint { @state(from) == (old self).state_at(from, now) }
@@ -286,7 +292,7 @@ fn Switch.start_packet(edit self, index: Size, cell: Cell) -> Verdict {
   is_excess = @inputs[index].police(cell, @now)
   threshold = if is_excess or had_overrun { @limits.excess_threshold } else { @limits.threshold }
   if @pool.used >= threshold {
-    @inputs[index].counts.refused += 1
+    add_one(edit @inputs[index].counts.refused)
     return :refused
   }
 
@@ -320,7 +326,7 @@ fn Switch.store(edit self, index: Size, cell: Cell, is_excess: Bool) {
   edit input = @inputs[index]
   edit outgoing = @links[input.to.port].outgoing
   input.expected = if cell.is_last { none } else { cell.sequence +% 1 }
-  if cell.is_last { input.counts.passed += 1 }
+  if cell.is_last { add_one(edit input.counts.passed) }
 
   forwarded = Cell { ..cell, circuit: input.to.circuit, is_excess }
   if not input.is_merging {
@@ -347,16 +353,16 @@ fn Switch.drop_packet(edit self, index: Size, reason: DropReason) {
   @holding.remove(index)
 
   match reason {
-    :overflowed => input.counts.overflowed += 1
-    :damaged => input.counts.damaged += 1
-    :timed_out => input.counts.timed_out += 1
+    :overflowed => add_one(edit input.counts.overflowed)
+    :damaged => add_one(edit input.counts.damaged)
+    :timed_out => add_one(edit input.counts.timed_out)
   }
 }
 
 // Returns whether a cell is excess, because it came marked or goes beyond the route's contract.
 fn Input.police(edit self, cell: Cell, now: Tick) -> Bool {
   is_marked = not cell.is_excess and not @admit(now)
-  if is_marked { @counts.marked_cells += 1 }
+  if is_marked { add_one(edit @counts.marked_cells) }
 
   has_overrun = is_marked or (not cell.is_first and @overrun_next == cell.sequence)
   @overrun_next = if has_overrun { cell.sequence +% 1 } else { none }

@@ -241,3 +241,18 @@ test "a packet is unharmed wherever it falls in the outgoing circuit's numbering
   expect cells.map(cell => cell.sequence) == [start, start +% 1, start +% 2]
   expect deliveries(cells, 11) == [packet('a', 3)]
 }
+
+test "every circuit of a port can have a merging packet under way at once" {
+  count = 1 << 16
+  routes = List.filled_by(count, id => Route { from: at(0, u16(id)), to: at(1, 10) })
+  packets = List.filled_by(count, id => concat([packet('a', 1), u16(id).be_bytes()]))
+  cells = List.filled_by(count, id => {
+    var sender = Sender.new(u16(id))
+    sender.cut(packets[id])
+  })
+
+  var switch = Switch.new(limits(u32(2 * count), u32(count)), routes)
+  for index in 0..2 { _ = switch.offer(cells.map(pair => pair[index])) }
+  expect switch.used() == 2 * count
+  expect deliveries(switch.drain(), 10) == packets
+}
