@@ -1,7 +1,8 @@
 // Laws about several calls. This file is only here for its proofs, and users can't import it.
 
-part laws/contract, laws/relay, laws/stream
+part laws/bytes, laws/contract, laws/relay, laws/stream
 
+import ./cellswitch { decode, encode }
 import ./src/cell { Cell, Circuit, payload_size }
 import ./src/config { ConfigError, Endpoint, Limits, Port, Route, are_valid }
 import ./src/policer { Contract, Tick, fits }

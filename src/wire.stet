@@ -60,10 +60,3 @@ pub fn decode(bytes: [u8]) -> Cell? {
     payload,
   }
 }
-
-pub proof fn reads_back(cell: Cell) { claim decode(encode(cell)) == cell }
-
-// No other bytes read as that cell, so none with a wrong checksum does.
-pub proof fn has_one_encoding(bytes: [u8]) {
-  claim if decode(bytes) is some(cell) { encode(cell) == bytes }
-}
