@@ -119,7 +119,7 @@ The claims on a switch's methods are written in the terms of src/switch_terms.st
 laws/ have those about several calls.
 
 ## What's only tested
-- Paths through two crowded switches with lossy links.
+- Paths through up to five crowded switches, over links that lose, corrupt, repeat and reorder cells.
 - That no loss of cells makes a packet pay for an overrun older than the packet before it.
 - A packet that spans the point where a circuit's numbers start again from 0.
 - The byte layout, and that the checksum catches a flipped bit or a corrupt byte.
