@@ -4,15 +4,31 @@
 - **When does a packet stop being "under way"?** On a merging circuit, a packet whose end was lost
   would keep its cells in the pool for good, and a few of those would shut out every new packet. So
   the switch gives up on one that has been silent for longer than a time that the caller sets.
+  Until then it counts as under way, and other circuits' new packets can be refused because of it.
+- **Should one circuit be able to fill the pool up to the threshold?** Here it can. A merging circuit
+  that sends long packets slowly, within its contract, can get nearly all other packets refused while
+  the links stand idle. A share for each route would stop that, but would limit a merging packet's size.
 - **What should happen to excess cells?** The spec only says that they're marked. Here they travel
   on, but a crowded switch starts to refuse their circuit's new packets sooner than other circuits'.
+- **Does that have to hold against a sender that cheats?** We assume not. One that marks its own excess
+  cells, or puts an empty packet or a gap in its numbers between packets, gets the full `threshold` and
+  can crowd honest circuits out. Dropping excess cells in mid-packet would stop it, but the spec gives
+  packets under way precedence.
+- **Should a contract hold past a circuit's first switch?** Queues bunch cells, so a later switch that's
+  given the same contract can mark cells that were sent on time. It would need an allowance for delay.
+- **Can a sender or a switch be replaced on a live circuit?** We assume not. A new one numbers its cells
+  from 0, so if just the wrong ones are lost, the head of an old packet and the tail of a new one are
+  delivered as one. Letting the caller choose the first number would avoid that.
+- **Must a packet survive a stray cell?** We assume that links rarely reorder. A late cell of one packet
+  that lands inside the next costs both. Ignoring such cells would save the second.
 - **Does it have to talk to real ATM equipment?** We assume not. In ATM's format, a packet that loses
   its last cell ruins the next one, which the spec forbids. So these cells have their own header.
 
 ## Rules that must always hold
 1. If I keep to my agreed rate and burst, none of my cells is marked as excess.
 2. I'm never handed a packet that lost a cell. What I get is exactly what was sent.
-3. A packet whose cells all arrive is delivered, whatever happened to the one before it.
+3. A packet whose cells all reach me, in a row and in order, is delivered if it's within my size
+   limit, whatever happened to the one before it.
 4. Above the congestion threshold, a new packet is refused at its first cell, and a packet that's
    under way keeps going for as long as the pool has room.
 5. Once a packet has lost a cell, the switch spends no more room on it.

@@ -57,10 +57,15 @@ received 120 bytes
 - **`pool_size`** is how many cells all of the switch's queues can hold together.
 - **`threshold`.** With this many cells in the pool, new packets are refused, and the rest of the pool
   is for packets that are under way. If it fills anyway, the packet whose cell doesn't fit is dropped.
-- **`excess_threshold`** is the same for circuits that are going beyond their contracts.
+- **`excess_threshold`** is the same for circuits that are going beyond their contracts. It restrains
+  a careless sender, but one that cheats can get round it (NOTES.md).
 - **Merging.** Routes with the same `to` merge. Their packets wait in the pool until they're whole, so
   each has to fit in it, and one is dropped if it has no cell for more than **`max_silence`** ticks.
   On other routes each cell can leave at once, and a packet can be of any size.
+- **Circuit numbers.** Keep them low if there are many ports. A port's tables grow with its highest
+  circuit, to about 1 MB at 65,535.
+- **Starting again.** A new sender or switch numbers its cells from 0, so make the switches and
+  receivers after it anew too. Otherwise parts of two packets can be joined.
 
 ## Demo and speed
 demo/main.stet offers a link twice what it can carry. Build it with
@@ -112,6 +117,8 @@ The numbers are those of the rules in NOTES.md.
   sender, and that links don't make cells up or change them, except to mark them.
 - The whole path is proved for one switch. A switch's output is proved to be the kind of stream that
   the next one needs, but no one claim follows a packet through several.
+- That a packet does get across a switch is proved a stage at a time: it's accepted, queued, sent and
+  put together. The one claim about the whole path only says that nothing wrong is delivered.
 - A contract is judged by the times that you pass to `receive`, and not by when the cells were sent.
 - A queued cell only leaves when you call `transmit`. Nothing is proved about speed or memory.
 
