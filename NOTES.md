@@ -1,28 +1,13 @@
 # Notes
 
 ## Open questions
-- **When does a packet stop being "under way"?** On a merging circuit, a packet whose end was lost
-  would keep its cells in the pool for good, and a few of those would shut out every new packet. So
-  the switch gives up on one that has been silent for longer than a time that the caller sets.
-  Until then it counts as under way, and other circuits' new packets can be refused because of it.
-- **Should one circuit be able to fill the pool up to the threshold?** Here it can. A merging circuit
-  that sends long packets slowly, within its contract, can get nearly all other packets refused while
-  the links stand idle. A share for each route would stop that, but would limit a merging packet's size.
-- **What should happen to excess cells?** The spec only says that they're marked. Here they travel
-  on, but a crowded switch starts to refuse their circuit's new packets sooner than other circuits'.
-- **Does that have to hold against a sender that cheats?** We assume not. One that marks its own excess
+- **Does policing have to hold against a sender that cheats?** We assume not. One that marks its own excess
   cells, or puts an empty packet or a gap in its numbers between packets, gets the full `threshold` and
   can crowd honest circuits out. Dropping excess cells in mid-packet would stop it, but the spec gives
   packets under way precedence.
-- **Should a contract hold past a circuit's first switch?** Queues bunch cells, so a later switch that's
-  given the same contract can mark cells that were sent on time. It would need an allowance for delay.
 - **Can a sender or a switch be replaced on a live circuit?** We assume not. A new one numbers its cells
   from 0, so if just the wrong ones are lost, the head of an old packet and the tail of a new one are
   delivered as one. Letting the caller choose the first number would avoid that.
-- **Must a packet survive a stray cell?** We assume that links rarely reorder. A late cell of one packet
-  that lands inside the next costs both. Ignoring such cells would save the second.
-- **Does it have to talk to real ATM equipment?** We assume not. In ATM's format, a packet that loses
-  its last cell ruins the next one, which the spec forbids. So these cells have their own header.
 
 ## Rules that must always hold
 1. If I keep to my agreed rate and burst, none of my cells is marked as excess.
@@ -38,7 +23,13 @@
 ## Other rules
 - A switch's routes are fixed when it's made. Each has one way out, so there's no multicast.
 - Cells leave a port in the order that they were queued, and a merging packet is queued at its last cell.
-- One busy port can crowd the pool, and new packets are then refused for every port.
+- A merging packet that's silent for more than `max_silence` times out. Until then it's under way, and
+  its cells can get other circuits' new packets refused.
+- One circuit or port may fill the pool up to the threshold, even within its contract. New packets are
+  then refused for every port.
+- Excess cells travel on. A mark only makes a crowded switch refuse a new packet sooner.
+- A contract is for a circuit's first switch. A later one that's given it may mark cells that were sent
+  on time.
 - A new packet has to meet `excess_threshold` if its first cell is marked, or if this switch has marked
   a cell of the packet before it, and no cell has been lost, repeated or reordered since.
 - A first cell, even a repeated one, ends any packet that's under way on its route, which counts as
@@ -50,4 +41,6 @@
   The receiver throws them away.
 - A cell that's repeated or out of order in the middle of a packet counts as a loss. A whole packet
   that's repeated is delivered again.
+- A stray cell may cost the packet that it lands in.
 - An empty packet takes one cell, and is delivered like any other.
+- The cells needn't have ATM's format, and have a header of their own.
