@@ -63,11 +63,16 @@ pub spec fn keeps_to(contract: Contract, times: [Tick]) -> Bool {
   every last in 0..times.size {
     every first in 0..last {
       elapsed = times[last] - times[first]
-      with_burst = contract.burst + elapsed * contract.cells / contract.ticks
-      at_rate = ((elapsed + 1) * contract.cells + contract.ticks - 1) / contract.ticks
-      elapsed >= 0 and last - first + 1 <= max(with_burst, at_rate)
+      elapsed >= 0 and last - first + 1 <= allowance(contract, elapsed)
     }
   }
+}
+
+// How many cells a contract allows between two times that are `elapsed` ticks apart.
+pub spec fn allowance(contract: Contract, elapsed: Int) -> Int {
+  with_burst = contract.burst + elapsed * contract.cells / contract.ticks
+  at_rate = ((elapsed + 1) * contract.cells + contract.ticks - 1) / contract.ticks
+  max(with_burst, at_rate)
 }
 
 pub spec fn is_in_good_standing(state: RouteState, times: [Tick]) -> Bool {

@@ -1,6 +1,7 @@
 // Checks that a sender gains nothing by what it marks, skips, repeats or puts between its packets.
 
 import cellswitch { Cell, Contract, Endpoint, Limits, Route, Sender, Switch, payload_size }
+import random
 
 fn route(circuit: u16, contract: Contract) -> Route {
   Route { from: Endpoint { port: 0, circuit }, to: Endpoint { port: 1, circuit }, contract }
@@ -39,4 +40,50 @@ test "a flood can't crowd an honest circuit out, whatever its trick" {
 
   expect switch.counts(routes[1].from)?.passed == 1000
   expect most_used <= 48
+}
+
+type Small = u32 where 1 <= it <= 9
+
+fn allowance(contract: Contract, elapsed: Int) -> Int {
+  with_burst = Int(contract.burst) + elapsed * contract.cells / contract.ticks
+  max(with_burst, ((elapsed + 1) * contract.cells).ceil_div(contract.ticks))
+}
+
+// The next cell may have any flags, and may repeat a number or skip one.
+fn forge(edit rng: random.Rng, previous: Cell) -> Cell {
+  Cell {
+    ..previous,
+    sequence: previous.sequence + if rng.chance(0.8) { 1 } else { u64(rng.below(3)) },
+    is_first: rng.chance(0.3),
+    is_last: rng.chance(0.2),
+    is_excess: rng.chance(0.3),
+  }
+}
+
+// No packet can meet this `excess_threshold`, and the tests never fill the pool to `threshold`.
+const strict = Limits { pool_size: 999, threshold: 999, excess_threshold: 0, max_silence: 1 }
+
+test "whatever a circuit sends, it gets in at most one packet more than its contract" (
+  cells: Small,
+  ticks: Small,
+  burst: Small,
+  merges: Bool,
+  seed: u64,
+) {
+  contract = Contract { cells, ticks, burst }
+  other = Route { ..route(2, contract), to: route(if merges { 1 } else { 2 }, contract).to }
+  var switch = Switch.new(strict, [route(1, contract), other]), sender = Sender.new(1)
+  var rng = random.new(seed), cell = sender.cut("")[0], now = 0
+  var times = List<Int>(), packet_size = 0
+  for _ in 0..200 {
+    now += rng.below(3)
+    cell = forge(edit rng, cell)
+    if switch.receive(now, 0, cell) != :accepted { continue }
+
+    times.push(now)
+    packet_size = if cell.is_first { 1 } else { packet_size + 1 }
+    for first, start in times {
+      expect times.size - first < allowance(contract, now - start) + packet_size
+    }
+  }
 }
