@@ -1,10 +1,6 @@
 # Notes
 
 ## Open questions
-- **Does policing have to hold against a sender that cheats?** We assume not. One that marks its own excess
-  cells, or puts an empty packet or a gap in its numbers between packets, gets the full `threshold` and
-  can crowd honest circuits out. Dropping excess cells in mid-packet would stop it, but the spec gives
-  packets under way precedence.
 - **Can a sender or a switch be replaced on a live circuit?** We assume not. A new one numbers its cells
   from 0, so if just the wrong ones are lost, the head of an old packet and the tail of a new one are
   delivered as one. Letting the caller choose the first number would avoid that.
@@ -19,6 +15,9 @@
 5. Once a packet has lost a cell, the switch spends no more room on it.
 6. Packets from circuits that merge are never interleaved.
 7. The switch never holds more cells than its one pool has, and no room in the pool is lost.
+8. Whatever a sender marks, skips, repeats or puts between its packets, the cells that it gets in without
+   meeting `excess_threshold` go beyond its contract by one packet at most, in any stretch of time.
+9. If all my cells arrive unmarked and within my contract, none of my packets is refused below `threshold`.
 
 ## Other rules
 - A switch's routes are fixed when it's made. Each has one way out, so there's no multicast.
@@ -30,13 +29,16 @@
 - Excess cells travel on. A mark only makes a crowded switch refuse a new packet sooner.
 - A contract is for a circuit's first switch. A later one that's given it may mark cells that were sent
   on time.
-- A new packet has to meet `excess_threshold` if its first cell is marked, or if this switch has marked
-  a cell of the packet before it, and no cell has been lost, repeated or reordered since.
+- A new packet has to meet `excess_threshold` if its first cell is marked, here or earlier, or if that
+  cell, with the cells charged so far, would go beyond the contract in some stretch of time that ends
+  now. Any other only has to meet `threshold`.
+- On a route with a contract, each accepted cell of a packet that only had to meet `threshold` is charged
+  when it arrives, marked or not. It stays charged if the packet is dropped. Nothing else is charged.
 - A first cell, even a repeated one, ends any packet that's under way on its route, which counts as
   damaged. What was held of that one is freed before the new one is compared with a threshold.
 - Once a packet is under way, its excess cells are treated like any others.
-- A cell that arrives marked stays marked. Neither it nor a cell that's marked here uses up any of the
-  contract's allowance, but a cell within the contract does, even if the switch then drops it.
+- A cell that arrives marked stays marked. Neither it nor a cell that's marked here counts toward
+  marking later cells, but a cell within the contract does, even if the switch then drops it.
 - On a route that doesn't merge, the cells that were queued before a packet was damaged still leave.
   The receiver throws them away.
 - A cell that's repeated or out of order in the middle of a packet counts as a loss. A whole packet

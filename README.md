@@ -57,8 +57,12 @@ received 120 bytes
 - **`pool_size`** is how many cells all of the switch's queues can hold together.
 - **`threshold`.** With this many cells in the pool, new packets are refused, and the rest of the pool
   is for packets that are under way. If it fills anyway, the packet whose cell doesn't fit is dropped.
-- **`excess_threshold`** is the same for circuits that are going beyond their contracts. It restrains
-  a careless sender, but one that cheats can get round it (NOTES.md).
+- **`excess_threshold`** is the same for a packet whose first cell is marked, or whose circuit has used
+  up its contract. A circuit is charged for each accepted cell of its other packets, marked or not, and
+  only waiting clears that. So even one that cheats gets at most one packet more than its contract
+  into a switch that's this crowded.
+- **Long packets.** A packet that's under way goes on while the pool has room, so one very long packet
+  can still crowd a switch, whatever its contract. The switch puts no limit on how long that lasts.
 - **Merging.** Routes with the same `to` merge. Their packets wait in the pool until they're whole, so
   each has to fit in it, and one is dropped if it has no cell for more than **`max_silence`** ticks.
   On other routes each cell can leave at once, and a packet can be of any size.
@@ -82,10 +86,13 @@ took 30 to 45 ns a cell with 16 circuits, and 170 to 270 ns with 65,536.
 ## What's proved
 The numbers are those of the rules in NOTES.md.
 
-- **Marking (1).** A switch marks a cell exactly when that cell, with the earlier ones that were within
+- **Marking (1, 9).** A switch marks a cell exactly when that cell, with the earlier ones that were within
   the contract, would go beyond it. If all of a circuit's cells arrive within its contract and
   unmarked, none is marked, and none of its packets is refused below `threshold`. Cells that never
   come faster than the agreed rate are within the contract, whatever its burst.
+- **Cheating (8).** Take the accepted cells of a circuit's packets that began while the switch held
+  `excess_threshold` cells or more. Whatever the circuit sends, in any stretch of time they're within its
+  contract, but for the later cells of the last packet. Just the cells that NOTES.md names are charged.
 - **Delivery (2, 3).** Over a link that loses any cells, a packet is delivered, once and byte for byte,
   exactly if it lost no cell and is within the receiver's size limit. What became of earlier packets
   makes no difference, even if they were too long. If the link also repeats or reorders cells, a
@@ -110,7 +117,7 @@ The numbers are those of the rules in NOTES.md.
 - **Bytes.** A cell reads back from its bytes unchanged, no other bytes read as that cell, and no bytes
   can make `decode` panic.
 - **Panics.** No packet, cell or list of routes can make a sender, a receiver or a switch panic, apart
-  from the two checks at the end of this page. Running out of memory isn't covered.
+  from the checks at the end of this page. Running out of memory isn't covered.
 
 ### Where the proofs stop
 - Those about delivery cover a circuit's first 2^64 - 1 cells. They suppose that a circuit has one
@@ -127,7 +134,8 @@ laws/ have those about several calls.
 
 ## What's only tested
 - Paths through up to five crowded switches, over links that lose, corrupt, repeat and reorder cells.
-- That no loss of cells makes a packet pay for an overrun older than the packet before it.
+- That over a link that loses cells, a whole packet is delivered unless its first cell is marked, or
+  the cells that got through before it have used up the contract.
 - A packet that spans the point where a circuit's numbers start again from 0.
 - The byte layout, and that the checksum catches a flipped bit or a corrupt byte.
 - Which of `:partial`, `:damaged` and `:too_long` a receiver reports, and which `ConfigError` a bad
@@ -137,4 +145,5 @@ The switch is also tested against a plain model, cell for cell and count for cou
 long silences, large numbers, and cells that are repeated or out of order.
 
 ## What's checked at run time
-`receive` and `advance` panic if time goes backward, and a count would panic if it passed 2^56.
+`receive` and `advance` panic if time goes backward. A count would panic if it passed 2^56, and a
+circuit's charges could after 2^94 cells.

@@ -5,7 +5,7 @@ part laws/bytes, laws/cheat, laws/contract, laws/relay, laws/stream
 import ./cellswitch { decode, encode }
 import ./src/cell { Cell, Circuit, payload_size }
 import ./src/config { ConfigError, Endpoint, Limits, Port, Route, are_valid }
-import ./src/policer { Contract, Tick, fits }
+import ./src/policer { Contract, Tick, fits, permits }
 import ./src/receiver { Arrival, Receiver }
 import ./src/sender { Sender, cell_count, is_piece }
 import ./src/switch { RouteState, Switch, Verdict, shared_routes_merge }

@@ -17,13 +17,31 @@ pub fn cheat(limits: Limits, routes: [Route], route: Route, events: [Event]) -> 
 
   var switch = Switch.new(limits, routes), entries = List<Entry>(), was_crowded = false, index = 0
   for event in events {
+    invariant switch.limits == limits and switch.state(route.from).contract == route.contract
+    invariant if was_crowded {
+      switch.state(route.from).has_priority and entries.last()?.index == index
+    }
+
+    invariant if route.contract is some(contract) {
+      is_within_a_packet(contract, entries)
+        and were_charged(entries, switch.state(route.from).charged, switch.now)
+    }
+
     match event {
       :arrive(now, port, cell) => {
+        spec charged = switch.state(route.from).charged
         verdict = switch.receive(now, port, cell)
         if verdict is :accepted and route.from == (Endpoint { port, circuit: cell.circuit }) {
           if cell.is_first { was_crowded = switch.used() > limits.excess_threshold }
           index = if cell.is_first { 0 } else { index + 1 }
-          if was_crowded { entries.push(Entry { time: now, index }) }
+          if was_crowded {
+            entry = Entry { time: now, index }
+            proof if route.contract is some(contract) {
+              one_more_entry(contract, entries, charged, entry)
+            }
+
+            entries.push(entry)
+          }
         }
       }
 
@@ -42,4 +60,48 @@ pub spec fn is_within_a_packet(contract: Contract, entries: [Entry]) -> Bool {
       last - first + 1 <= allowance(contract, entry.time - entries[first].time) + entry.index
     }
   }
+}
+
+// Whether the charges are in order up to `now`, and are enough to cover the entries.
+spec fn were_charged(entries: [Entry], charged: [Tick], now: Tick) -> Bool {
+  trails(entries.map(entry => entry.time), charged) and every last, time in charged {
+    time <= now and every first in 0..last { charged[first] <= time }
+  }
+}
+
+// A first cell has to fit after the charges, and any other only makes its own packet longer.
+proof fn one_more_entry(contract: Contract, entries: [Entry], charged: [Tick], entry: Entry) {
+  require is_within_a_packet(contract, entries) and were_charged(entries, charged, entry.time)
+  require fits(contract, charged, entry.time)
+    or entries.last() is some(last) and entry.index == last.index + 1
+
+  claim is_within_a_packet(contract, entries + [entry])
+  claim were_charged(entries + [entry], charged + [entry.time], entry.time)
+
+  if fits(contract, charged, entry.time) {
+    fewer_fit(contract, entries.map(earlier => earlier.time), charged, entry.time)
+    prove every first, earlier in entries {
+      permits(contract, entries.size - first + 1, entry.time - earlier.time)
+    }
+  } else if entries.last() is some(last) {
+    prove every first, earlier in entries {
+      entries.size - first <= allowance(contract, last.time - earlier.time) + last.index
+    }
+
+    prove every earlier in entries {
+      allowance(contract, last.time - earlier.time)
+        <= allowance(contract, entry.time - earlier.time)
+    } by {
+      allowance_grows(contract, last.time - earlier.time, entry.time - earlier.time)
+    }
+  }
+
+  prove every first, earlier in entries {
+    entries.size - first + 1 <= allowance(contract, entry.time - earlier.time) + entry.index
+  }
+}
+
+proof fn allowance_grows(contract: Contract, shorter: Int, longer: Int) {
+  require shorter <= longer
+  claim allowance(contract, shorter) <= allowance(contract, longer)
 }

@@ -29,7 +29,11 @@ pub fn arrive_on_time(
   // Its packets never have to meet `excess_threshold`.
   claim if cell.is_first and (old switch).used() < switch.limits.threshold { result is :accepted }
 
-  proof if switch.state(from).contract is some(contract) { latest_fits(contract, times, now) }
+  proof if switch.state(from).contract is some(contract) {
+    latest_fits(contract, times, now)
+    fewer_fit(contract, switch.state(from).charged, times, now)
+  }
+
   switch.receive(now, port, cell)
 }
 
@@ -77,12 +81,27 @@ pub spec fn allowance(contract: Contract, elapsed: Int) -> Int {
 
 pub spec fn is_in_good_standing(state: RouteState, times: [Tick]) -> Bool {
   state.admitted == times
-    and state.overrun_next is none
+    and trails(state.charged, times)
     and state.counts.marked_cells == 0
     and every cell in state.held { not cell.is_excess }
+}
+
+// Whether each of the times in `few`, counting from the end, is no later than that one of `all`. So
+// no stretch of time that ends now holds more of them.
+pub spec fn trails(few: [Tick], all: [Tick]) -> Bool {
+  few.size <= all.size and every at, time in few { time <= all[at + all.size - few.size] }
 }
 
 proof fn latest_fits(contract: Contract, times: [Tick], now: Tick) {
   require keeps_to(contract, times + [now])
   claim fits(contract, times, now)
+}
+
+proof fn fewer_fit(contract: Contract, few: [Tick], all: [Tick], now: Tick) {
+  require trails(few, all) and fits(contract, all, now)
+  claim fits(contract, few, now)
+
+  prove every at in 0..few.size {
+    permits(contract, few.size - at + 1, now - all[at + all.size - few.size])
+  }
 }

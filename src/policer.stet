@@ -27,9 +27,7 @@ pub type Policer {
       permits(@contract, last - first + 1, @admitted[last] - @admitted[first])
     }
   }
-  // `due` is the latest of the times that the admitted cells each set for the next one.
-  claim every at in 0..@admitted.size { due_after(@contract, @admitted, at) <= @due }
-  claim @due == 0 or any at in 0..@admitted.size { due_after(@contract, @admitted, at) == @due }
+  claim is_due_after(@contract, @admitted, @due)
 
 pub fn Policer.new(contract: Contract) -> Policer {
   claim result.contract == contract and result.admitted.size == 0
@@ -48,17 +46,53 @@ pub fn Policer.admit(edit self, now: Tick) -> Bool {
   claim @contract == old @contract
   claim never panics
 
-  arrival = i128(now) * i128(@contract.cells)
-  interval = i128(@contract.ticks)
+  if is_early(@contract, @due, now) { return false }
 
-  // The clock only shows whole ticks, so a cell that's on time can look almost a tick early.
-  tolerance = max((i128(@contract.burst) - 1) * interval, i128(@contract.cells) - 1)
-  if @due > arrival + tolerance { return false }
-
-  @due = max(@due, arrival) + interval
+  @due = next_due(@contract, @due, now)
   @admitted = proof_only(@admitted + [now])
   true
 }
+
+// The cells that have been charged to a circuit. Unlike a policer, it also counts those that go
+// beyond the contract, so the circuit has to make up for them by waiting.
+pub type Account {
+  pub readonly contract: Contract,
+  due: i128 = 0,
+  pub readonly charged: ProofOnly<List<Tick>> = proof_only([]),
+}
+  claim is_due_after(@contract, @charged, @due)
+
+pub fn Account.new(contract: Contract) -> Account { Account { contract } }
+
+// Whether a cell at this time, together with those charged so far, is within the contract.
+pub fn Account.can_afford(self, now: Tick) -> Bool {
+  claim result == fits(@contract, @charged, now)
+
+  not is_early(@contract, @due, now)
+}
+
+pub fn Account.charge(edit self, now: Tick) {
+  claim @charged == old @charged + [now] and @contract == old @contract
+
+  @due = next_due(@contract, @due, now)
+  @charged = proof_only(@charged + [now])
+}
+
+// Whether a cell at `now` is further ahead of `due` than the contract tolerates.
+fn is_early(contract: Contract, due: i128, now: Tick) -> Bool {
+  // The clock only shows whole ticks, so a cell that's on time can look almost a tick early.
+  tolerance = max((i128(contract.burst) - 1) * i128(contract.ticks), i128(contract.cells) - 1)
+  due > i128(now) * i128(contract.cells) + tolerance
+}
+
+// What `due` becomes when a cell at `now` is counted.
+fn next_due(contract: Contract, due: i128, now: Tick) -> i128 {
+  max(due, i128(now) * i128(contract.cells)).checked_add(i128(contract.ticks))
+    else account_is_full()
+}
+
+// It's a function so that the claims can allow this panic, which takes over 2^94 cells to reach.
+pub fn account_is_full() -> never { panic("too many cells were charged to one circuit") }
 
 // Whether a contract allows `count` cells, of which the last is `elapsed` ticks after the first.
 pub spec fn permits(contract: Contract, count: Int, elapsed: Int) -> Bool {
@@ -71,6 +105,12 @@ pub spec fn fits(contract: Contract, earlier: [Tick], now: Tick) -> Bool {
   every first in 0..earlier.size {
     permits(contract, earlier.size - first + 1, now - earlier[first])
   }
+}
+
+// Whether `due` is the latest of the times that these cells each set for the next one.
+spec fn is_due_after(contract: Contract, times: [Tick], due: Int) -> Bool {
+  (every at in 0..times.size { due_after(contract, times, at) <= due })
+    and (due == 0 or any at in 0..times.size { due_after(contract, times, at) == due })
 }
 
 // When the next cell is due, going by the one at `at` and those after it.

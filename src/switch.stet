@@ -4,7 +4,7 @@ part switch_terms
 
 import ./cell { Cell }
 import ./config { ConfigError, Endpoint, Limits, Port, Route, are_distinct, are_valid, merges }
-import ./policer { Contract, Policer, Tick, fits }
+import ./policer { Account, Contract, Policer, Tick, account_is_full, fits }
 import ./pool { Pool, Queue }
 import ./recency { Recency }
 
@@ -35,7 +35,7 @@ pub data Counts {
   marked_cells: Size = 0,
 }
 
-// It's a function so that the claims can allow a count to overflow, and no other panic.
+// It's a function so that the claims can allow a count to overflow.
 fn add_one(edit count: Size) { count += 1 }
 
 type DropReason = overflowed | damaged | timed_out
@@ -44,10 +44,11 @@ type DropReason = overflowed | damaged | timed_out
 type Input {
   to: Endpoint,
   policer: Policer?,
+  account: Account?,
 
-  // If the policer has marked a cell of the latest packet, the sequence number that comes next. Any
-  // other number ends the overrun, since a later packet may have begun in the gap.
-  overrun_next: u64? = none,
+  // Whether the latest packet to be let in only had to meet `threshold`. Its cells are then
+  // charged.
+  has_priority: Bool = false,
 
   // The sequence number that continues the packet that's under way, if there is one.
   expected: u64? = none,
@@ -88,6 +89,7 @@ pub type Switch {
   claim every index, input in @inputs {
     input.to == @routes[index].to
       and input.policer?.contract == @routes[index].contract
+      and input.account?.contract == @routes[index].contract
       and input.is_merging == merges(@routes, input.to)
   }
   claim has_tables_for(@links, @routes)
@@ -152,6 +154,7 @@ pub fn Switch.new(limits: Limits, routes: [Route]) -> Switch fails ConfigError {
   inputs = List.filled_by(routes.size, index => Input {
     to: routes[index].to,
     policer: routes[index].contract.map(Policer.new),
+    account: routes[index].contract.map(Account.new),
     is_merging: routes_to.get(routes[index].to) != 1,
     held: Queue.new(index),
   })
@@ -217,7 +220,7 @@ pub fn Switch.counts(self, from: Endpoint) -> Counts? {
 pub fn Switch.receive(edit self, now: Tick, port: Port, cell: Cell) -> Verdict {
   require now >= @now
   claim terminates
-  claim never panics except [add_one]
+  claim never panics except [add_one, account_is_full]
 
   spec from = Endpoint { port, circuit: cell.circuit }
   spec was = (old self).state_at(from, now)
@@ -286,16 +289,17 @@ fn Switch.start_packet(edit self, index: Size, cell: Cell) -> Verdict {
 
   if @inputs[index].expected is not none { @drop_packet(index, :damaged) }
 
-  // A sender's burst lets its first cell pass however fast the rest follow, so a new packet is also
-  // judged by the one before it.
-  had_overrun = @inputs[index].overrun_next == cell.sequence
+  // A first cell can be on time however fast the rest follow, so it's also judged by the cells that
+  // the circuit has been charged for.
   is_excess = @inputs[index].police(cell, @now)
-  threshold = if is_excess or had_overrun { @limits.excess_threshold } else { @limits.threshold }
+  has_priority = not is_excess and @inputs[index].can_afford(@now)
+  threshold = if has_priority { @limits.threshold } else { @limits.excess_threshold }
   if @pool.used >= threshold {
     add_one(edit @inputs[index].counts.refused)
     return :refused
   }
 
+  @inputs[index].has_priority = has_priority
   @store(index, cell, is_excess)
   :accepted
 }
@@ -327,6 +331,7 @@ fn Switch.store(edit self, index: Size, cell: Cell, is_excess: Bool) {
   edit outgoing = @links[input.to.port].outgoing
   input.expected = if cell.is_last { none } else { cell.sequence +% 1 }
   if cell.is_last { add_one(edit input.counts.passed) }
+  if input.has_priority and edit input.account is some(account) { account.charge(@now) }
 
   forwarded = Cell { ..cell, circuit: input.to.circuit, is_excess }
   if not input.is_merging {
@@ -363,15 +368,17 @@ fn Switch.drop_packet(edit self, index: Size, reason: DropReason) {
 fn Input.police(edit self, cell: Cell, now: Tick) -> Bool {
   is_marked = not cell.is_excess and not @admit(now)
   if is_marked { add_one(edit @counts.marked_cells) }
-
-  has_overrun = is_marked or (not cell.is_first and @overrun_next == cell.sequence)
-  @overrun_next = if has_overrun { cell.sequence +% 1 } else { none }
   cell.is_excess or is_marked
 }
 
 fn Input.admit(edit self, now: Tick) -> Bool {
   edit policer = @policer else return true
   policer.admit(now)
+}
+
+fn Input.can_afford(self, now: Tick) -> Bool {
+  account = @account else return true
+  account.can_afford(now)
 }
 
 // Returns the next cell to leave by a port. Call it each time that the port's link can take one.

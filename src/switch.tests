@@ -125,14 +125,14 @@ test "a cell that comes in marked stays marked, and uses none of the allowance" 
   expect switch.drain().map(cell => cell.is_excess) == [true, false, false]
 }
 
-test "a circuit that overran is refused sooner, until it has kept its contract for a packet" {
+test "a circuit that overran is refused sooner, until it has waited for the cells it was charged" {
   var switch = Switch.new(Limits { ..limits(9, 9), excess_threshold: 1 }, policed)
   var ann = Sender.new(1), bo = Sender.new(2)
   expect switch.offer(ann.cut(packet('a', 3))) == [:accepted, :accepted, :accepted]
   expect switch.offer(ann.cut("too fast")) == [:refused]
   expect switch.offer(bo.cut("innocent")) == [:accepted]
-  expect switch.offer(ann.cut("on probation"), now: 100) == [:refused]
-  expect switch.offer(ann.cut("forgiven"), now: 200) == [:accepted]
+  expect switch.offer(ann.cut("still owing"), now: 19) == [:refused]
+  expect switch.offer(ann.cut("forgiven"), now: 20) == [:accepted]
 }
 
 test "a packet that loses its first cell doesn't get the next one refused in its place" {

@@ -11,9 +11,11 @@ pub spec data RouteState {
   // The times of the cells that were within the contract.
   admitted: List<Tick> = [],
 
-  // The sequence number that comes next, if a cell has been beyond the contract with no first cell
-  // and no gap since.
-  overrun_next: u64? = none,
+  // The times of the cells that were charged to the circuit.
+  charged: List<Tick> = [],
+
+  // Whether the latest packet to be let in only had to meet `threshold`.
+  has_priority: Bool = false,
 
   // The sequence number that continues the packet that's under way, if there is one.
   awaited: u64? = none,
@@ -82,6 +84,13 @@ pub spec fn RouteState.marks(self, cell: Cell, now: Tick) -> Bool {
   not cell.is_excess and @contract is some(contract) and not fits(contract, @admitted, now)
 }
 
+// Whether a packet that begins with this cell only has to meet `threshold`. The cell has to be
+// unmarked, and within the contract together with the cells that were charged.
+pub spec fn RouteState.gives_priority(self, cell: Cell, now: Tick) -> Bool {
+  is_overdrawn = @contract is some(contract) and not fits(contract, @charged, now)
+  not (cell.is_excess or @marks(cell, now) or is_overdrawn)
+}
+
 // Whether a cell is the next one of the packet that's under way.
 pub spec fn RouteState.awaits(self, cell: Cell) -> Bool {
   not cell.is_first and @awaited == cell.sequence
@@ -93,8 +102,7 @@ pub spec fn RouteState.verdict(self, cell: Cell, now: Tick, used: Int, limits: L
 
   // A new packet first frees whatever is held of the one before it.
   if cell.is_first {
-    is_suspect = cell.is_excess or @marks(cell, now) or @overrun_next == cell.sequence
-    threshold = if is_suspect { limits.excess_threshold } else { limits.threshold }
+    threshold = if @gives_priority(cell, now) { limits.threshold } else { limits.excess_threshold }
     return if used - @held.size < threshold { :accepted } else { :refused }
   }
 
@@ -131,12 +139,15 @@ pub spec fn RouteState.released(
 pub spec fn RouteState.after(self, cell: Cell, now: Tick, verdict: Verdict) -> RouteState {
   is_marked = @marks(cell, now)
   is_admitted = @contract is not none and not cell.is_excess and not is_marked
-  has_overrun = is_marked or (not cell.is_first and @overrun_next == cell.sequence)
+  is_let_in = verdict is :accepted and cell.is_first
+  has_priority = if is_let_in { @gives_priority(cell, now) } else { @has_priority }
+  is_charged = @contract is not none and verdict is :accepted and has_priority
   goes_on = verdict is :accepted and not cell.is_last
   RouteState {
     ..self,
     admitted: if is_admitted { @admitted + [now] } else { @admitted },
-    overrun_next: if has_overrun { cell.sequence +% 1 } else { none },
+    charged: if is_charged { @charged + [now] } else { @charged },
+    has_priority,
     awaited: if goes_on { cell.sequence +% 1 } else { none },
     held: if goes_on and @is_merging { @unqueued(cell, now) } else { [] },
     heard_at: if goes_on and @is_merging { now } else { none },
@@ -165,7 +176,8 @@ spec fn Switch.input_state(self, index: Int) -> RouteState {
     is_merging: input.is_merging,
     contract: input.policer?.contract,
     admitted: if input.policer is some(policer) { policer.admitted } else { [] },
-    overrun_next: input.overrun_next,
+    charged: if input.account is some(account) { account.charged } else { [] },
+    has_priority: input.has_priority,
     awaited: input.expected,
     held: input.held.cells,
     heard_at: @holding.times[index],

@@ -7,10 +7,8 @@ import random
 type PlainRoute {
   route: Route,
   conforming_times: List<Int> = [],
-
-  // Whether each cell was marked here, since the latest first cell or gap in the numbers.
-  marks: List<Bool> = [],
-  latest_sequence: u64 = 0,
+  charged_times: List<Int> = [],
+  is_suspect: Bool = false,
 
   // The accepted cells of the packet that's under way.
   packet: List<Cell> = [],
@@ -33,15 +31,21 @@ fn PlainSwitch.used(self) -> Int {
   @queued.size + @routes.sum(state => if @merges(state.route) { state.packet.size } else { 0 })
 }
 
-fn PlainRoute.marks_cell(edit self, now: Int, cell: Cell) -> Bool {
-  contract = @route.contract else return false
-  if cell.is_excess { return false }
-
-  for first, start in @conforming_times {
+// Whether a cell, together with those at `times`, goes beyond the contract in some stretch of time.
+fn goes_beyond(route: Route, times: [Int], now: Int) -> Bool {
+  contract = route.contract else return false
+  for first, start in times {
     with_burst = Int(contract.burst) + (now - start) * contract.cells / contract.ticks
     at_rate = ((now - start + 1) * contract.cells).ceil_div(contract.ticks)
-    if @conforming_times.size - first + 1 > max(with_burst, at_rate) { return true }
+    if times.size - first + 1 > max(with_burst, at_rate) { return true }
   }
+
+  false
+}
+
+fn PlainRoute.marks_cell(edit self, now: Int, cell: Cell) -> Bool {
+  if cell.is_excess { return false }
+  if goes_beyond(@route, @conforming_times, now) { return true }
 
   @conforming_times.push(now)
   false
@@ -63,11 +67,8 @@ fn PlainSwitch.receive(edit self, now: Int, port: u16, cell: Cell) -> Verdict {
   at = @routes.find_where(state => state.route.from == from) else return :no_route
   route = @routes[at].route
   is_marked = @routes[at].marks_cell(now, cell)
-  if cell.sequence -% @routes[at].latest_sequence != 1 { @routes[at].marks.clear() }
-  @routes[at].latest_sequence = cell.sequence
-  is_suspect = cell.is_excess or is_marked or @routes[at].marks.has(true)
-  if cell.is_first { @routes[at].marks.clear() }
-  @routes[at].marks.push(is_marked)
+  is_suspect = cell.is_excess or is_marked or goes_beyond(route, @routes[at].charged_times, now)
+  if cell.is_first { @routes[at].is_suspect = is_suspect }
   if is_marked { @routes[at].counts.marked_cells += 1 }
 
   follows = @routes[at].packet.last() is some(last) and last.sequence +% 1 == cell.sequence
@@ -90,6 +91,7 @@ fn PlainSwitch.receive(edit self, now: Int, port: u16, cell: Cell) -> Verdict {
     return :overflowed
   }
 
+  if not @routes[at].is_suspect { @routes[at].charged_times.push(now) }
   kept = Cell { ..cell, is_excess: cell.is_excess or is_marked }
   @routes[at].packet.push(kept)
   @routes[at].heard_at = now

@@ -1,6 +1,8 @@
-// Checks which packets pay when a circuit goes beyond its contract, over a link that loses cells.
+// Checks which packets pay when a circuit goes beyond its contract.
 
-import cellswitch { Contract, Endpoint, Limits, Receiver, Route, Sender, Switch }
+import cellswitch {
+  Cell, Contract, Counts, Endpoint, Limits, Receiver, Route, Sender, Switch, Tick,
+}
 import random
 
 const route = Route {
@@ -10,20 +12,89 @@ const route = Route {
 }
 
 // The pool is never crowded, so a packet is refused exactly when it has to meet `excess_threshold`.
-const limits = Limits { pool_size: 9, threshold: 9, excess_threshold: 0, max_silence: 0 }
+const limits = Limits { pool_size: 64, threshold: 32, excess_threshold: 0, max_silence: 0 }
+
+fn cut(edit sender: Sender, cell_count: Size) -> List<Cell> {
+  sender.cut(List.filled(cell_count * cellswitch.payload_size, u8('x')))
+}
+
+fn expect_accepted(edit switch: Switch, now: Tick, cells: [Cell]) {
+  for cell in cells { expect switch.receive(now, 0, cell) == :accepted }
+}
+
+// A one-cell packet is refused a tick before this time, and another is then accepted.
+fn expect_paid_up_at(edit switch: Switch, edit sender: Sender, now: Tick) {
+  expect switch.receive(now - 1, 0, cut(edit sender, 1)[0]) == :refused
+  expect_accepted(edit switch, now, cut(edit sender, 1))
+}
+
+test "all of a packet's cells are charged, marked or not" {
+  var switch = Switch.new(limits, [route]), sender = Sender.new(1)
+  expect_accepted(edit switch, 0, cut(edit sender, 4))
+  expect_paid_up_at(edit switch, edit sender, 30)
+  expect switch.counts(route.from) == Counts { passed: 2, refused: 1, marked_cells: 2 }
+}
+
+type Trick = marks_own_cells | skips_a_number | adds_empty_packet
+
+test "no trick clears what was charged" {
+  trick = each(Trick.all)
+  var switch = Switch.new(limits, [route]), sender = Sender.new(1)
+  var cells = cut(edit sender, 4)
+  for edit cell in cells[1..] { cell.is_excess = trick == :marks_own_cells }
+  expect_accepted(edit switch, 0, cells)
+  if trick == :skips_a_number { _ = sender.cut("") }
+  if trick == :adds_empty_packet { expect switch.receive(10, 0, sender.cut("")[0]) == :refused }
+  expect_paid_up_at(edit switch, edit sender, 30)
+}
+
+test "a packet that loses its first cell isn't charged" {
+  var switch = Switch.new(limits, [route]), sender = Sender.new(1)
+  for cell in cut(edit sender, 4)[1..] { expect switch.receive(0, 0, cell) == :discarded }
+  expect_accepted(edit switch, 10, cut(edit sender, 1))
+}
+
+test "a packet that loses its last cell stays charged for the others, even if it times out" {
+  merging = Route { from: Endpoint { port: 0, circuit: 2 }, to: route.to }
+  var switch = Switch.new(limits, [route, merging][..each(1, 2)]), sender = Sender.new(1)
+  expect_accepted(edit switch, 0, cut(edit sender, 4)[..3])
+  expect_paid_up_at(edit switch, edit sender, 20)
+}
+
+test "a packet that had to meet excess_threshold isn't charged" {
+  var switch = Switch.new(Limits { ..limits, excess_threshold: 16 }, [route])
+  var sender = Sender.new(1)
+  expect_accepted(edit switch, 0, cut(edit sender, 4))
+  expect_accepted(edit switch, 10, cut(edit sender, 12))
+  expect switch.used() == 16
+  expect_paid_up_at(edit switch, edit sender, 30)
+}
+
+test "one long packet can fill the pool, and is charged for just the cells that fit" {
+  var switch = Switch.new(limits, [route]), sender = Sender.new(1)
+  for cell in cut(edit sender, 100) { _ = switch.receive(0, 0, cell) }
+  expect switch.used() == 64
+  while switch.transmit(1) is not none {}
+  expect_paid_up_at(edit switch, edit sender, 630)
+}
 
 fn marked_cells(switch: Switch) -> Int {
   switch.counts(route.from)?.marked_cells else panic("the switch has this route")
 }
 
-test "whichever cells are lost, a packet only pays for itself and the one before it" (seed: u64) {
+test "whichever cells are lost, a packet only pays for itself and the cells that got through" (
+  seed: u64,
+) {
   var rng = random.new(seed), switch = Switch.new(limits, [route]), now = 0
   var sender = Sender.new(1), receiver = Receiver.new(1, 200)
-  var previous_overran = false, previous_was_whole = true
+
+  // Each cell that gets through takes up 10 ticks, and the burst lets the circuit be one cell
+  // ahead.
+  var paid_until = 0
   for _ in 0..100 {
     packet = rng.bytes(rng.below(200))
     marked_before = marked_cells(switch)
-    var is_whole = true, starts_marked = false, is_delivered = false
+    var is_whole = true, starts_early = false, is_delivered = false
     for cell in sender.cut(packet) {
       now += rng.below(20)
       if rng.chance(0.2) {
@@ -32,16 +103,18 @@ test "whichever cells are lost, a packet only pays for itself and the one before
       }
 
       _ = switch.receive(now, 0, cell)
-      if cell.is_first { starts_marked = marked_cells(switch) > marked_before }
-      if switch.transmit(1) is some(sent) and receiver.push(sent) is :packet(bytes) {
+      if cell.is_first {
+        starts_early = marked_cells(switch) > marked_before or paid_until > now + 10
+      }
+
+      sent = switch.transmit(1) else continue
+      paid_until = max(paid_until, now) + 10
+      if receiver.push(sent) is :packet(bytes) {
         expect bytes == packet
         is_delivered = true
       }
     }
 
-    if not previous_overran { expect is_delivered == (is_whole and not starts_marked) }
-    if previous_overran and previous_was_whole { expect not is_delivered }
-    previous_overran = marked_cells(switch) > marked_before
-    previous_was_whole = is_whole
+    expect is_delivered == (is_whole and not starts_early)
   }
 }
