@@ -5,7 +5,7 @@ import ./cell { Cell, Circuit, payload_size }
 // The sending end of one circuit. It numbers the circuit's cells, so a circuit needs exactly one.
 pub type Sender { pub readonly circuit: Circuit, pub readonly next_sequence: u64 = 0 }
 
-pub fn Sender.new(circuit: Circuit) -> Sender { Sender { circuit } }
+pub fn Sender.new(circuit: Circuit, _first_sequence: u64 = 0) -> Sender { Sender { circuit } }
 
 // Returns a packet's cells, in the order to send them. An empty packet takes one cell.
 pub fn Sender.cut(edit self, packet: [u8]) -> List<Cell> {

@@ -117,7 +117,8 @@ pub type Switch {
   }
 
 // Makes a switch with these routes. It takes all of its memory now.
-pub fn Switch.new(limits: Limits, routes: [Route]) -> Switch fails ConfigError {
+pub fn Switch.new(limits: Limits, routes: [Route], _first_sequence: u64 = 0) -> Switch
+    fails ConfigError {
   claim never panics
   claim succeeds == are_valid(limits, routes)
   claim if succeeds {
