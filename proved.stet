@@ -60,8 +60,8 @@ pub fn carry(
   delivered
 }
 
-pub proof fn new_ends_are_connected(circuit: u16, max_packet_size: Size) {
-  claim are_connected(Sender.new(circuit), Receiver.new(circuit, max_packet_size))
+pub proof fn new_ends_are_connected(circuit: u16, first_sequence: u64, max_packet_size: Size) {
+  claim are_connected(Sender.new(circuit, first_sequence), Receiver.new(circuit, max_packet_size))
 }
 
 // The two are on one circuit, and the receiver has had no cell that the sender has yet to make.

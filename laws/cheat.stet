@@ -7,7 +7,7 @@ part of proved
 pub data Entry { time: Tick, index: Size }
 
 // Puts a new switch through any events. Returns the route's accepted cells, apart from those whose
-// packets met `excess_threshold`.
+// packets met `excess_threshold`. A restart forgets the charges, so it begins the list again.
 pub fn cheat(limits: Limits, routes: [Route], route: Route, events: [Event]) -> List<Entry>
     fails ConfigError {
   proved require routes.has(route)
@@ -47,6 +47,11 @@ pub fn cheat(limits: Limits, routes: [Route], route: Route, events: [Event]) -> 
 
       :wait(now) => switch.advance(now)
       :leave(port) => _ = switch.transmit(port)
+      :restart(first_sequence) => {
+        switch = Switch.new(limits, routes, first_sequence)
+        entries.clear()
+        was_crowded = false
+      }
     }
   }
 

@@ -156,10 +156,38 @@ pub fn Relay.transmit(edit self, port: Port) -> Cell? {
   @switch.transmit(port)
 }
 
-pub type Event = arrive(Tick, Port, Cell) | wait(Tick) | leave(Port)
+// Replaces the switch. The cells that it held are lost, and the stream goes on from those that
+// left.
+pub fn Relay.restart(edit self, limits: Limits, routes: [Route], first_sequence: u64)
+    fails ConfigError {
+  spec sent = (old @switch).next_sequence(old @to)
+
+  proved require are_orderly(@feeds)
+  claim succeeds == are_valid(limits, routes)
+  claim if succeeds { @stream == restarted((old @stream)[..sent], first_sequence) }
+
+  // A cell that left with a number below the new first one is still the stream's.
+  claim every cell: Cell {
+    if cell.sequence < min(sent, first_sequence) and is_from(cell, old @stream) {
+      is_from(cell, @stream)
+    }
+  }
+
+  claim if succeeds {
+    @switch.next_sequence(@to) == first_sequence and every from: Endpoint {
+      if @switch.state(from).to == @to { leads(routes, from, @to) }
+    }
+  }
+
+  @switch = Switch.new(limits, routes, first_sequence)
+  @stream = proof_only(restarted(@stream[..sent], first_sequence))
+}
+
+pub type Event = arrive(Tick, Port, Cell) | wait(Tick) | leave(Port) | restart(u64)
 
 // Puts the laws together. A new switch goes through any events, and a receiver on `to` then gets
 // the cells that left for it, picked by position so that any may be lost, repeated or reordered.
+// The switch is only replaced by one that starts above the numbers of all those cells.
 pub fn cross(
   limits: Limits,
   routes: [Route],
@@ -177,6 +205,11 @@ pub fn cross(
     }
   }
 
+  // The numbers can't wrap, even counting the cells that are still queued or held.
+  proved require every event in events {
+    if event is :restart(first_sequence) { first_sequence + events.size + (1 << 33) < 1 << 64 }
+  }
+
   // Whatever is delivered is a whole packet that was sent on a route to that receiver.
   claim if succeeds {
     every arrival in result {
@@ -186,13 +219,18 @@ pub fn cross(
 
   var relay = Relay.new(limits, routes, to, feeds), left = List<Cell>()
   for at, event in events {
-    invariant relay.to == to and relay.feeds == feeds and relay.switch.next_sequence(to) <= at
+    invariant relay.to == to and relay.feeds == feeds
+    invariant relay.switch.next_sequence(to) + events.size - at + (1 << 33) < 1 << 64
     invariant every from: Endpoint {
       if relay.switch.state(from).to == to { leads(routes, from, to) }
     }
 
-    invariant every piece in relay.stream { was_sent(piece.packet.bytes, routes, to, feeds) }
+    invariant every piece in relay.stream {
+      piece == unused() or was_sent(piece.packet.bytes, routes, to, feeds)
+    }
+
     invariant every cell in left { cell.circuit == to.circuit and is_from(cell, relay.stream) }
+    invariant every cell in left { cell.sequence < relay.switch.next_sequence(to) }
 
     match event {
       :arrive(now, port, cell) => _ = relay.receive(now, port, cell)
@@ -201,6 +239,10 @@ pub fn cross(
           and port == to.port
           and cell.circuit == to.circuit {
         left.push(cell)
+      }
+
+      :restart(first_sequence) => if left.all(cell => cell.sequence < first_sequence) {
+        relay.restart(limits, routes, first_sequence)
       }
     }
   }
@@ -214,6 +256,7 @@ pub spec fn leads(routes: [Route], from: Endpoint, to: Endpoint) -> Bool {
 
 pub spec fn was_sent(bytes: [u8], routes: [Route], to: Endpoint, feeds: [Feed]) -> Bool {
   any from: Endpoint {
-    leads(routes, from, to) and any piece in stream_at(feeds, from) { piece.packet.bytes == bytes }
+    leads(routes, from, to)
+      and any piece in stream_at(feeds, from) { piece != unused() and piece.packet.bytes == bytes }
   }
 }

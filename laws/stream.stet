@@ -10,10 +10,23 @@ pub spec data Packet { id: Int, bytes: List<u8> }
 // position of its piece.
 pub spec data Piece { packet: Packet, index: Int }
 
+// Stands for a number that a restart skipped. No cell carries it.
+pub spec fn unused() -> Piece { Piece { packet: Packet { id: 0, bytes: [] }, index: -1 } }
+
+// What a stream becomes when its numbering starts again from `first_sequence`.
+pub spec fn restarted(stream: [Piece], first_sequence: u64) -> [Piece] {
+  claim result.size == first_sequence
+  claim every at, piece in result { piece == (stream.get(at) else unused()) }
+
+  range_list(0, first_sequence).map(at => stream.get(at) else unused())
+}
+
 // Whether nothing comes between a packet's pieces, and none is skipped. A packet may stop early.
 pub spec fn is_orderly(stream: [Piece]) -> Bool {
   every at, piece in stream {
-    piece.index == 0 or (at > 0 and stream[at - 1] == Piece { ..piece, index: piece.index - 1 })
+    piece.index == 0
+      or piece == unused()
+      or (at > 0 and stream[at - 1] == Piece { ..piece, index: piece.index - 1 })
   }
 }
 
@@ -66,6 +79,26 @@ pub fn send(
   cells = sender.cut(bytes)
   stream = proof_only(stream + first_pieces(Packet { id, bytes }, cells.size))
   cells
+}
+
+// Replaces a sender, and leaves the new one as `send` needs to find it.
+pub fn restart_sender(
+  edit sender: Sender,
+  edit stream: ProofOnly<List<Piece>>,
+  first_sequence: u64,
+) {
+  proved require is_orderly(stream)
+
+  claim is_orderly(stream) and stream.size == sender.next_sequence
+  claim stream == restarted(old stream, first_sequence) and sender.circuit == old sender.circuit
+
+  // The old cells below that number are still the stream's, so `hear` and `cross` cover them too.
+  claim every cell: Cell {
+    is_from(cell, stream) == (cell.sequence < first_sequence and is_from(cell, old stream))
+  }
+
+  sender = Sender.new(sender.circuit, first_sequence)
+  stream = proof_only(restarted(stream, first_sequence))
 }
 
 // Gives a new receiver any of a stream's cells, in any order, and returns what came of each.

@@ -1,6 +1,7 @@
 // Checks what a receiver is handed when a sender or a switch is replaced on a live circuit.
 
 import cellswitch { Cell, Circuit, Endpoint, Limits, Receiver, Route, Sender, Switch }
+import random
 
 const limits = Limits { pool_size: 64, threshold: 32, excess_threshold: 0, max_silence: 0 }
 
@@ -44,4 +45,37 @@ test "a new switch's packet isn't joined to the old one's" {
   c = forward(edit after, sender.cut(packet('c')))
   expect deliveries([a[0], b[1]]).is_empty()
   expect deliveries([a[0], b[1], c[0], c[1]]) == [packet('c')]
+}
+
+// The last packet always has to arrive, so delivering nothing wouldn't pass.
+test "through any restarts and losses, only packets that were sent arrive" (
+  seed: u64,
+  merges: Bool,
+) {
+  routes = [route(1, 1), route(2, if merges { 1 } else { 2 })]
+  var rng = random.new(seed), sender = Sender.new(1), switch = Switch.new(limits, routes)
+  var sent = List<List<u8>>(), cells = List<Cell>(), left = List<Cell>()
+  for _ in 0..100 {
+    if rng.chance(0.5) { sender = Sender.new(1, above(edit rng, cells)) }
+    bytes = rng.bytes(16 + rng.below(120))
+    sender.cut_into(bytes, edit cells)
+    sent.push(bytes)
+  }
+
+  for cell in cells {
+    if rng.chance(0.2) { switch = Switch.new(limits, routes, above(edit rng, left)) }
+    if rng.chance(0.8) { _ = switch.receive(0, 0, cell) }
+    if rng.chance(0.8) and switch.transmit(1) is some(leaving) { left.push(leaving) }
+  }
+
+  var arrived = left.filter(_ => rng.chance(0.8)) + forward(edit switch, [])
+  expect deliveries(arrived).all(bytes => sent.has(bytes))
+
+  arrived += forward(edit switch, sender.cut(packet('z')))
+  expect deliveries(arrived).last() == packet('z')
+}
+
+// A number that's just above those of all these cells.
+fn above(edit rng: random.Rng, cells: [Cell]) -> u64 {
+  (numbers(cells).max() else 0) + u64(1 + rng.below(3))
 }
