@@ -1,9 +1,7 @@
 # Notes
 
 ## Open questions
-- **Can a sender or a switch be replaced on a live circuit?** We assume not. A new one numbers its cells
-  from 0, so if just the wrong ones are lost, the head of an old packet and the tail of a new one are
-  delivered as one. Letting the caller choose the first number would avoid that.
+None.
 
 ## Rules that must always hold
 1. If I keep to my agreed rate and burst, none of my cells is marked as excess.
@@ -18,9 +16,12 @@
 8. Whatever a sender marks, skips, repeats or puts between its packets, the cells that it gets in without
    meeting `excess_threshold` go beyond its contract by one packet at most, in any stretch of time.
 9. If all my cells arrive unmarked and within my contract, none of my packets is refused below `threshold`.
+10. If a new sender or switch starts above every number that the old ones used, and numbers haven't
+    wrapped, I'm only handed packets that were sent, whichever cells are lost.
 
 ## Other rules
 - A switch's routes are fixed when it's made. Each has one way out, so there's no multicast.
+- A new switch knows nothing of the one that it replaces, so each circuit starts with no charges.
 - Cells leave a port in the order that they were queued, and a merging packet is queued at its last cell.
 - A merging packet that's silent for more than `max_silence` times out. Until then it's under way, and
   its cells can get other circuits' new packets refused.

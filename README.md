@@ -40,7 +40,7 @@ received 120 bytes
 
 | Call | What it does |
 |-|-|
-| `Sender.cut(packet)`, `cut_into` | Cuts a packet into numbered cells of up to 48 bytes. Use one sender for each circuit. |
+| `Sender.cut(packet)`, `cut_into` | Cuts a packet into numbered cells of up to 48 bytes. Use one sender at a time for each circuit. |
 | `Receiver.push(cell)` | Returns `:packet(bytes)` when a packet is whole, or else what became of the cell. |
 | `Switch.receive(now, port, cell)` | Polices a cell, and queues or drops it. It panics if time goes backward. |
 | `Switch.transmit(port)` | Returns the next cell to leave. Call it as often as the link can take one. |
@@ -68,8 +68,23 @@ received 120 bytes
   On other routes each cell can leave at once, and a packet can be of any size.
 - **Circuit numbers.** Keep them low if there are many ports. A port's tables grow with its highest
   circuit, to about 1 MB at 65,535.
-- **Starting again.** A new sender or switch numbers its cells from 0, so make the switches and
-  receivers after it anew too. Otherwise parts of two packets can be joined.
+
+## Starting again after a crash
+`Sender.new` and `Switch.new` take a `first_sequence`, which can be any `u64`, and is 0 if you leave it
+out. A sender numbers its cells from there, and a switch each of its outgoing circuits. Start a new one
+above every number that the old ones used, and the switches and receivers after it can carry on.
+**Reusing numbers can still join two packets:** if the cells between them are lost, the head of an old
+one and the tail of a new one are delivered as one.
+
+A simple way is to start every one, including the first, at the time in nanoseconds:
+```stet
+first_sequence = u64(Clock.now().micros()) * 1000
+var switch = Switch.new(limits, [route], first_sequence)
+var sender = Sender.new(5, first_sequence)
+```
+That works until the year 2554, if a circuit carries less than one cell a nanosecond and the clock
+never goes back. If you can't trust the clock, count the starts in a file, save it before you send
+anything, and use `count << 48`. That allows 65,535 starts, with 2^48 cells on a circuit in each.
 
 ## Demo and speed
 demo/main.stet offers a link twice what it can carry. Build it with
@@ -103,6 +118,9 @@ The numbers are those of the rules in NOTES.md.
   cell was accepted is queued whole. Queued cells leave in order, each once and numbered without
   gaps, and no other packet's cell comes between two of a packet's on their circuit. A merging packet
   is queued whole or not at all.
+- **Restarts (10).** A sender, and each of a switch's outgoing circuits, numbers its cells from the first
+  number that it's given. However often either is replaced by one that starts above the numbers used so
+  far, a receiver is still only handed packets that were sent.
 - **Crowding (4, 5).** A new packet is refused exactly when the switch holds as many cells as the
   threshold that applies to it, or more. The next cell of a packet that's under way is accepted exactly
   when the pool has room. A cell that neither begins a packet nor continues one is never accepted,
@@ -120,10 +138,12 @@ The numbers are those of the rules in NOTES.md.
   from the checks at the end of this page. Running out of memory isn't covered.
 
 ### Where the proofs stop
-- Those about delivery cover a circuit's first 2^64 - 1 cells. They suppose that a circuit has one
-  sender, and that links don't make cells up or change them, except to mark them.
-- The whole path is proved for one switch. A switch's output is proved to be the kind of stream that
-  the next one needs, but no one claim follows a packet through several.
+- Those about delivery cover cells numbered below 2^64 - 1. They suppose that a circuit has one
+  sender at a time, and that links don't make cells up or change them, except to mark them.
+- The whole path is proved for one switch, and for replacements that have its settings. Their first
+  numbers, plus one for each call, have to stay over 2^33 below the wrap. A switch's output is proved to
+  be the kind of stream that the next one needs, but no one claim follows a packet through several.
+- The limit on cheating is for the life of one switch, since a new one has no charges.
 - That a packet does get across a switch is proved a stage at a time: it's accepted, queued, sent and
   put together. The one claim about the whole path only says that nothing wrong is delivered.
 - A contract is judged by the times that you pass to `receive`, and not by when the cells were sent.

@@ -2,10 +2,16 @@
 
 import ./cell { Cell, Circuit, payload_size }
 
-// The sending end of one circuit. It numbers the circuit's cells, so a circuit needs exactly one.
-pub type Sender { pub readonly circuit: Circuit, pub readonly next_sequence: u64 = 0 }
+// The sending end of one circuit. It numbers the circuit's cells, so a circuit has one at a time.
+pub type Sender { pub readonly circuit: Circuit, pub readonly next_sequence: u64 }
 
-pub fn Sender.new(circuit: Circuit, _first_sequence: u64 = 0) -> Sender { Sender { circuit } }
+// Its cells are numbered from `first_sequence`. If it replaces a sender, start it above every
+// number that the circuit has used, or parts of two packets can be joined.
+pub fn Sender.new(circuit: Circuit, first_sequence: u64 = 0) -> Sender {
+  claim result.circuit == circuit and result.next_sequence == first_sequence
+
+  Sender { circuit, next_sequence: first_sequence }
+}
 
 // Returns a packet's cells, in the order to send them. An empty packet takes one cell.
 pub fn Sender.cut(edit self, packet: [u8]) -> List<Cell> {

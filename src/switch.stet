@@ -71,6 +71,7 @@ type Link {
 pub type Switch {
   pub readonly limits: Limits,
   pub readonly routes: ProofOnly<List<Route>>,
+  first_sequence: ProofOnly<u64>,
 
   // The latest time that the switch was given.
   pub readonly now: Tick = 0,
@@ -83,7 +84,9 @@ pub type Switch {
 }
   claim @pool.capacity == @limits.pool_size
   claim are_valid(@limits, @routes)
-  claim every method { @limits == old @limits and @routes == old @routes }
+  claim every method {
+    @limits == old @limits and @routes == old @routes and @first_sequence == old @first_sequence
+  }
   // The inputs and the links' tables say what the routes do.
   claim @inputs.size == @routes.size
   claim every index, input in @inputs {
@@ -116,8 +119,10 @@ pub type Switch {
     }
   }
 
-// Makes a switch with these routes. It takes all of its memory now.
-pub fn Switch.new(limits: Limits, routes: [Route], _first_sequence: u64 = 0) -> Switch
+// Makes a switch with these routes. It takes all of its memory now. Each outgoing circuit's cells
+// are numbered from `first_sequence`. If it replaces a switch, start it above every number that
+// those circuits have used, or parts of two packets can be joined.
+pub fn Switch.new(limits: Limits, routes: [Route], first_sequence: u64 = 0) -> Switch
     fails ConfigError {
   claim never panics
   claim succeeds == are_valid(limits, routes)
@@ -138,7 +143,7 @@ pub fn Switch.new(limits: Limits, routes: [Route], _first_sequence: u64 = 0) -> 
         result.state(from) == RouteState {} or any route in routes { route.from == from }
       })
       and (every port: Port { result.queued(port).size == 0 })
-      and every to: Endpoint { result.next_sequence(to) == 0 }
+      and every to: Endpoint { result.next_sequence(to) == first_sequence }
   }
 
   config.validate(limits, routes)
@@ -160,10 +165,11 @@ pub fn Switch.new(limits: Limits, routes: [Route], _first_sequence: u64 = 0) -> 
     held: Queue.new(index),
   })
 
-  links = links_for(routes)
+  links = links_for(routes, first_sequence)
   Switch {
     limits,
     routes: proof_only(routes),
+    first_sequence: proof_only(first_sequence),
     pool: Pool.new(limits.pool_size, inputs.size + links.size),
     inputs,
     links,
@@ -171,12 +177,12 @@ pub fn Switch.new(limits: Limits, routes: [Route], _first_sequence: u64 = 0) -> 
   }
 }
 
-fn links_for(routes: [Route]) -> List<Link> {
+fn links_for(routes: [Route], first_sequence: u64) -> List<Link> {
   proved require are_distinct(routes)
   claim has_tables_for(result, routes)
   claim every port, link in result { link.outgoing == Queue.new(routes.size + port) }
   claim every link in result {
-    every sequence in link.next_sequence { sequence == 0 }
+    every sequence in link.next_sequence { sequence == first_sequence }
   }
 
   var port_count = 0
@@ -200,7 +206,7 @@ fn links_for(routes: [Route]) -> List<Link> {
     Route { from, to, .. } = route
     links[from.port].input_of.grow_to(Int(from.circuit) + 1, none)
     links[from.port].input_of[from.circuit] = u32(index)
-    links[to.port].next_sequence.grow_to(Int(to.circuit) + 1, 0)
+    links[to.port].next_sequence.grow_to(Int(to.circuit) + 1, first_sequence)
   }
 
   links

@@ -64,8 +64,8 @@ pub spec fn Switch.queued(self, port: Port) -> [Cell] {
 
 // The number that the next cell to leave on a circuit will have.
 pub spec fn Switch.next_sequence(self, to: Endpoint) -> u64 {
-  link = @links.get(to.port) else return 0
-  link.next_sequence.get(to.circuit) else 0
+  link = @links.get(to.port) else return @first_sequence
+  link.next_sequence.get(to.circuit) else @first_sequence
 }
 
 // A merging packet is dropped once it has been silent for longer than `max_silence`. Nothing else

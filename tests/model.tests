@@ -19,6 +19,7 @@ type PlainRoute {
 type PlainSwitch {
   limits: Limits,
   routes: List<PlainRoute>,
+  first_sequence: u64 = 0,
   queued: List<(Endpoint, Cell)> = [],
   sent: Map<Endpoint, Int> = Map(),
 }
@@ -112,7 +113,7 @@ fn PlainSwitch.receive(edit self, now: Int, port: u16, cell: Cell) -> Verdict {
 fn PlainSwitch.transmit(edit self, port: u16) -> Cell? {
   at = try @queued.find_where(((to, _)) => to.port == port)
   (to, cell) = @queued.remove(at)
-  sequence = u64(@sent.get(to) else 0)
+  sequence = @first_sequence +% u64(@sent.get(to) else 0)
   @sent.increment(to)
   Cell { ..cell, circuit: to.circuit, sequence }
 }
@@ -194,8 +195,14 @@ test "the switch agrees with a plain one at any scale, over an unruly link" (see
     Route { from: spread(route.from), to: spread(route.to), contract }
   })
 
-  var switch = Switch.new(limits, routes)
-  var plain = PlainSwitch { limits, routes: routes.map(route => PlainRoute { route }) }
+  first_sequence = u64.max_value() >> rng.below(64)
+  var switch = Switch.new(limits, routes, first_sequence)
+  var plain = PlainSwitch {
+    limits,
+    routes: routes.map(route => PlainRoute { route }),
+    first_sequence,
+  }
+
   var senders = routes.map(route => Sender.new(route.from.circuit))
   var unsent = List.filled(routes.size, List<Cell>()), now = rng.below(1000 * step)
 

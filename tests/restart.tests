@@ -47,6 +47,36 @@ test "a new switch's packet isn't joined to the old one's" {
   expect deliveries([a[0], b[1], c[0], c[1]]) == [packet('c')]
 }
 
+test "a switch numbers each outgoing circuit from its first number" {
+  var switch = Switch.new(limits, [route(1, 10), route(2, 10), route(3, 11)], first_sequence: 1000)
+  var cells = List<Cell>()
+  for at, letter in "abc".bytes {
+    var sender = Sender.new(u16(at + 1))
+    sender.cut_into(packet(letter), edit cells)
+  }
+
+  left = forward(edit switch, cells)
+  expect numbers(left.filter(cell => cell.circuit == 10)) == [1000, 1001, 1002, 1003]
+  expect numbers(left.filter(cell => cell.circuit == 11)) == [1000, 1001]
+  expect deliveries(left, 10) == [packet('a'), packet('b')]
+  expect deliveries(left, 11) == [packet('c')]
+}
+
+test "the first number can be the largest that a cell can carry" {
+  most = u64.max_value()
+  var sender = Sender.new(1, most), switch = Switch.new(limits, [route(1, 1)], most)
+  cells = sender.cut(packet('a'))
+  left = forward(edit switch, cells)
+  expect numbers(cells) == [most, 0] and deliveries(cells) == [packet('a')]
+  expect numbers(left) == [most, 0] and deliveries(left) == [packet('a')]
+}
+
+test "without a first number it's 0, even if the constructor is passed by name" {
+  var senders = [Circuit(1)].map(Sender.new), switch = Switch(limits, [route(1, 1)])
+  cells = senders[0].cut(packet('a'))
+  expect numbers(cells) == [0, 1] and numbers(forward(edit switch, cells)) == [0, 1]
+}
+
 // The last packet always has to arrive, so delivering nothing wouldn't pass.
 test "through any restarts and losses, only packets that were sent arrive" (
   seed: u64,
