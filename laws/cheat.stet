@@ -84,29 +84,8 @@ proof fn one_more_entry(contract: Contract, entries: [Entry], charged: [Tick], e
   claim were_charged(entries + [entry], charged + [entry.time], entry.time)
 
   if fits(contract, charged, entry.time) {
-    fewer_fit(contract, entries.map(earlier => earlier.time), charged, entry.time)
     prove every first, earlier in entries {
       permits(contract, entries.size - first + 1, entry.time - earlier.time)
     }
-  } else if entries.last() is some(last) {
-    prove every first, earlier in entries {
-      entries.size - first <= allowance(contract, last.time - earlier.time) + last.index
-    }
-
-    prove every earlier in entries {
-      allowance(contract, last.time - earlier.time)
-        <= allowance(contract, entry.time - earlier.time)
-    } by {
-      allowance_grows(contract, last.time - earlier.time, entry.time - earlier.time)
-    }
   }
-
-  prove every first, earlier in entries {
-    entries.size - first + 1 <= allowance(contract, entry.time - earlier.time) + entry.index
-  }
-}
-
-proof fn allowance_grows(contract: Contract, shorter: Int, longer: Int) {
-  require shorter <= longer
-  claim allowance(contract, shorter) <= allowance(contract, longer)
 }

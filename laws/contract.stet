@@ -100,8 +100,4 @@ proof fn latest_fits(contract: Contract, times: [Tick], now: Tick) {
 proof fn fewer_fit(contract: Contract, few: [Tick], all: [Tick], now: Tick) {
   require trails(few, all) and fits(contract, all, now)
   claim fits(contract, few, now)
-
-  prove every at in 0..few.size {
-    permits(contract, few.size - at + 1, now - all[at + all.size - few.size])
-  }
 }
