@@ -143,6 +143,8 @@ The numbers are those of the rules in NOTES.md.
 - The whole path is proved for one switch, and for replacements that have its settings. Their first
   numbers, plus one for each call, have to stay over 2^33 below the wrap. A switch's output is proved to
   be the kind of stream that the next one needs, but no one claim follows a packet through several.
+- A sender's restart is proved to keep its stream the kind that switches and receivers need. That the
+  first number you choose really is above the old ones is up to you, and nothing checks it.
 - The limit on cheating is for the life of one switch, since a new one has no charges.
 - That a packet does get across a switch is proved a stage at a time: it's accepted, queued, sent and
   put together. The one claim about the whole path only says that nothing wrong is delivered.
