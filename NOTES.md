@@ -1,42 +1,60 @@
 # Notes
 
 ## Open questions
-None.
+- Should a ceiling below the reserve outrank rule 11? The ticket's order says so, and the switch follows
+  it. But a busy port keeps a route's cells waiting, so neighbors can bring a route with no contract up
+  to such a ceiling, and its new packets are then refused while it holds less than its reserve.
 
 ## Rules that must always hold
 1. If I keep to my agreed rate and burst, none of my cells is marked as excess.
 2. I'm never handed a packet that lost a cell. What I get is exactly what was sent.
 3. A packet whose cells all reach me, in a row and in order, is delivered if it's within my size
    limit, whatever happened to the one before it.
-4. Above the congestion threshold, a new packet is refused at its first cell, and a packet that's
-   under way keeps going for as long as the pool has room.
+4. When the shared cells reach the congestion threshold, a new packet is refused at its first cell, unless
+   rule 11 lets it in. A packet that's under way keeps going for as long as its route's reserve or the
+   shared room has space, whatever its ceiling.
 5. Once a packet has lost a cell, the switch spends no more room on it.
 6. Packets from circuits that merge are never interleaved.
 7. The switch never holds more cells than its one pool has, and no room in the pool is lost.
 8. Whatever a sender marks, skips, repeats or puts between its packets, the cells that it gets in without
    meeting `excess_threshold` go beyond its contract by one packet at most, in any stretch of time.
-9. If all my cells arrive unmarked and within my contract, none of my packets is refused below `threshold`.
+9. If all my cells arrive unmarked and within my contract, none of my packets is refused while the
+   shared cells are below `threshold`, whatever my ceiling.
 10. If a new sender or switch starts above every number that the old ones used, and numbers haven't
     wrapped, I'm only handed packets that were sent, whichever cells are lost.
+11. While I hold less than my reserve, nothing that other circuits do costs me a cell of a packet that
+    isn't excess. Only my own ceiling can refuse one.
+12. My urgent cell never waits for an ordinary one, and each outgoing circuit's cells leave in order.
+13. An urgent route with a contract gets in at most one packet beyond it, in any stretch of time.
 
 ## Other rules
 - A switch's routes are fixed when it's made. Each has one way out, so there's no multicast.
 - A new switch knows nothing of the one that it replaces, so each circuit starts with no charges.
-- Cells leave a port in the order that they were queued, and a merging packet is queued at its last cell.
+- A port's urgent cells leave in the order that they were queued, and so do its ordinary ones. A merging
+  packet is queued at its last cell.
 - A merging packet that's silent for more than `max_silence` times out. Until then it's under way, and
   its cells can get other circuits' new packets refused.
-- One circuit or port may fill the pool up to the threshold, even within its contract. New packets are
-  then refused for every port.
-- Excess cells travel on. A mark only makes a crowded switch refuse a new packet sooner.
+- One circuit or port may fill the shared room up to the threshold, even within its contract. New packets
+  are then refused for every port, apart from those that a reserve lets in.
+- Excess cells travel on. A mark only matters on a first cell, where it makes the packet excess.
 - A contract is for a circuit's first switch. A later one that's given it may mark cells that were sent
   on time.
-- A new packet has to meet `excess_threshold` if its first cell is marked, here or earlier, or if that
-  cell, with the cells charged so far, would go beyond the contract in some stretch of time that ends
-  now. Any other only has to meet `threshold`.
-- On a route with a contract, each accepted cell of a packet that only had to meet `threshold` is charged
-  when it arrives, marked or not. It stays charged if the packet is dropped. Nothing else is charged.
+- A new packet is excess if its first cell is marked, here or earlier, or if that cell, with the cells
+  charged so far, would go beyond the contract in some stretch of time that ends now.
+- The first of these that applies decides on a new packet, and every refusal counts as refused:
+  1. An excess packet on an urgent route is refused.
+  2. If its route holds its ceiling or more, it's refused, unless the route has a contract and the packet
+     isn't excess.
+  3. If it isn't excess, and its route holds less than its reserve, it's accepted.
+  4. It's accepted if the shared cells are below `threshold`, or `excess_threshold` if it's excess.
+- On a route with a contract, each accepted cell of a packet that isn't excess is charged when it
+  arrives, marked or not. It stays charged if the packet is dropped. Nothing else is charged.
 - A first cell, even a repeated one, ends any packet that's under way on its route, which counts as
-  damaged. What was held of that one is freed before the new one is compared with a threshold.
+  damaged. What was held of that one is freed before the new one is judged, and so are packets that
+  have timed out.
+- Of several bad settings, the first of these is reported: the thresholds, an endpoint with two routes,
+  the reserves, and merging routes that differ in urgency. The last names the outgoing endpoint of the
+  first route that differs from an earlier one.
 - Once a packet is under way, its excess cells are treated like any others.
 - A cell that arrives marked stays marked. Neither it nor a cell that's marked here counts toward
   marking later cells, but a cell within the contract does, even if the switch then drops it.
