@@ -4,6 +4,9 @@ import ./cell { Cell, payload_size }
 
 type Slot = u32
 
+// A number that's kept with a cell, to say where it came from.
+pub type Source = u32
+
 // A chain of slots in a pool. `first` and `last` mean nothing while it's empty.
 pub type Queue {
   first: Slot = 0,
@@ -13,14 +16,16 @@ pub type Queue {
   // Which of the pool's queues this is, and what it holds, from the front to the back.
   pub readonly id: ProofOnly<Int>,
   pub readonly cells: ProofOnly<List<Cell>> = proof_only([]),
+  pub readonly sources: ProofOnly<List<Source>> = proof_only([]),
   slots: ProofOnly<List<Slot>> = proof_only([]),
 }
 
 pub type Pool {
   cells: List<Cell>,
 
-  // The slot after each one in its chain. They're apart from the cells, which fill a cache line
-  // each.
+  // Each cell's source, and the slot after it in its chain. They're apart from the cells, which
+  // fill a cache line each.
+  sources: List<Source>,
   next: List<Slot>,
 
   // The free slots are a stack, so the one that's used next is likely to be in the cache.
@@ -35,8 +40,10 @@ pub type Pool {
 }
   claim @used <= @capacity
   claim @cells.size == @capacity and @next.size == @capacity and @owners.size == @capacity
+  claim @sources.size == @capacity
   // Each queue's slots are its own, and have its cells in them.
   claim every id, queue in @queues { queue.id == id and is_stored(queue, @cells, @next, @owners) }
+  claim every queue in @queues { has_sources(queue, @sources) }
   // No room is lost: as many slots are free as the queues don't need.
   claim @used == @queues.sum(queue => queue.cells.size)
   claim @free_slots.size == @capacity - @used
@@ -62,6 +69,7 @@ pub fn Pool.new(capacity: u32, queue_count: Size) -> Pool {
 
   Pool {
     cells: List.filled(capacity, blank),
+    sources: List.filled(capacity, Source(0)),
     next: List.filled_by(capacity, slot => Slot(slot + 1)),
     capacity,
     queues: proof_only(range_list(0, queue_count).map(id => Queue { id })),
@@ -70,9 +78,10 @@ pub fn Pool.new(capacity: u32, queue_count: Size) -> Pool {
   }
 }
 
-pub fn Pool.push(edit self, edit queue: Queue, cell: Cell) {
+pub fn Pool.push(edit self, edit queue: Queue, cell: Cell, source: Source) {
   proved require @has(queue) and @used < @capacity
   claim queue.cells == old queue.cells + [cell] and queue.id == old queue.id
+  claim queue.sources == old queue.sources + [source]
   claim @queues == (old @queues).with_item_at(queue.id, queue)
   claim @used == old @used + 1 and @capacity == old @capacity
 
@@ -80,12 +89,14 @@ pub fn Pool.push(edit self, edit queue: Queue, cell: Cell) {
   @first_free = @next[slot]
   @used += 1
   @cells[slot] = cell
+  @sources[slot] = source
   queue.link(edit @next, Queue {
     first: slot,
     last: slot,
     size: 1,
     id: queue.id,
     cells: proof_only([cell]),
+    sources: proof_only([source]),
     slots: proof_only([slot]),
   })
 
@@ -94,10 +105,19 @@ pub fn Pool.push(edit self, edit queue: Queue, cell: Cell) {
   @queues = proof_only(@queues.with_item_at(queue.id, queue))
 }
 
+// The source of the cell that `pop` would return.
+pub fn Pool.first_source(self, queue: Queue) -> Source? {
+  proved require @has(queue)
+  claim result == queue.sources.first()
+
+  if queue.size == 0 { none } else { @sources[queue.first] }
+}
+
 pub fn Pool.pop(edit self, edit queue: Queue) -> Cell? {
   proved require @has(queue)
   claim result == (old queue.cells).first() and queue.id == old queue.id
   claim queue.cells == if result is none { old queue.cells } else { (old queue.cells)[1..] }
+  claim queue.sources == if result is none { old queue.sources } else { (old queue.sources)[1..] }
   claim @queues == (old @queues).with_item_at(queue.id, queue)
   claim @used == old @used - Int(result is not none) and @capacity == old @capacity
 
@@ -111,6 +131,7 @@ pub fn Pool.pop(edit self, edit queue: Queue) -> Cell? {
   @used -= 1
 
   queue.cells = proof_only(queue.cells[1..])
+  queue.sources = proof_only(queue.sources[1..])
   queue.slots = proof_only(queue.slots[1..])
   @free_slots = proof_only([slot] + @free_slots)
   @owners = proof_only(@owners.with_item_at(slot, nobody))
@@ -123,6 +144,7 @@ pub fn Pool.move_all(edit self, edit from: Queue, edit to: Queue) {
   proved require @has(from) and @has(to) and from.id != to.id
   claim to.cells == old to.cells + old from.cells and to.id == old to.id
   claim from.cells.size == 0 and from.id == old from.id
+  claim to.sources == old to.sources + old from.sources and from.sources.size == 0
   claim @queues == (old @queues).with_item_at(from.id, from).with_item_at(to.id, to)
   claim @used == old @used and @capacity == old @capacity
 
@@ -138,7 +160,7 @@ pub fn Pool.move_all(edit self, edit from: Queue, edit to: Queue) {
 // Throws away all of a queue's cells.
 pub fn Pool.clear(edit self, edit queue: Queue) {
   proved require @has(queue)
-  claim queue.cells.size == 0 and queue.id == old queue.id
+  claim queue.cells.size == 0 and queue.sources.size == 0 and queue.id == old queue.id
   claim @queues == (old @queues).with_item_at(queue.id, queue)
   claim @used == old @used - old queue.cells.size and @capacity == old @capacity
 
@@ -161,6 +183,7 @@ fn Queue.link(edit self, edit next: [Slot], chain: Queue) {
   @last = chain.last
   @size += chain.size
   @cells = proof_only(@cells + chain.cells)
+  @sources = proof_only(@sources + chain.sources)
   @slots = proof_only(@slots + chain.slots)
 }
 
@@ -173,6 +196,11 @@ spec fn is_stored(queue: Queue, cells: [Cell], next: [Slot], owners: [Int]) -> B
     and (queue.size == 0 or queue.slots[queue.size - 1] == queue.last)
     and is_chain(queue.slots, queue.first, next, owners, queue.id)
     and every at, slot in queue.slots { cells.get(slot) == queue.cells[at] }
+}
+
+spec fn has_sources(queue: Queue, sources: [Source]) -> Bool {
+  queue.sources.size == queue.slots.size
+    and every at, slot in queue.slots { sources.get(slot) == queue.sources[at] }
 }
 
 // Whether following the links from `first` visits these slots, once each, and `owner` has them all.

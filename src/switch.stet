@@ -5,7 +5,7 @@ part switch_terms
 import ./cell { Cell }
 import ./config { ConfigError, Endpoint, Limits, Port, Route, are_distinct, are_valid, merges }
 import ./policer { Account, Contract, Policer, Tick, account_is_full, fits }
-import ./pool { Pool, Queue }
+import ./pool { Pool, Queue, Source }
 import ./recency { Recency }
 
 // What a switch did with a cell.
@@ -342,11 +342,11 @@ fn Switch.store(edit self, index: Size, cell: Cell, is_excess: Bool) {
 
   forwarded = Cell { ..cell, circuit: input.to.circuit, is_excess }
   if not input.is_merging {
-    @pool.push(edit outgoing, forwarded)
+    @pool.push(edit outgoing, forwarded, Source(index))
     return
   }
 
-  @pool.push(edit input.held, forwarded)
+  @pool.push(edit input.held, forwarded, Source(index))
   if cell.is_last {
     @pool.move_all(edit input.held, edit outgoing)
     @holding.remove(index)
