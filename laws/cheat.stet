@@ -18,6 +18,7 @@ pub fn cheat(limits: Limits, routes: [Route], route: Route, events: [Event]) -> 
   var switch = Switch.new(limits, routes), entries = List<Entry>(), was_crowded = false, index = 0
   for event in events {
     invariant switch.limits == limits and switch.state(route.from).contract == route.contract
+    invariant switch.state(route.from).reserve == route.reserve
     invariant if was_crowded {
       switch.state(route.from).has_priority and entries.last()?.index == index
     }
@@ -32,7 +33,11 @@ pub fn cheat(limits: Limits, routes: [Route], route: Route, events: [Event]) -> 
         spec charged = switch.state(route.from).charged
         verdict = switch.receive(now, port, cell)
         if verdict is :accepted and route.from == (Endpoint { port, circuit: cell.circuit }) {
-          if cell.is_first { was_crowded = switch.used() > limits.excess_threshold }
+          if cell.is_first {
+            is_shared = switch.used_by(route.from) is some(used) and used > route.reserve
+            was_crowded = switch.shared_used() - Int(is_shared) >= limits.excess_threshold
+          }
+
           index = if cell.is_first { 0 } else { index + 1 }
           if was_crowded {
             entry = Entry { time: now, index }

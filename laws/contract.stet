@@ -27,7 +27,9 @@ pub fn arrive_on_time(
   }
 
   // Its packets never have to meet `excess_threshold`.
-  claim if cell.is_first and (old switch).used() < switch.limits.threshold { result is :accepted }
+  claim if cell.is_first and (old switch).shared_used() < switch.limits.threshold {
+    result is :accepted
+  }
 
   proof if switch.state(from).contract is some(contract) {
     latest_fits(contract, times, now)
@@ -41,7 +43,12 @@ pub fn arrive_on_time(
 // cells are only the passing of time.
 pub proof fn standing_is_kept(state: RouteState, times: [Tick], now: Tick, limits: Limits) {
   claim is_in_good_standing(
-    RouteState { to: state.to, is_merging: state.is_merging, contract: state.contract },
+    RouteState {
+      to: state.to,
+      is_merging: state.is_merging,
+      contract: state.contract,
+      reserve: state.reserve,
+    },
     [],
   )
   claim if is_in_good_standing(state, times) { is_in_good_standing(state.at(now, limits), times) }

@@ -82,8 +82,7 @@ pub fn Relay.receive(edit self, now: Tick, port: Port, cell: Cell) -> Verdict {
   proved require @stream.size + route.held.size + 1 < 1 << 64
 
   // The verdict is the real switch's, so refusing every cell wouldn't do.
-  claim result == (old @switch).state_at(from, now)
-    .verdict(cell, now, (old @switch).used_at(now), @switch.limits)
+  claim result == (old @switch).verdict(now, port, cell)
 
   // Once a packet's last cell is accepted, all of the packet is in the stream, in one run.
   claim if route.to == @to and result is :accepted and cell.is_last {

@@ -16,14 +16,17 @@ pub data Route {
   // The rate and burst to police. Give it only at a circuit's first switch. Queues bunch cells
   // together, so at a later one it would mark cells that their sender had spaced correctly.
   contract: Contract? = none,
+
+  // How many of the pool's cells are kept for this route alone. Any more that it holds are shared.
+  reserve: u32 = 0,
 }
 
 pub data Limits {
   // How many cells the switch can hold, in all of its queues together.
   pool_size: Positive,
 
-  // A new packet is refused while the switch holds this many cells or more. The rest of the pool is
-  // kept for packets that are under way.
+  // A new packet is refused while the switch holds this many shared cells or more, unless its
+  // route's reserve has room. The rest of the shared room is kept for packets that are under way.
   threshold: Positive,
 
   // The same, for a new packet on a circuit that's going beyond its contract. It can't be greater
@@ -39,6 +42,7 @@ pub type ConfigError =
   | threshold_above_pool_size
   | excess_threshold_above_threshold
   | routed_twice(Endpoint)
+  | reserves_too_large
 
 ConfigError is Shown {
   fn text(self) -> Text {
@@ -46,6 +50,7 @@ ConfigError is Shown {
       :threshold_above_pool_size => "threshold is greater than pool_size"
       :excess_threshold_above_threshold => "excess_threshold is greater than threshold"
       :routed_twice(from) => "circuit {from.circuit} on port {from.port} has two routes"
+      :reserves_too_large => "the reserves and threshold add up to more than pool_size"
     }
   }
 }
@@ -65,11 +70,21 @@ pub fn validate(limits: Limits, routes: [Route]) fails ConfigError {
     if sources.has(route.from) { fail :routed_twice(route.from) }
     sources.add(route.from)
   }
+
+  var spare = limits.pool_size - limits.threshold
+  for at, route in routes {
+    invariant spare == limits.pool_size - limits.threshold - total_reserve(routes[..at])
+
+    spare = spare.checked_sub(route.reserve) else fail :reserves_too_large
+  }
 }
 
 pub spec fn are_valid(limits: Limits, routes: [Route]) -> Bool {
-  limits.excess_threshold <= limits.threshold <= limits.pool_size and are_distinct(routes)
+  limits.excess_threshold <= limits.threshold <= limits.pool_size - total_reserve(routes)
+    and are_distinct(routes)
 }
+
+pub spec fn total_reserve(routes: [Route]) -> Int { routes.sum(route => route.reserve) }
 
 // Whether no two routes start at the same endpoint.
 pub spec fn are_distinct(routes: [Route]) -> Bool {

@@ -3,17 +3,20 @@
 part switch_terms
 
 import ./cell { Cell }
-import ./config { ConfigError, Endpoint, Limits, Port, Route, are_distinct, are_valid, merges }
+import ./config {
+  ConfigError, Endpoint, Limits, Port, Route, are_distinct, are_valid, merges, total_reserve,
+}
 import ./policer { Account, Contract, Policer, Tick, account_is_full, fits }
 import ./pool { Pool, Queue, Source }
 import ./recency { Recency }
+import ./room { Room, beyond }
 
 // What a switch did with a cell.
 pub type Verdict =
   | accepted
   // It began a packet while the switch was crowded.
   | refused
-  // Its packet was under way, but the pool was full.
+  // Its packet was under way, but its route's reserve and the shared room were full.
   | overflowed
   // It's part of a packet that had already been dropped, or had lost a cell.
   | discarded
@@ -76,6 +79,7 @@ pub type Switch {
   // The latest time that the switch was given.
   pub readonly now: Tick = 0,
   pool: Pool,
+  room: Room,
   inputs: List<Input>,
   links: List<Link>,
 
@@ -109,6 +113,23 @@ pub type Switch {
   claim every port, link in @links { @pool.queues[@inputs.size + port] == link.outgoing }
   claim @pool.used
     == @inputs.sum(input => input.held.cells.size) + @links.sum(link => link.outgoing.cells.size)
+  // The room has each route's reserve, and counts each cell for the route that it came in by.
+  claim @room.capacity == @limits.pool_size and @room.used() == @pool.used
+  claim @room.shared_size == @limits.pool_size - total_reserve(@routes)
+  claim @room.holdings.size == @inputs.size
+  claim every index, input in @inputs {
+    @room.holdings[index].reserve == @routes[index].reserve
+      and @room.holdings[index].used
+        == input.held.cells.size + count_queued(@links, input.to.port, index)
+  }
+  claim every index, input in @inputs {
+    every source in input.held.sources { source == index }
+  }
+  claim every port, link in @links {
+    every source in link.outgoing.sources {
+      source < @routes.size and @routes[source].to.port == port
+    }
+  }
   // Only a merging packet that's under way holds cells back, and every such packet is being timed.
   claim @holding.times.size == @inputs.size
   claim every index, input in @inputs {
@@ -137,6 +158,7 @@ pub fn Switch.new(limits: Limits, routes: [Route], first_sequence: u64 = 0) -> S
         to: route.to,
         is_merging: merges(routes, route.to),
         contract: route.contract,
+        reserve: route.reserve,
       }
     })
       and (every from: Endpoint {
@@ -171,6 +193,7 @@ pub fn Switch.new(limits: Limits, routes: [Route], first_sequence: u64 = 0) -> S
     routes: proof_only(routes),
     first_sequence: proof_only(first_sequence),
     pool: Pool.new(limits.pool_size, inputs.size + links.size),
+    room: Room.new(limits.pool_size, routes.map(route => route.reserve)),
     inputs,
     links,
     holding: Recency.new(routes.size),
@@ -215,6 +238,18 @@ fn links_for(routes: [Route], first_sequence: u64) -> List<Link> {
 // How many cells the switch holds.
 pub fn Switch.used(self) -> Size { @pool.used }
 
+// How many of those are beyond their routes' reserves.
+pub fn Switch.shared_used(self) -> Size { @room.shared_used }
+
+// Returns how many cells the route that starts at an endpoint holds, queued or waiting to merge, if
+// there is such a route.
+pub fn Switch.used_by(self, from: Endpoint) -> Size? {
+  claim if result is some(used) { used == @state(from).held.size + @queued_from(from) }
+  claim (result is none) == (@state(from).to is none)
+
+  @room.holdings[try @input_index(from)].used
+}
+
 // Returns the counts for the route that starts at an endpoint, if there is one.
 pub fn Switch.counts(self, from: Endpoint) -> Counts? {
   claim if result is some(counts) { tally(counts) == @state(from).counts }
@@ -231,9 +266,10 @@ pub fn Switch.receive(edit self, now: Tick, port: Port, cell: Cell) -> Verdict {
 
   spec from = Endpoint { port, circuit: cell.circuit }
   spec was = (old self).state_at(from, now)
+  spec has_reserve = ((old self).used_by(from) else 0) < was.reserve
 
   // The verdict, and all that follows from it, are exactly as switch_terms.stet defines them.
-  claim result == was.verdict(cell, now, (old self).used_at(now), @limits)
+  claim result == (old self).verdict(now, port, cell)
   claim @state(from) == was.after(cell, now, result)
   claim every out: Port {
     @queued(out) == (old self).queued(out) + was.released(cell, now, result, out)
@@ -248,13 +284,19 @@ pub fn Switch.receive(edit self, now: Tick, port: Port, cell: Cell) -> Verdict {
   claim @now == now
 
   // A new packet never takes the switch above its threshold, and is only refused if it's crowded.
-  claim if cell.is_first and result is :accepted { @used() <= @limits.threshold }
-  claim if cell.is_first and was.to is not none and result is not :accepted {
-    result is :refused and @used() >= @limits.excess_threshold
+  claim if cell.is_first and result is :accepted {
+    @shared_used() <= @limits.threshold or (@used_by(from) else 0) <= was.reserve
   }
 
-  // A packet that's under way goes on while there's any room.
-  claim if was.awaits(cell) and (old self).used() < @limits.pool_size { result is :accepted }
+  claim if cell.is_first and was.to is not none and result is not :accepted {
+    result is :refused and @shared_used() >= @limits.excess_threshold
+  }
+
+  // A packet that's under way goes on while there's any room that its route may use.
+  claim if was.awaits(cell)
+      and (has_reserve or (old self).shared_used() < @limits.pool_size - total_reserve(@routes)) {
+    result is :accepted
+  }
 
   // Once a packet has lost a cell, here or earlier, its other cells get no room.
   claim if not cell.is_first and not was.awaits(cell) { result is not :accepted }
@@ -275,11 +317,13 @@ pub fn Switch.advance(edit self, now: Tick) {
   claim every from: Endpoint { @state(from) == (old self).state_at(from, now) }
   claim identical(@links, old @links)
   claim @now == now and @used() == (old self).used_at(now) and @used() <= (old self).used()
+  claim @shared_used() == (old self).shared_used_at(now) <= (old self).shared_used()
 
   @now = now
   while @holding.oldest_before(now - @limits.max_silence) is some(index) {
     invariant @now == now and identical(@links, old @links) and @used() <= (old self).used()
     invariant @limits == old @limits and @routes == old @routes
+    invariant @shared_used() <= (old self).shared_used()
     invariant every at in 0..@inputs.size {
       @input_state_at(at, now) == (old self).input_state_at(at, now)
     }
@@ -300,8 +344,7 @@ fn Switch.start_packet(edit self, index: Size, cell: Cell) -> Verdict {
   // the circuit has been charged for.
   is_excess = @inputs[index].police(cell, @now)
   has_priority = not is_excess and @inputs[index].can_afford(@now)
-  threshold = if has_priority { @limits.threshold } else { @limits.excess_threshold }
-  if @pool.used >= threshold {
+  if not @lets_in(index, has_priority) {
     add_one(edit @inputs[index].counts.refused)
     return :refused
   }
@@ -309,6 +352,16 @@ fn Switch.start_packet(edit self, index: Size, cell: Cell) -> Verdict {
   @inputs[index].has_priority = has_priority
   @store(index, cell, is_excess)
   :accepted
+}
+
+// Whether a new packet may begin at an input.
+fn Switch.lets_in(self, index: Size, has_priority: Bool) -> Bool {
+  proved require index < @inputs.size
+
+  if has_priority and @room.has_reserve_for(index) { return true }
+
+  threshold = if has_priority { @limits.threshold } else { @limits.excess_threshold }
+  @room.shared_used < threshold
 }
 
 fn Switch.continue_packet(edit self, index: Size, cell: Cell) -> Verdict {
@@ -322,7 +375,7 @@ fn Switch.continue_packet(edit self, index: Size, cell: Cell) -> Verdict {
     return :discarded
   }
 
-  if @pool.used == @pool.capacity {
+  if not @room.has_space_for(index) {
     @drop_packet(index, :overflowed)
     return :overflowed
   }
@@ -332,8 +385,9 @@ fn Switch.continue_packet(edit self, index: Size, cell: Cell) -> Verdict {
 }
 
 fn Switch.store(edit self, index: Size, cell: Cell, is_excess: Bool) {
-  proved require index < @inputs.size and @pool.used < @pool.capacity
+  proved require index < @inputs.size and @room.has_space_for(index)
 
+  @room.occupy(index)
   edit input = @inputs[index]
   edit outgoing = @links[input.to.port].outgoing
   input.expected = if cell.is_last { none } else { cell.sequence +% 1 }
@@ -361,6 +415,7 @@ fn Switch.drop_packet(edit self, index: Size, reason: DropReason) {
 
   edit input = @inputs[index]
   input.expected = none
+  @room.release(index, input.held.size)
   @pool.clear(edit input.held)
   @holding.remove(index)
 
@@ -414,6 +469,7 @@ pub fn Switch.transmit(edit self, port: Port) -> Cell? {
   claim @now == old @now
 
   edit link = try @links.get(port)
+  @room.release(try @pool.first_source(link.outgoing), 1)
   var cell = try @pool.pop(edit link.outgoing)
 
   // Numbering the cells afresh hides those that were dropped here. That's safe, since a drop takes

@@ -7,6 +7,7 @@ pub spec data RouteState {
   to: Endpoint? = none,
   is_merging: Bool = false,
   contract: Contract? = none,
+  reserve: u32 = 0,
 
   // The times of the cells that were within the contract.
   admitted: List<Tick> = [],
@@ -57,6 +58,17 @@ pub spec fn Switch.used_at(self, now: Tick) -> Int {
     + @links.sum(link => link.outgoing.cells.size)
 }
 
+// How many of those will be beyond their routes' reserves.
+pub spec fn Switch.shared_used_at(self, now: Tick) -> Int {
+  range_list(0, @inputs.size)
+    .sum(index => @input_state_at(index, now).shared_cells(@input_queued(index)))
+}
+
+// How many of the queued cells came in by a route.
+pub spec fn Switch.queued_from(self, from: Endpoint) -> Int {
+  if @input_index(from) is some(index) { @input_queued(index) } else { 0 }
+}
+
 // The cells that are waiting to leave by a port, in order.
 pub spec fn Switch.queued(self, port: Port) -> [Cell] {
   if @links.get(port) is some(link) { link.outgoing.cells } else { [] }
@@ -96,19 +108,44 @@ pub spec fn RouteState.awaits(self, cell: Cell) -> Bool {
   not cell.is_first and @awaited == cell.sequence
 }
 
-// What to do with a cell, when the switch holds `used` cells.
-pub spec fn RouteState.verdict(self, cell: Cell, now: Tick, used: Int, limits: Limits) -> Verdict {
+// How many of a route's cells are shared, when `queued` of them are queued.
+pub spec fn RouteState.shared_cells(self, queued: Int) -> Int {
+  beyond(queued + @held.size, @reserve)
+}
+
+// What to do with a cell that arrives at a port.
+pub spec fn Switch.verdict(self, now: Tick, port: Port, cell: Cell) -> Verdict {
+  from = Endpoint { port, circuit: cell.circuit }
+  @state_at(from, now)
+    .verdict(cell, now, @shared_used_at(now), @limits, @queued_from(from), total_reserve(@routes))
+}
+
+// What to do with a cell, when the switch holds `shared_used` shared cells, the route has `queued`
+// cells queued, and all of the reserves add up to `reserved`.
+pub spec fn RouteState.verdict(
+  self,
+  cell: Cell,
+  now: Tick,
+  shared_used: Int,
+  limits: Limits,
+  queued: Int,
+  reserved: Int,
+) -> Verdict {
   if @to is none { return :no_route }
 
   // A new packet first frees whatever is held of the one before it.
   if cell.is_first {
-    threshold = if @gives_priority(cell, now) { limits.threshold } else { limits.excess_threshold }
-    return if used - @held.size < threshold { :accepted } else { :refused }
+    has_priority = @gives_priority(cell, now)
+    if has_priority and queued < @reserve { return :accepted }
+
+    freed = @shared_cells(queued) - beyond(queued, @reserve)
+    threshold = if has_priority { limits.threshold } else { limits.excess_threshold }
+    return if shared_used - freed < threshold { :accepted } else { :refused }
   }
 
   if not @awaits(cell) {
     :discarded
-  } else if used < limits.pool_size {
+  } else if queued + @held.size < @reserve or shared_used < limits.pool_size - reserved {
     :accepted
   } else {
     :overflowed
@@ -175,6 +212,7 @@ spec fn Switch.input_state(self, index: Int) -> RouteState {
     to: input.to,
     is_merging: input.is_merging,
     contract: input.policer?.contract,
+    reserve: @routes[index].reserve,
     admitted: if input.policer is some(policer) { policer.admitted } else { [] },
     charged: if input.account is some(account) { account.charged } else { [] },
     has_priority: input.has_priority,
@@ -189,10 +227,28 @@ spec fn Switch.input_state_at(self, index: Int, now: Tick) -> RouteState {
   @input_state(index).at(now, @limits)
 }
 
+spec fn Switch.input_queued(self, index: Int) -> Int {
+  route = @routes.get(index) else return 0
+  count_queued(@links, route.to.port, index)
+}
+
+// How many of a port's queued cells came in at an input.
+spec fn count_queued(links: [Link], port: Port, index: Int) -> Int {
+  link = links.get(port) else return 0
+  link.outgoing.sources.count(source => source == index)
+}
+
 // Whether the switch has dealt with a cell at this input as the rules say, and done nothing else.
 spec fn Switch.has_handled(self, before: Switch, index: Int, cell: Cell, verdict: Verdict) -> Bool {
   was = before.input_state(index)
-  verdict == was.verdict(cell, @now, before.used(), @limits)
+  verdict == was.verdict(
+    cell,
+    @now,
+    before.shared_used(),
+    @limits,
+    before.input_queued(index),
+    total_reserve(@routes),
+  )
     and @input_state(index) == was.after(cell, @now, verdict)
     and @used()
       == before.used()

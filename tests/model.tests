@@ -20,7 +20,7 @@ type PlainSwitch {
   limits: Limits,
   routes: List<PlainRoute>,
   first_sequence: u64 = 0,
-  queued: List<(Endpoint, Cell)> = [],
+  queued: List<(Route, Cell)> = [],
   sent: Map<Endpoint, Int> = Map(),
 }
 
@@ -30,6 +30,25 @@ fn PlainSwitch.merges(self, route: Route) -> Bool {
 
 fn PlainSwitch.used(self) -> Int {
   @queued.size + @routes.sum(state => if @merges(state.route) { state.packet.size } else { 0 })
+}
+
+fn PlainSwitch.holds(self, state: PlainRoute) -> Int {
+  waiting = if @merges(state.route) { state.packet.size } else { 0 }
+  waiting + @queued.count(((route, _)) => route.from == state.route.from)
+}
+
+fn PlainSwitch.shared_cells(self) -> Int {
+  @routes.sum(state => max(@holds(state) - state.route.reserve, 0))
+}
+
+fn PlainSwitch.accepts_packet(self, state: PlainRoute) -> Bool {
+  if not state.is_suspect and @holds(state) < state.route.reserve { return true }
+  @shared_cells() < if state.is_suspect { @limits.excess_threshold } else { @limits.threshold }
+}
+
+fn PlainSwitch.accepts_next_cell(self, state: PlainRoute) -> Bool {
+  shared_room = Int(@limits.pool_size) - @routes.sum(other => other.route.reserve)
+  @holds(state) < state.route.reserve or @shared_cells() < shared_room
 }
 
 // Whether a cell, together with those at `times`, goes beyond the contract in some stretch of time.
@@ -78,15 +97,14 @@ fn PlainSwitch.receive(edit self, now: Int, port: u16, cell: Cell) -> Verdict {
     @routes[at].counts.damaged += 1
   }
 
-  is_crowded = @used() >= @limits.threshold or (is_suspect and @used() >= @limits.excess_threshold)
-  if cell.is_first and is_crowded {
+  if cell.is_first and not @accepts_packet(@routes[at]) {
     @routes[at].counts.refused += 1
     return :refused
   }
 
   if not cell.is_first and not follows { return :discarded }
 
-  if @used() >= @limits.pool_size {
+  if not cell.is_first and not @accepts_next_cell(@routes[at]) {
     @routes[at].packet.clear()
     @routes[at].counts.overflowed += 1
     return :overflowed
@@ -97,9 +115,9 @@ fn PlainSwitch.receive(edit self, now: Int, port: u16, cell: Cell) -> Verdict {
   @routes[at].packet.push(kept)
   @routes[at].heard_at = now
   if not @merges(route) {
-    @queued.push((route.to, kept))
+    @queued.push((route, kept))
   } else if cell.is_last {
-    for held in @routes[at].packet { @queued.push((route.to, held)) }
+    for held in @routes[at].packet { @queued.push((route, held)) }
   }
 
   if cell.is_last {
@@ -111,8 +129,8 @@ fn PlainSwitch.receive(edit self, now: Int, port: u16, cell: Cell) -> Verdict {
 }
 
 fn PlainSwitch.transmit(edit self, port: u16) -> Cell? {
-  at = try @queued.find_where(((to, _)) => to.port == port)
-  (to, cell) = @queued.remove(at)
+  at = try @queued.find_where(((route, _)) => route.to.port == port)
+  (Route { to, .. }, cell) = @queued.remove(at)
   sequence = @first_sequence +% u64(@sent.get(to) else 0)
   @sent.increment(to)
   Cell { ..cell, circuit: to.circuit, sequence }
@@ -146,15 +164,30 @@ fn random_route(edit rng: random.Rng, from: Int) -> Route {
   }
 }
 
+// Gives half of the runs the settings that protect a circuit, and grows the pool by the reserves.
+fn protect_some(edit rng: random.Rng, edit limits: Limits, edit routes: List<Route>) {
+  if rng.chance(0.5) { return }
+
+  for edit route in routes {
+    route.reserve = if rng.chance(0.6) { up_to(edit rng, 6) } else { 0 }
+    limits.pool_size += route.reserve
+  }
+}
+
 fn expect_same_totals(switch: Switch, plain: PlainSwitch) {
   expect switch.used() == plain.used()
-  for state in plain.routes { expect switch.counts(state.route.from) == state.counts }
+  expect switch.shared_used() == plain.shared_cells()
+  for state in plain.routes {
+    expect switch.counts(state.route.from) == state.counts
+    expect switch.used_by(state.route.from) == plain.holds(state)
+  }
 }
 
 test "the switch agrees with a plain one, cell for cell" (seed: u64) {
   var rng = random.new(seed)
-  limits = random_limits(edit rng)
-  routes = List.filled_by(1 + rng.below(6), from => random_route(edit rng, from))
+  var limits = random_limits(edit rng)
+  var routes = List.filled_by(1 + rng.below(6), from => random_route(edit rng, from))
+  protect_some(edit rng, edit limits, edit routes)
   var switch = Switch.new(limits, routes)
   var plain = PlainSwitch { limits, routes: routes.map(route => PlainRoute { route }) }
 
@@ -187,14 +220,15 @@ test "the switch agrees with a plain one, cell for cell" (seed: u64) {
 test "the switch agrees with a plain one at any scale, over an unruly link" (seed: u64) {
   var rng = random.new(seed)
   step = 1 << rng.below(48)
-  limits = Limits { ..random_limits(edit rng), max_silence: rng.below(20 * step) }
-  routes = List.filled_by(1 + rng.below(6), from => {
+  var limits = Limits { ..random_limits(edit rng), max_silence: rng.below(20 * step) }
+  var routes = List.filled_by(1 + rng.below(6), from => {
     route = random_route(edit rng, from)
     contract =
       route.contract.map(it => Contract { ..it, ticks: it.ticks * u32(min(step, 1 << 28)) })
     Route { from: spread(route.from), to: spread(route.to), contract }
   })
 
+  protect_some(edit rng, edit limits, edit routes)
   first_sequence = u64.max_value() >> rng.below(64)
   var switch = Switch.new(limits, routes, first_sequence)
   var plain = PlainSwitch {

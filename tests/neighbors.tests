@@ -1,0 +1,86 @@
+// Checks the settings that protect a circuit from its neighbors.
+
+import cellswitch { Cell, Counts, Endpoint, Limits, Route, Sender, Switch, Verdict, payload_size }
+
+const limits = Limits { pool_size: 12, threshold: 4, excess_threshold: 2, max_silence: 100 }
+
+fn entry(circuit: u16) -> Endpoint { Endpoint { port: 0, circuit } }
+
+fn route(from: u16, to: u16) -> Route {
+  Route { from: entry(from), to: Endpoint { port: 1, circuit: to } }
+}
+
+fn packet(edit sender: Sender, cell_count: Size) -> List<Cell> {
+  sender.cut(List.filled(cell_count * payload_size, u8(sender.circuit)))
+}
+
+fn single_cells(edit sender: Sender, count: Size) -> List<Cell> {
+  List.filled_by(count, _ => packet(edit sender, 1)[0])
+}
+
+fn offer(edit switch: Switch, cells: [Cell], now: Int = 0) -> List<Verdict> {
+  cells.map(cell => switch.receive(now, 0, cell))
+}
+
+fn accepted(count: Size) -> List<Verdict> { List.filled(count, Verdict.accepted) }
+
+fn transmit(edit switch: Switch, count: Size) -> List<Cell> {
+  List.filled_by(count, _ => switch.transmit(1) else panic("a cell is queued"))
+}
+
+const voice_and_data: List<Route> = [Route { ..route(1, 1), reserve: 3 }, route(2, 2)]
+
+test "an unused reserve is never lent, and is there when the shared room is full" {
+  var switch = Switch.new(limits, voice_and_data), voice = Sender.new(1), bulk = Sender.new(2)
+  expect offer(edit switch, packet(edit bulk, 10)) == accepted(9) + [:overflowed]
+  expect offer(edit switch, single_cells(edit voice, 4)) == accepted(3) + [:refused]
+  expect switch.used_by(entry(1)) == 3 and switch.used_by(entry(2)) == 9
+  expect switch.used() == 12 and switch.shared_used() == 9
+  expect switch.used_by(each(entry(0), entry(3), Endpoint { port: 7, circuit: 1 })) is none
+}
+
+test "only shared cells count toward a threshold, and a reserve doesn't let an excess packet in" {
+  var switch = Switch.new(limits, voice_and_data), voice = Sender.new(1), bulk = Sender.new(2)
+  expect offer(edit switch, packet(edit voice, 5)) == accepted(5)
+  expect switch.shared_used() == 2
+  expect offer(edit switch, single_cells(edit bulk, 3)) == accepted(2) + [:refused]
+  _ = transmit(edit switch, 3)
+  expect switch.used_by(entry(1)) == 2 and switch.shared_used() == 2
+
+  var cells = single_cells(edit voice, 2)
+  cells[0].is_excess = true
+  expect offer(edit switch, cells) == [:refused, :accepted]
+}
+
+test "a merging packet that's cut short or times out gives its room back to its route" {
+  routes = [Route { ..route(1, 9), reserve: 2 }, route(2, 9), route(3, 3)]
+  var switch = Switch.new(limits, routes)
+  var ann = Sender.new(1), bo = Sender.new(2), bulk = Sender.new(3)
+  expect offer(edit switch, packet(edit ann, 4)[..3]) == accepted(3)
+  expect switch.used_by(entry(1)) == 3 and switch.shared_used() == 1
+  expect offer(edit switch, packet(edit bulk, 4)) == accepted(4)
+  expect offer(edit switch, packet(edit ann, 2)[..1]) == accepted(1)
+  expect switch.used_by(entry(1)) == 1 and switch.shared_used() == 4
+  expect offer(edit switch, packet(edit bo, 1)) == [:refused]
+
+  switch.advance(101)
+  expect switch.used_by(entry(1)) == 0 and switch.shared_used() == 4
+  expect switch.counts(entry(1)) == Counts { damaged: 1, timed_out: 1 }
+}
+
+fn reserving(first: u32, second: u32) -> List<Route> {
+  [Route { ..route(1, 1), reserve: first }, Route { ..route(2, 2), reserve: second }]
+}
+
+test "the reserves and the threshold have to fit in the pool" {
+  expect Switch.new(limits, reserving(5, 3)).used() == 0
+  expect Switch.new(limits, reserving(5, 4)) fails :reserves_too_large
+  expect Switch.new(limits, reserving(1 << 31, 1 << 31)) fails :reserves_too_large
+
+  // The older checks come first.
+  expect Switch.new(limits, reserving(5, 4) + [route(1, 3)]) fails :routed_twice(_)
+  expect Switch.new(
+    Limits { ..limits, threshold: 13 },
+    reserving(5, 4),
+  ) fails :threshold_above_pool_size
+}
