@@ -48,6 +48,7 @@ pub proof fn standing_is_kept(state: RouteState, times: [Tick], now: Tick, limit
       is_merging: state.is_merging,
       contract: state.contract,
       reserve: state.reserve,
+      ceiling: state.ceiling,
     },
     [],
   )

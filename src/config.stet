@@ -19,6 +19,10 @@ pub data Route {
 
   // How many of the pool's cells are kept for this route alone. Any more that it holds are shared.
   reserve: u32 = 0,
+
+  // While the route holds this many cells or more, its new packets are refused, even if its reserve
+  // has room. If it has a contract, that's only the excess ones.
+  ceiling: u32? = none,
 }
 
 pub data Limits {

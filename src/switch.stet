@@ -48,9 +48,9 @@ type Input {
   to: Endpoint,
   policer: Policer?,
   account: Account?,
+  ceiling: u32?,
 
-  // Whether the latest packet to be let in only had to meet `threshold`. Its cells are then
-  // charged.
+  // Whether the latest packet to be let in wasn't excess. Its cells are then charged.
   has_priority: Bool = false,
 
   // The sequence number that continues the packet that's under way, if there is one.
@@ -97,6 +97,7 @@ pub type Switch {
     input.to == @routes[index].to
       and input.policer?.contract == @routes[index].contract
       and input.account?.contract == @routes[index].contract
+      and input.ceiling == @routes[index].ceiling
       and input.is_merging == merges(@routes, input.to)
   }
   claim has_tables_for(@links, @routes)
@@ -159,6 +160,7 @@ pub fn Switch.new(limits: Limits, routes: [Route], first_sequence: u64 = 0) -> S
         is_merging: merges(routes, route.to),
         contract: route.contract,
         reserve: route.reserve,
+        ceiling: route.ceiling,
       }
     })
       and (every from: Endpoint {
@@ -183,6 +185,7 @@ pub fn Switch.new(limits: Limits, routes: [Route], first_sequence: u64 = 0) -> S
     to: routes[index].to,
     policer: routes[index].contract.map(Policer.new),
     account: routes[index].contract.map(Account.new),
+    ceiling: routes[index].ceiling,
     is_merging: routes_to.get(routes[index].to) != 1,
     held: Queue.new(index),
   })
@@ -283,13 +286,16 @@ pub fn Switch.receive(edit self, now: Tick, port: Port, cell: Cell) -> Verdict {
   claim every to: Endpoint { @next_sequence(to) == (old self).next_sequence(to) }
   claim @now == now
 
-  // A new packet never takes the switch above its threshold, and is only refused if it's crowded.
+  // A new packet never takes the shared cells above the threshold.
   claim if cell.is_first and result is :accepted {
     @shared_used() <= @limits.threshold or (@used_by(from) else 0) <= was.reserve
   }
 
+  // It's only refused if the switch is crowded, or its route's own settings rule it out.
   claim if cell.is_first and was.to is not none and result is not :accepted {
-    result is :refused and @shared_used() >= @limits.excess_threshold
+    result is :refused
+      and (@shared_used() >= @limits.excess_threshold
+        or was.rules_out(cell, now, @queued_from(from)))
   }
 
   // A packet that's under way goes on while there's any room that its route may use.
@@ -358,6 +364,10 @@ fn Switch.start_packet(edit self, index: Size, cell: Cell) -> Verdict {
 fn Switch.lets_in(self, index: Size, has_priority: Bool) -> Bool {
   proved require index < @inputs.size
 
+  input = @inputs[index]
+  is_at_ceiling = input.ceiling is some(ceiling) and @room.holdings[index].used >= ceiling
+  is_within_contract = has_priority and input.account is not none
+  if is_at_ceiling and not is_within_contract { return false }
   if has_priority and @room.has_reserve_for(index) { return true }
 
   threshold = if has_priority { @limits.threshold } else { @limits.excess_threshold }

@@ -8,6 +8,7 @@ pub spec data RouteState {
   is_merging: Bool = false,
   contract: Contract? = none,
   reserve: u32 = 0,
+  ceiling: u32? = none,
 
   // The times of the cells that were within the contract.
   admitted: List<Tick> = [],
@@ -15,7 +16,7 @@ pub spec data RouteState {
   // The times of the cells that were charged to the circuit.
   charged: List<Tick> = [],
 
-  // Whether the latest packet to be let in only had to meet `threshold`.
+  // Whether the latest packet to be let in wasn't excess.
   has_priority: Bool = false,
 
   // The sequence number that continues the packet that's under way, if there is one.
@@ -96,11 +97,17 @@ pub spec fn RouteState.marks(self, cell: Cell, now: Tick) -> Bool {
   not cell.is_excess and @contract is some(contract) and not fits(contract, @admitted, now)
 }
 
-// Whether a packet that begins with this cell only has to meet `threshold`. The cell has to be
-// unmarked, and within the contract together with the cells that were charged.
+// Whether a packet that begins with this cell isn't excess. The cell has to be unmarked, and within
+// the contract together with the cells that were charged.
 pub spec fn RouteState.gives_priority(self, cell: Cell, now: Tick) -> Bool {
   is_overdrawn = @contract is some(contract) and not fits(contract, @charged, now)
   not (cell.is_excess or @marks(cell, now) or is_overdrawn)
+}
+
+// Whether a route's own settings refuse a new packet, when `queued` of its cells are queued.
+pub spec fn RouteState.rules_out(self, cell: Cell, now: Tick, queued: Int) -> Bool {
+  is_at_ceiling = @ceiling is some(ceiling) and queued >= ceiling
+  if @gives_priority(cell, now) { is_at_ceiling and @contract is none } else { is_at_ceiling }
 }
 
 // Whether a cell is the next one of the packet that's under way.
@@ -135,6 +142,8 @@ pub spec fn RouteState.verdict(
 
   // A new packet first frees whatever is held of the one before it.
   if cell.is_first {
+    if @rules_out(cell, now, queued) { return :refused }
+
     has_priority = @gives_priority(cell, now)
     if has_priority and queued < @reserve { return :accepted }
 
@@ -213,6 +222,7 @@ spec fn Switch.input_state(self, index: Int) -> RouteState {
     is_merging: input.is_merging,
     contract: input.policer?.contract,
     reserve: @routes[index].reserve,
+    ceiling: input.ceiling,
     admitted: if input.policer is some(policer) { policer.admitted } else { [] },
     charged: if input.account is some(account) { account.charged } else { [] },
     has_priority: input.has_priority,

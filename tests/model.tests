@@ -42,6 +42,10 @@ fn PlainSwitch.shared_cells(self) -> Int {
 }
 
 fn PlainSwitch.accepts_packet(self, state: PlainRoute) -> Bool {
+  if state.route.ceiling is some(ceiling) and @holds(state) >= ceiling {
+    if state.route.contract is none or state.is_suspect { return false }
+  }
+
   if not state.is_suspect and @holds(state) < state.route.reserve { return true }
   @shared_cells() < if state.is_suspect { @limits.excess_threshold } else { @limits.threshold }
 }
@@ -170,6 +174,7 @@ fn protect_some(edit rng: random.Rng, edit limits: Limits, edit routes: List<Rou
 
   for edit route in routes {
     route.reserve = if rng.chance(0.6) { up_to(edit rng, 6) } else { 0 }
+    route.ceiling = if rng.chance(0.4) { u32(rng.below(8)) } else { none }
     limits.pool_size += route.reserve
   }
 }

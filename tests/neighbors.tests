@@ -1,6 +1,8 @@
 // Checks the settings that protect a circuit from its neighbors.
 
-import cellswitch { Cell, Counts, Endpoint, Limits, Route, Sender, Switch, Verdict, payload_size }
+import cellswitch {
+  Cell, Contract, Counts, Endpoint, Limits, Route, Sender, Switch, Verdict, payload_size,
+}
 
 const limits = Limits { pool_size: 12, threshold: 4, excess_threshold: 2, max_silence: 100 }
 
@@ -83,4 +85,45 @@ test "the reserves and the threshold have to fit in the pool" {
     Limits { ..limits, threshold: 13 },
     reserving(5, 4),
   ) fails :threshold_above_pool_size
+}
+
+test "a ceiling refuses only its own route's new packets, and never stops one that's under way" {
+  var switch = Switch.new(limits, [Route { ..route(1, 1), ceiling: 2 }, route(2, 2)])
+  var greedy = Sender.new(1), bulk = Sender.new(2)
+  expect offer(edit switch, packet(edit greedy, 3)) == accepted(3)
+  expect offer(edit switch, packet(edit greedy, 1)) == [:refused]
+  expect offer(edit switch, packet(edit bulk, 1)) == [:accepted]
+  _ = transmit(edit switch, 1)
+  expect offer(edit switch, packet(edit greedy, 1)) == [:refused]
+  _ = transmit(edit switch, 1)
+  expect offer(edit switch, packet(edit greedy, 1)) == [:accepted]
+}
+
+test "a ceiling comes before a reserve" {
+  ceiling = each(0, 2)
+  var switch = Switch.new(limits, [Route { ..route(1, 1), reserve: 5, ceiling: u32(ceiling) }])
+  var sender = Sender.new(1)
+  expect offer(edit switch, single_cells(edit sender, ceiling + 1))
+    == accepted(ceiling) + [:refused]
+}
+
+const policed = Route { ..route(1, 1), contract: Contract { cells: 1, ticks: 10, burst: 2 } }
+const lenient = Limits { ..limits, excess_threshold: 4 }
+
+// The third of these packets is beyond the contract of `policed`.
+fn overrun_once(edit switch: Switch) -> List<Verdict> {
+  var sender = Sender.new(1)
+  [0, 0, 0, 10].flat_map(now => offer(edit switch, packet(edit sender, 1), now))
+}
+
+test "an excess packet gets into a switch that isn't crowded" {
+  var switch = Switch.new(lenient, [policed])
+  expect overrun_once(edit switch) == accepted(4)
+  expect transmit(edit switch, 4).map(cell => cell.is_excess) == [false, false, true, false]
+}
+
+test "with a contract, a ceiling only refuses excess packets" {
+  var switch = Switch.new(lenient, [Route { ..policed, ceiling: 0 }])
+  expect overrun_once(edit switch) == [:accepted, :accepted, :refused, :accepted]
+  expect switch.counts(entry(1)) == Counts { passed: 3, refused: 1, marked_cells: 1 }
 }
