@@ -21,8 +21,10 @@ pub fn arrive_on_time(
 
   // None of its cells is marked.
   claim every out: Port {
-    every at, queued in switch.queued(out) {
-      at < (old switch).queued(out).size or not queued.is_excess
+    every is_urgent: Bool {
+      every at, queued in switch.lane(out, is_urgent) {
+        at < (old switch).lane(out, is_urgent).size or not queued.is_excess
+      }
     }
   }
 
@@ -49,6 +51,7 @@ pub proof fn standing_is_kept(state: RouteState, times: [Tick], now: Tick, limit
       contract: state.contract,
       reserve: state.reserve,
       ceiling: state.ceiling,
+      is_urgent: state.is_urgent,
     },
     [],
   )

@@ -23,6 +23,10 @@ pub data Route {
   // While the route holds this many cells or more, its new packets are refused, even if its reserve
   // has room. If it has a contract, that's only the excess ones.
   ceiling: u32? = none,
+
+  // Whether its cells leave before ordinary ones. Its excess packets are then always refused, but
+  // with no contract it can starve its port. Routes that merge have to agree on this.
+  is_urgent: Bool = false,
 }
 
 pub data Limits {
@@ -47,6 +51,7 @@ pub type ConfigError =
   | excess_threshold_above_threshold
   | routed_twice(Endpoint)
   | reserves_too_large
+  | mixed_urgency(Endpoint)
 
 ConfigError is Shown {
   fn text(self) -> Text {
@@ -55,6 +60,8 @@ ConfigError is Shown {
       :excess_threshold_above_threshold => "excess_threshold is greater than threshold"
       :routed_twice(from) => "circuit {from.circuit} on port {from.port} has two routes"
       :reserves_too_large => "the reserves and threshold add up to more than pool_size"
+      :mixed_urgency(to) =>
+        "urgent and ordinary routes merge into circuit {to.circuit} on port {to.port}"
     }
   }
 }
@@ -81,11 +88,27 @@ pub fn validate(limits: Limits, routes: [Route]) fails ConfigError {
 
     spare = spare.checked_sub(route.reserve) else fail :reserves_too_large
   }
+
+  var urgency_of = Map<Endpoint, Bool>()
+  for at, route in routes {
+    invariant agree_on_urgency(routes[..at])
+    invariant every earlier in routes[..at] { urgency_of.get(earlier.to) == earlier.is_urgent }
+    invariant every to, _ in urgency_of {
+      any earlier in 0..at { routes[earlier].to == to }
+    }
+
+    if urgency_of.get(route.to) is some(is_urgent) and is_urgent != route.is_urgent {
+      fail :mixed_urgency(route.to)
+    }
+
+    urgency_of[route.to] = route.is_urgent
+  }
 }
 
 pub spec fn are_valid(limits: Limits, routes: [Route]) -> Bool {
   limits.excess_threshold <= limits.threshold <= limits.pool_size - total_reserve(routes)
     and are_distinct(routes)
+    and agree_on_urgency(routes)
 }
 
 pub spec fn total_reserve(routes: [Route]) -> Int { routes.sum(route => route.reserve) }
@@ -94,6 +117,13 @@ pub spec fn total_reserve(routes: [Route]) -> Int { routes.sum(route => route.re
 pub spec fn are_distinct(routes: [Route]) -> Bool {
   every later in 0..routes.size {
     every at in 0..later { routes[at].from != routes[later].from }
+  }
+}
+
+// Whether the routes that merge are all urgent, or all ordinary.
+pub spec fn agree_on_urgency(routes: [Route]) -> Bool {
+  every one in routes {
+    every other in routes { one.to != other.to or one.is_urgent == other.is_urgent }
   }
 }
 

@@ -14,7 +14,7 @@ import ./room { Room, beyond }
 // What a switch did with a cell.
 pub type Verdict =
   | accepted
-  // It began a packet while the switch was crowded.
+  // It began a packet while the switch was crowded, or one that its route's settings rule out.
   | refused
   // Its packet was under way, but its route's reserve and the shared room were full.
   | overflowed
@@ -49,6 +49,7 @@ type Input {
   policer: Policer?,
   account: Account?,
   ceiling: u32?,
+  is_urgent: Bool,
 
   // Whether the latest packet to be let in wasn't excess. Its cells are then charged.
   has_priority: Bool = false,
@@ -63,13 +64,15 @@ type Input {
   counts: Counts = Counts {},
 }
 
-// The state of one port. Its two tables are indexed by circuit.
+// One port's two tables, which are indexed by circuit.
 type Link {
   // Where each incoming circuit is in the switch's inputs.
   input_of: List<u32?> = [],
   next_sequence: List<u64> = [],
-  outgoing: Queue,
 }
+
+// Where a port's urgent or ordinary queue is in the switch's lanes.
+fn lane_index(port: Port, is_urgent: Bool) -> Size { 2 * Int(port) + Int(is_urgent) }
 
 pub type Switch {
   pub readonly limits: Limits,
@@ -83,6 +86,9 @@ pub type Switch {
   inputs: List<Input>,
   links: List<Link>,
 
+  // The outgoing queues. Each port has an urgent one and an ordinary one.
+  lanes: List<Queue>,
+
   // The inputs that hold part of a merging packet.
   holding: Recency,
 }
@@ -92,44 +98,38 @@ pub type Switch {
     @limits == old @limits and @routes == old @routes and @first_sequence == old @first_sequence
   }
   // The inputs and the links' tables say what the routes do.
-  claim @inputs.size == @routes.size
+  claim @inputs.size == @routes.size <= 1 << 32
   claim every index, input in @inputs {
     input.to == @routes[index].to
       and input.policer?.contract == @routes[index].contract
       and input.account?.contract == @routes[index].contract
       and input.ceiling == @routes[index].ceiling
+      and input.is_urgent == @routes[index].is_urgent
       and input.is_merging == merges(@routes, input.to)
   }
   claim has_tables_for(@links, @routes)
-  // Each cell is on a circuit that its port can number.
+  claim @lanes.size == 2 * @links.size
+  // Each cell is where its route leads, and so on a circuit that its port can number.
   claim every input in @inputs {
     every cell in input.held.cells { cell.circuit == input.to.circuit }
   }
-  claim every link in @links {
-    every cell in link.outgoing.cells { cell.circuit < link.next_sequence.size }
+  claim every index, input in @inputs {
+    every source in input.held.sources { source == index }
   }
-  // The pool has the inputs' queues and then the links', and holds no cell that isn't in one.
-  claim @pool.queues.size == @inputs.size + @links.size
+  claim every at, lane in @lanes { follows_routes(lane, at, @routes) }
+  // The pool has the inputs' queues and then the lanes, and holds no cell that isn't in one.
+  claim @pool.queues.size == @inputs.size + @lanes.size
   claim every index, input in @inputs { @pool.queues[index] == input.held }
-  claim every port, link in @links { @pool.queues[@inputs.size + port] == link.outgoing }
+  claim every at, lane in @lanes { @pool.queues[@inputs.size + at] == lane }
   claim @pool.used
-    == @inputs.sum(input => input.held.cells.size) + @links.sum(link => link.outgoing.cells.size)
+    == @inputs.sum(input => input.held.cells.size) + @lanes.sum(lane => lane.cells.size)
   // The room has each route's reserve, and counts each cell for the route that it came in by.
   claim @room.capacity == @limits.pool_size and @room.used() == @pool.used
   claim @room.shared_size == @limits.pool_size - total_reserve(@routes)
   claim @room.holdings.size == @inputs.size
   claim every index, input in @inputs {
     @room.holdings[index].reserve == @routes[index].reserve
-      and @room.holdings[index].used
-        == input.held.cells.size + count_queued(@links, input.to.port, index)
-  }
-  claim every index, input in @inputs {
-    every source in input.held.sources { source == index }
-  }
-  claim every port, link in @links {
-    every source in link.outgoing.sources {
-      source < @routes.size and @routes[source].to.port == port
-    }
+      and @room.holdings[index].used == input.held.cells.size + count_queued(@lanes, @routes, index)
   }
   // Only a merging packet that's under way holds cells back, and every such packet is being timed.
   claim @holding.times.size == @inputs.size
@@ -161,6 +161,7 @@ pub fn Switch.new(limits: Limits, routes: [Route], first_sequence: u64 = 0) -> S
         contract: route.contract,
         reserve: route.reserve,
         ceiling: route.ceiling,
+        is_urgent: route.is_urgent,
       }
     })
       and (every from: Endpoint {
@@ -186,19 +187,22 @@ pub fn Switch.new(limits: Limits, routes: [Route], first_sequence: u64 = 0) -> S
     policer: routes[index].contract.map(Policer.new),
     account: routes[index].contract.map(Account.new),
     ceiling: routes[index].ceiling,
+    is_urgent: routes[index].is_urgent,
     is_merging: routes_to.get(routes[index].to) != 1,
     held: Queue.new(index),
   })
 
   links = links_for(routes, first_sequence)
+  lanes = List.filled_by(2 * links.size, at => Queue.new(routes.size + at))
   Switch {
     limits,
     routes: proof_only(routes),
     first_sequence: proof_only(first_sequence),
-    pool: Pool.new(limits.pool_size, inputs.size + links.size),
+    pool: Pool.new(limits.pool_size, inputs.size + lanes.size),
     room: Room.new(limits.pool_size, routes.map(route => route.reserve)),
     inputs,
     links,
+    lanes,
     holding: Recency.new(routes.size),
   }
 }
@@ -206,7 +210,7 @@ pub fn Switch.new(limits: Limits, routes: [Route], first_sequence: u64 = 0) -> S
 fn links_for(routes: [Route], first_sequence: u64) -> List<Link> {
   proved require are_distinct(routes)
   claim has_tables_for(result, routes)
-  claim every port, link in result { link.outgoing == Queue.new(routes.size + port) }
+  claim result.size <= 1 << 16 and routes.size <= 1 << 32
   claim every link in result {
     every sequence in link.next_sequence { sequence == first_sequence }
   }
@@ -225,7 +229,7 @@ fn links_for(routes: [Route], first_sequence: u64) -> List<Link> {
     0,
     1 << 32,
   )
-  var links = List.filled_by(port_count, port => Link { outgoing: Queue.new(routes.size + port) })
+  var links = List.filled(port_count, Link {})
   for index, route in routes {
     invariant has_tables_for(links, routes[..index])
 
@@ -275,7 +279,9 @@ pub fn Switch.receive(edit self, now: Tick, port: Port, cell: Cell) -> Verdict {
   claim result == (old self).verdict(now, port, cell)
   claim @state(from) == was.after(cell, now, result)
   claim every out: Port {
-    @queued(out) == (old self).queued(out) + was.released(cell, now, result, out)
+    @lane(out, was.is_urgent)
+        == (old self).lane(out, was.is_urgent) + was.released(cell, now, result, out)
+      and @lane(out, not was.is_urgent) == (old self).lane(out, not was.is_urgent)
   }
 
   // To every other circuit, it's only the passing of time.
@@ -321,7 +327,7 @@ pub fn Switch.advance(edit self, now: Tick) {
 
   // It drops every packet that has been silent for too long, and changes nothing else.
   claim every from: Endpoint { @state(from) == (old self).state_at(from, now) }
-  claim identical(@links, old @links)
+  claim identical(@links, old @links) and identical(@lanes, old @lanes)
   claim @now == now and @used() == (old self).used_at(now) and @used() <= (old self).used()
   claim @shared_used() == (old self).shared_used_at(now) <= (old self).shared_used()
 
@@ -329,7 +335,7 @@ pub fn Switch.advance(edit self, now: Tick) {
   while @holding.oldest_before(now - @limits.max_silence) is some(index) {
     invariant @now == now and identical(@links, old @links) and @used() <= (old self).used()
     invariant @limits == old @limits and @routes == old @routes
-    invariant @shared_used() <= (old self).shared_used()
+    invariant identical(@lanes, old @lanes) and @shared_used() <= (old self).shared_used()
     invariant every at in 0..@inputs.size {
       @input_state_at(at, now) == (old self).input_state_at(at, now)
     }
@@ -365,6 +371,8 @@ fn Switch.lets_in(self, index: Size, has_priority: Bool) -> Bool {
   proved require index < @inputs.size
 
   input = @inputs[index]
+  if input.is_urgent and not has_priority { return false }
+
   is_at_ceiling = input.ceiling is some(ceiling) and @room.holdings[index].used >= ceiling
   is_within_contract = has_priority and input.account is not none
   if is_at_ceiling and not is_within_contract { return false }
@@ -399,7 +407,7 @@ fn Switch.store(edit self, index: Size, cell: Cell, is_excess: Bool) {
 
   @room.occupy(index)
   edit input = @inputs[index]
-  edit outgoing = @links[input.to.port].outgoing
+  edit outgoing = @lanes[lane_index(input.to.port, input.is_urgent)]
   input.expected = if cell.is_last { none } else { cell.sequence +% 1 }
   if cell.is_last { add_one(edit input.counts.passed) }
   if input.has_priority and edit input.account is some(account) { account.charge(@now) }
@@ -456,6 +464,7 @@ fn Input.can_afford(self, now: Tick) -> Bool {
 // Returns the next cell to leave by a port. Call it each time that the port's link can take one.
 pub fn Switch.transmit(edit self, port: Port) -> Cell? {
   spec waiting = (old self).queued(port)
+  spec has_urgent = (old self).lane(port, true).size > 0
 
   claim never panics
 
@@ -474,13 +483,23 @@ pub fn Switch.transmit(edit self, port: Port) -> Cell? {
       == (old self).next_sequence(to) +% u64(Int(to.port == port and result?.circuit == to.circuit))
   }
 
+  // It's an ordinary cell only if no urgent one is queued, and the other queues don't change.
+  claim every other: Port {
+    every is_urgent: Bool {
+      before = (old self).lane(other, is_urgent)
+      is_served = other == port and is_urgent == has_urgent and result is not none
+      @lane(other, is_urgent) == if is_served { before[1..] } else { before }
+    }
+  }
+
   claim every other: Port { other == port or @queued(other) == (old self).queued(other) }
   claim every from: Endpoint { @state(from) == (old self).state(from) }
   claim @now == old @now
 
   edit link = try @links.get(port)
-  @room.release(try @pool.first_source(link.outgoing), 1)
-  var cell = try @pool.pop(edit link.outgoing)
+  edit lane = @lanes[lane_index(port, is_urgent: @lanes[lane_index(port, true)].size > 0)]
+  @room.release(try @pool.first_source(lane), 1)
+  var cell = try @pool.pop(edit lane)
 
   // Numbering the cells afresh hides those that were dropped here. That's safe, since a drop takes
   // the rest of the packet with it, and what went before has no last cell.

@@ -9,6 +9,7 @@ pub spec data RouteState {
   contract: Contract? = none,
   reserve: u32 = 0,
   ceiling: u32? = none,
+  is_urgent: Bool = false,
 
   // The times of the cells that were within the contract.
   admitted: List<Tick> = [],
@@ -56,7 +57,7 @@ pub spec fn Switch.state_at(self, from: Endpoint, now: Tick) -> RouteState {
 // How many cells the switch will hold at a time, if none comes or goes before then.
 pub spec fn Switch.used_at(self, now: Tick) -> Int {
   range_list(0, @inputs.size).sum(index => @input_state_at(index, now).held.size)
-    + @links.sum(link => link.outgoing.cells.size)
+    + @lanes.sum(lane => lane.cells.size)
 }
 
 // How many of those will be beyond their routes' reserves.
@@ -70,9 +71,12 @@ pub spec fn Switch.queued_from(self, from: Endpoint) -> Int {
   if @input_index(from) is some(index) { @input_queued(index) } else { 0 }
 }
 
-// The cells that are waiting to leave by a port, in order.
-pub spec fn Switch.queued(self, port: Port) -> [Cell] {
-  if @links.get(port) is some(link) { link.outgoing.cells } else { [] }
+// The cells that are waiting to leave by a port, in order. The urgent ones come first.
+pub spec fn Switch.queued(self, port: Port) -> [Cell] { @lane(port, true) + @lane(port, false) }
+
+// A port's urgent or ordinary cells, in the order that they were queued.
+pub spec fn Switch.lane(self, port: Port, is_urgent: Bool) -> [Cell] {
+  if @lanes.get(lane_index(port, is_urgent)) is some(lane) { lane.cells } else { [] }
 }
 
 // The number that the next cell to leave on a circuit will have.
@@ -107,7 +111,11 @@ pub spec fn RouteState.gives_priority(self, cell: Cell, now: Tick) -> Bool {
 // Whether a route's own settings refuse a new packet, when `queued` of its cells are queued.
 pub spec fn RouteState.rules_out(self, cell: Cell, now: Tick, queued: Int) -> Bool {
   is_at_ceiling = @ceiling is some(ceiling) and queued >= ceiling
-  if @gives_priority(cell, now) { is_at_ceiling and @contract is none } else { is_at_ceiling }
+  if @gives_priority(cell, now) {
+    is_at_ceiling and @contract is none
+  } else {
+    is_at_ceiling or @is_urgent
+  }
 }
 
 // Whether a cell is the next one of the packet that's under way.
@@ -223,6 +231,7 @@ spec fn Switch.input_state(self, index: Int) -> RouteState {
     contract: input.policer?.contract,
     reserve: @routes[index].reserve,
     ceiling: input.ceiling,
+    is_urgent: input.is_urgent,
     admitted: if input.policer is some(policer) { policer.admitted } else { [] },
     charged: if input.account is some(account) { account.charged } else { [] },
     has_priority: input.has_priority,
@@ -237,15 +246,23 @@ spec fn Switch.input_state_at(self, index: Int, now: Tick) -> RouteState {
   @input_state(index).at(now, @limits)
 }
 
-spec fn Switch.input_queued(self, index: Int) -> Int {
-  route = @routes.get(index) else return 0
-  count_queued(@links, route.to.port, index)
+spec fn Switch.input_queued(self, index: Int) -> Int { count_queued(@lanes, @routes, index) }
+
+// How many of the queued cells came in by the route at `index`. They can only be in its own lane.
+spec fn count_queued(lanes: [Queue], routes: [Route], index: Int) -> Int {
+  route = routes.get(index) else return 0
+  lane = lanes.get(lane_index(route.to.port, route.is_urgent)) else return 0
+  lane.sources.count(source => source == index)
 }
 
-// How many of a port's queued cells came in at an input.
-spec fn count_queued(links: [Link], port: Port, index: Int) -> Int {
-  link = links.get(port) else return 0
-  link.outgoing.sources.count(source => source == index)
+// Whether each cell of the lane at `at` came in by a route that leads there, on that cell's
+// circuit.
+spec fn follows_routes(lane: Queue, at: Int, routes: [Route]) -> Bool {
+  every position, source in lane.sources {
+    routes.get(source) is some(route)
+      and lane_index(route.to.port, route.is_urgent) == at
+      and lane.cells.get(position)?.circuit == route.to.circuit
+  }
 }
 
 // Whether the switch has dealt with a cell at this input as the rules say, and done nothing else.
@@ -265,7 +282,9 @@ spec fn Switch.has_handled(self, before: Switch, index: Int, cell: Cell, verdict
         + Int(verdict is :accepted)
         - if verdict is :accepted and not cell.is_first { 0 } else { was.held.size }
     and (every port: Port {
-      @queued(port) == before.queued(port) + was.released(cell, @now, verdict, port)
+      @lane(port, was.is_urgent)
+          == before.lane(port, was.is_urgent) + was.released(cell, @now, verdict, port)
+        and @lane(port, not was.is_urgent) == before.lane(port, not was.is_urgent)
     })
     and @is_same_except(before, index)
 }
@@ -275,11 +294,7 @@ spec fn Switch.is_same_except(self, before: Switch, index: Int) -> Bool {
   @now == before.now
     and @limits == before.limits
     and @routes == before.routes
-    and @links.size == before.links.size
-    and (every port, link in @links {
-      link.input_of == before.links[port].input_of
-        and link.next_sequence == before.links[port].next_sequence
-    })
+    and identical(@links, before.links)
     and every other in 0..@inputs.size {
       other == index or @input_state(other) == before.input_state(other)
     }

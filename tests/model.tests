@@ -42,6 +42,7 @@ fn PlainSwitch.shared_cells(self) -> Int {
 }
 
 fn PlainSwitch.accepts_packet(self, state: PlainRoute) -> Bool {
+  if state.is_suspect and state.route.is_urgent { return false }
   if state.route.ceiling is some(ceiling) and @holds(state) >= ceiling {
     if state.route.contract is none or state.is_suspect { return false }
   }
@@ -133,7 +134,8 @@ fn PlainSwitch.receive(edit self, now: Int, port: u16, cell: Cell) -> Verdict {
 }
 
 fn PlainSwitch.transmit(edit self, port: u16) -> Cell? {
-  at = try @queued.find_where(((route, _)) => route.to.port == port)
+  urgent_at = @queued.find_where(((route, _)) => route.to.port == port and route.is_urgent)
+  at = try (urgent_at else @queued.find_where(((route, _)) => route.to.port == port))
   (Route { to, .. }, cell) = @queued.remove(at)
   sequence = @first_sequence +% u64(@sent.get(to) else 0)
   @sent.increment(to)
@@ -172,9 +174,11 @@ fn random_route(edit rng: random.Rng, from: Int) -> Route {
 fn protect_some(edit rng: random.Rng, edit limits: Limits, edit routes: List<Route>) {
   if rng.chance(0.5) { return }
 
+  var urgency_of = Map<Endpoint, Bool>()
   for edit route in routes {
     route.reserve = if rng.chance(0.6) { up_to(edit rng, 6) } else { 0 }
     route.ceiling = if rng.chance(0.4) { u32(rng.below(8)) } else { none }
+    route.is_urgent = urgency_of.get_or_insert(route.to, rng.chance(0.4))
     limits.pool_size += route.reserve
   }
 }

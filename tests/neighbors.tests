@@ -1,7 +1,7 @@
 // Checks the settings that protect a circuit from its neighbors.
 
 import cellswitch {
-  Cell, Contract, Counts, Endpoint, Limits, Route, Sender, Switch, Verdict, payload_size,
+  Cell, Contract, Counts, Endpoint, Limits, Receiver, Route, Sender, Switch, Verdict, payload_size,
 }
 
 const limits = Limits { pool_size: 12, threshold: 4, excess_threshold: 2, max_silence: 100 }
@@ -126,4 +126,67 @@ test "with a contract, a ceiling only refuses excess packets" {
   var switch = Switch.new(lenient, [Route { ..policed, ceiling: 0 }])
   expect overrun_once(edit switch) == [:accepted, :accepted, :refused, :accepted]
   expect switch.counts(entry(1)) == Counts { passed: 3, refused: 1, marked_cells: 1 }
+}
+
+test "an urgent route's excess packet is refused, however much room there is" {
+  var switch = Switch.new(lenient, [Route { ..policed, is_urgent: true, reserve: 8 }])
+  expect overrun_once(edit switch) == [:accepted, :accepted, :refused, :accepted]
+  expect switch.counts(entry(1)) == Counts { passed: 3, refused: 1, marked_cells: 1 }
+}
+
+fn urgent(from: u16, to: u16) -> Route { Route { ..route(from, to), is_urgent: true } }
+
+test "urgent packets leave in the middle of an ordinary one, and all of them are delivered" {
+  var switch = Switch.new(limits, [urgent(1, 9), urgent(2, 9), route(3, 3)])
+  var ann = Sender.new(1), bo = Sender.new(2), bulk = Sender.new(3)
+  slow = packet(edit ann, 2)
+  _ = offer(edit switch, packet(edit bulk, 3) + slow[..1])
+  var left = transmit(edit switch, 1)
+  _ = offer(edit switch, packet(edit bo, 2) + slow[1..])
+  for circuit in 1..=3 { expect switch.used_by(entry(u16(circuit))) == 2 }
+
+  left.append(transmit(edit switch, 2))
+  expect switch.used_by(entry(2)) == 0 and switch.used_by(entry(1)) == 2
+  left.append(transmit(edit switch, 4))
+  expect left.map(cell => cell.payload[0]) == [3, 2, 2, 1, 1, 3, 3]
+
+  var receivers = [Receiver.new(3, 1000), Receiver.new(9, 1000)], delivered = List<(u8, Int)>()
+  for cell in left {
+    for edit receiver in receivers {
+      if receiver.push(cell) is :packet(bytes) { delivered.push((bytes[0], bytes.size)) }
+    }
+  }
+
+  expect delivered == [(2, 2 * payload_size), (1, 2 * payload_size), (3, 3 * payload_size)]
+}
+
+test "routes that merge have to agree on urgency, and the first that doesn't is named" {
+  var routes: List<Route> = [urgent(1, 8), urgent(2, 9), route(3, 9), route(4, 8)]
+  if each(false, true) { routes.reverse() }
+  expect Switch.new(limits, routes) fails :mixed_urgency(Endpoint { port: 1, circuit: 9 })
+  routes[0].reserve = 9
+  expect Switch.new(limits, routes) fails :reserves_too_large
+}
+
+test "beside a flood of data, every voice packet leaves in the tick that it arrives" {
+  contract = Contract { cells: 1, ticks: 20, burst: 2 }
+  routes = [Route { ..urgent(1, 1), reserve: 1, contract }, route(2, 2)]
+  roomy = Limits { ..limits, pool_size: 512, threshold: 256, excess_threshold: 128 }
+  var switch = Switch.new(roomy, routes), voice = Sender.new(1), bulk = Sender.new(2)
+  var flood = List<Cell>()
+  for now in 0..10_000 {
+    at = now * 2 % 32
+    if at == 0 { flood = packet(edit bulk, 32) }
+    _ = offer(edit switch, flood[at..at + 2], now)
+
+    is_speaking = now % 20 == 0
+    if is_speaking {
+      expect offer(edit switch, packet(edit voice, 1), now) == [:accepted]
+    }
+
+    expect switch.transmit(1)?.circuit == if is_speaking { 1 } else { 2 }
+  }
+
+  expect switch.counts(entry(1)) == Counts { passed: 500 }
+  expect switch.counts(entry(2)) is some(counts) and counts.overflowed == 0 and counts.refused > 0
 }
