@@ -499,13 +499,13 @@ pub fn Switch.transmit(edit self, port: Port) -> Cell? {
   edit link = try @links.get(port)
   edit lane = @lanes[lane_index(port, is_urgent: @lanes[lane_index(port, true)].size > 0)]
   @room.release(try @pool.first_source(lane), 1)
-  var cell = try @pool.pop(edit lane)
+  cell = try @pool.pop(edit lane)
 
   // Numbering the cells afresh hides those that were dropped here. That's safe, since a drop takes
   // the rest of the packet with it, and what went before has no last cell.
-  cell.sequence = link.next_sequence[cell.circuit]
+  sequence = link.next_sequence[cell.circuit]
   link.next_sequence[cell.circuit] +%= 1
-  cell
+  Cell { ..cell, sequence }
 }
 
 fn Switch.input_index(self, from: Endpoint) -> u32? {
