@@ -107,7 +107,11 @@ pub fn Relay.receive(edit self, now: Tick, port: Port, cell: Cell) -> Verdict {
   spec added = if route.to == @to { released } else { [] }
   prove every other in released { was.to?.circuit == other.circuit }
   prove released.filter(other => other.circuit == @to.circuit) == added
-  prove waiting(@switch, @to) == waiting(before, @to) + added
+  prove waiting(@switch, @to) == waiting(before, @to) + added by {
+    circuit_has_one_lane(before, @to, from)
+    joins_its_circuit(before, @switch, @to, was.is_urgent, released)
+  }
+
   prove added.size == pieces.size
   prove every at, other in added { carries(other, pieces[at]) }
   prove is_orderly(@stream)
@@ -124,6 +128,31 @@ pub fn Relay.receive(edit self, now: Tick, port: Port, cell: Cell) -> Verdict {
   proof if is_kept and not route.is_merging { follows_its_packet(@stream, @stream.size - 1) }
 
   verdict
+}
+
+// Cells that join one of a port's queues go behind all of their circuit's, if the other has none.
+proof fn joins_its_circuit(
+  before: Switch,
+  after: Switch,
+  to: Endpoint,
+  is_urgent: Bool,
+  cells: [Cell],
+) {
+  require after.lane(to.port, is_urgent) == before.lane(to.port, is_urgent) + cells
+  require after.lane(to.port, not is_urgent) == before.lane(to.port, not is_urgent)
+  require (every cell in cells { cell.circuit != to.circuit })
+    or every cell in before.lane(to.port, not is_urgent) { cell.circuit != to.circuit }
+
+  claim waiting(after, to)
+      == waiting(before, to) + cells.filter(cell => cell.circuit == to.circuit) by {
+    cases is_urgent
+  }
+}
+
+proof fn waiting_fits(switch: Switch, to: Endpoint) {
+  claim waiting(switch, to).size < 1 << 32
+
+  queued_fits(switch, to.port)
 }
 
 // What the outgoing stream gains when a route accepts a cell.
@@ -152,7 +181,19 @@ pub fn Relay.transmit(edit self, port: Port) -> Cell? {
 
   claim if port == @to.port and result is none { sent == @stream.size }
 
-  @switch.transmit(port)
+  spec before = @switch
+  cell = @switch.transmit(port)
+  spec gone = if port == @to.port and cell is not none { [before.queued(port)[0]] } else { [] }
+  prove before.queued(@to.port) == gone + @switch.queued(@to.port)
+  prove waiting(before, @to)
+    == gone.filter(other => other.circuit == @to.circuit) + waiting(@switch, @to)
+  prove if port == @to.port and cell?.circuit == @to.circuit {
+    waiting(before, @to) == [before.queued(port)[0]] + waiting(@switch, @to)
+  } else {
+    waiting(before, @to) == waiting(@switch, @to)
+  }
+
+  cell
 }
 
 // Replaces the switch. The cells that it held are lost, and the stream goes on from those that
@@ -231,6 +272,7 @@ pub fn cross(
     invariant every cell in left { cell.circuit == to.circuit and is_from(cell, relay.stream) }
     invariant every cell in left { cell.sequence < relay.switch.next_sequence(to) }
 
+    proof waiting_fits(relay.switch, to)
     match event {
       :arrive(now, port, cell) => _ = relay.receive(now, port, cell)
       :wait(now) => relay.advance(now)

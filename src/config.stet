@@ -72,6 +72,14 @@ pub fn validate(limits: Limits, routes: [Route]) fails ConfigError {
   if limits.threshold > limits.pool_size { fail :threshold_above_pool_size }
   if limits.excess_threshold > limits.threshold { fail :excess_threshold_above_threshold }
 
+  check_distinct(routes)
+  check_reserves(routes, limits.pool_size - limits.threshold)
+  check_urgency(routes)
+}
+
+fn check_distinct(routes: [Route]) fails ConfigError {
+  claim succeeds == are_distinct(routes)
+
   var sources = Set<Endpoint>()
   for at, route in routes {
     invariant every from: Endpoint {
@@ -81,13 +89,21 @@ pub fn validate(limits: Limits, routes: [Route]) fails ConfigError {
     if sources.has(route.from) { fail :routed_twice(route.from) }
     sources.add(route.from)
   }
+}
 
-  var spare = limits.pool_size - limits.threshold
+fn check_reserves(routes: [Route], most: u32) fails ConfigError {
+  claim succeeds == (total_reserve(routes) <= most)
+
+  var spare = most
   for at, route in routes {
-    invariant spare == limits.pool_size - limits.threshold - total_reserve(routes[..at])
+    invariant spare == most - total_reserve(routes[..at])
 
     spare = spare.checked_sub(route.reserve) else fail :reserves_too_large
   }
+}
+
+fn check_urgency(routes: [Route]) fails ConfigError {
+  claim succeeds == agree_on_urgency(routes)
 
   var urgency_of = Map<Endpoint, Bool>()
   for at, route in routes {

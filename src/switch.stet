@@ -154,20 +154,15 @@ pub fn Switch.new(limits: Limits, routes: [Route], first_sequence: u64 = 0) -> S
 
   // It starts with just these routes, and nothing has happened on them.
   claim if succeeds {
-    (every route in routes {
-      result.state(route.from) == RouteState {
-        to: route.to,
-        is_merging: merges(routes, route.to),
-        contract: route.contract,
-        reserve: route.reserve,
-        ceiling: route.ceiling,
-        is_urgent: route.is_urgent,
-      }
-    })
+    (every route in routes { result.state(route.from) == first_state(route, routes) })
       and (every from: Endpoint {
         result.state(from) == RouteState {} or any route in routes { route.from == from }
       })
-      and (every port: Port { result.queued(port).size == 0 })
+  }
+
+  claim if succeeds {
+    (every port: Port { result.queued(port).size == 0 })
+      and (every from: Endpoint { result.queued_from(from) == 0 })
       and every to: Endpoint { result.next_sequence(to) == first_sequence }
   }
 
@@ -194,7 +189,7 @@ pub fn Switch.new(limits: Limits, routes: [Route], first_sequence: u64 = 0) -> S
 
   links = links_for(routes, first_sequence)
   lanes = List.filled_by(2 * links.size, at => Queue.new(routes.size + at))
-  Switch {
+  switch = Switch {
     limits,
     routes: proof_only(routes),
     first_sequence: proof_only(first_sequence),
@@ -205,6 +200,13 @@ pub fn Switch.new(limits: Limits, routes: [Route], first_sequence: u64 = 0) -> S
     lanes,
     holding: Recency.new(routes.size),
   }
+
+  prove every index, route in routes {
+    switch.input_state(index) == first_state(route, routes) and switch.input_queued(index) == 0
+  }
+
+  proof inputs_are_found(switch)
+  switch
 }
 
 fn links_for(routes: [Route], first_sequence: u64) -> List<Link> {
@@ -284,9 +286,27 @@ pub fn Switch.receive(edit self, now: Tick, port: Port, cell: Cell) -> Verdict {
       and @lane(out, not was.is_urgent) == (old self).lane(out, not was.is_urgent)
   }
 
+  // The cells that it queues count for this route, and every other for the route that it did.
+  claim every out: Port {
+    every is_urgent: Bool {
+      every at in 0..@lane(out, is_urgent).size {
+        @origin(out, is_urgent, at) == ((old self).origin(out, is_urgent, at) else from)
+      }
+    }
+  }
+
+  claim if was.to is some(to) {
+    @queued_from(from)
+      == (old self).queued_from(from) + was.released(cell, now, result, to.port).size
+  }
+
   // To every other circuit, it's only the passing of time.
   claim every other: Endpoint {
     other == from or @state(other) == (old self).state_at(other, now)
+  }
+
+  claim every other: Endpoint {
+    other == from or @queued_from(other) == (old self).queued_from(other)
   }
 
   claim every to: Endpoint { @next_sequence(to) == (old self).next_sequence(to) }
@@ -297,7 +317,13 @@ pub fn Switch.receive(edit self, now: Tick, port: Port, cell: Cell) -> Verdict {
     @shared_used() <= @limits.threshold or (@used_by(from) else 0) <= was.reserve
   }
 
-  // It's only refused if the switch is crowded, or its route's own settings rule it out.
+  // An excess one needs an ordinary route, and fewer other shared cells than `excess_threshold`.
+  claim if cell.is_first and result is :accepted and not was.gives_priority(cell, now) {
+    is_shared = (@used_by(from) else 0) > was.reserve
+    not was.is_urgent and @shared_used() - Int(is_shared) < @limits.excess_threshold
+  }
+
+  // A new packet is only refused if the switch is crowded, or its route's own settings rule it out.
   claim if cell.is_first and was.to is not none and result is not :accepted {
     result is :refused
       and (@shared_used() >= @limits.excess_threshold
@@ -342,8 +368,13 @@ pub fn Switch.advance(edit self, now: Tick) {
 
     decreases @holding.times.count(time => time is not none)
 
+    spec times = @holding.times
     @drop_packet(index, :timed_out)
+    prove @holding.times == times.with_item_at(index, none)
   }
+
+  prove every at in 0..@inputs.size { @input_state(at) == (old self).input_state_at(at, now) }
+  proof totals_after_waiting(old self, self, now)
 }
 
 fn Switch.start_packet(edit self, index: Size, cell: Cell) -> Verdict {
@@ -405,6 +436,23 @@ fn Switch.continue_packet(edit self, index: Size, cell: Cell) -> Verdict {
 fn Switch.store(edit self, index: Size, cell: Cell, is_excess: Bool) {
   proved require index < @inputs.size and @room.has_space_for(index)
 
+  spec was = (old self).input_state(index)
+  spec cells = was.held + [Cell { ..cell, circuit: (old @routes)[index].to.circuit, is_excess }]
+  spec is_held = was.is_merging and not cell.is_last
+  spec is_charged = was.has_priority and was.contract is not none
+
+  claim @input_state(index) == RouteState {
+    ..was,
+    charged: if is_charged { was.charged + [@now] } else { was.charged },
+    awaited: if cell.is_last { none } else { cell.sequence +% 1 },
+    held: if is_held { cells } else { [] },
+    heard_at: if is_held { @now } else { none },
+    counts: Tally { ..was.counts, passed: was.counts.passed + Int(cell.is_last) },
+  }
+
+  claim @has_queued(old self, index, if is_held { [] } else { cells })
+  claim @room.has_changed(old @room, index, 1) and @is_same_except(old self, index)
+
   @room.occupy(index)
   edit input = @inputs[index]
   edit outgoing = @lanes[lane_index(input.to.port, input.is_urgent)]
@@ -420,6 +468,9 @@ fn Switch.store(edit self, index: Size, cell: Cell, is_excess: Bool) {
 
   @pool.push(edit input.held, forwarded, Source(index))
   if cell.is_last {
+    spec earlier = outgoing.sources
+    spec moved = input.held.sources
+    proof counts_after_joining(earlier, moved, index)
     @pool.move_all(edit input.held, edit outgoing)
     @holding.remove(index)
   } else {
@@ -430,6 +481,10 @@ fn Switch.store(edit self, index: Size, cell: Cell, is_excess: Bool) {
 // Gives up on the packet that's under way at an input.
 fn Switch.drop_packet(edit self, index: Size, reason: DropReason) {
   proved require index < @inputs.size
+  claim @input_state(index) == (old self).input_state(index).dropped(reason)
+  claim @room.has_changed(old @room, index, -(old self).input_state(index).held.size)
+  claim identical(@lanes, old @lanes) and @is_same_except(old self, index)
+  claim @holding.times == (old @holding.times).with_item_at(index, none)
 
   edit input = @inputs[index]
   input.expected = none
@@ -489,6 +544,21 @@ pub fn Switch.transmit(edit self, port: Port) -> Cell? {
       before = (old self).lane(other, is_urgent)
       is_served = other == port and is_urgent == has_urgent and result is not none
       @lane(other, is_urgent) == if is_served { before[1..] } else { before }
+    }
+  }
+
+  // It stops counting for the route that it came in by, and the other cells keep their routes.
+  claim every from: Endpoint {
+    @queued_from(from)
+      == (old self).queued_from(from) - Int((old self).origin(port, has_urgent, 0) == from)
+  }
+
+  claim every other: Port {
+    every is_urgent: Bool {
+      gone = (old self).lane(other, is_urgent).size - @lane(other, is_urgent).size
+      every at in 0..@lane(other, is_urgent).size {
+        @origin(other, is_urgent, at) == (old self).origin(other, is_urgent, at + gone)
+      }
     }
   }
 

@@ -49,7 +49,13 @@ pub spec fn Switch.state(self, from: Endpoint) -> RouteState {
   if @input_index(from) is some(index) { @input_state(index) } else { RouteState {} }
 }
 
-// What that state will be at a time, if none of the route's cells arrives before then.
+// A route's state in a new switch.
+pub spec fn first_state(route: Route, routes: [Route]) -> RouteState {
+  Route { to, contract, reserve, ceiling, is_urgent, .. } = route
+  RouteState { to, is_merging: merges(routes, to), contract, reserve, ceiling, is_urgent }
+}
+
+// What a route's state will be at a time, if none of the route's cells arrives before then.
 pub spec fn Switch.state_at(self, from: Endpoint, now: Tick) -> RouteState {
   @state(from).at(now, @limits)
 }
@@ -77,6 +83,12 @@ pub spec fn Switch.queued(self, port: Port) -> [Cell] { @lane(port, true) + @lan
 // A port's urgent or ordinary cells, in the order that they were queued.
 pub spec fn Switch.lane(self, port: Port, is_urgent: Bool) -> [Cell] {
   if @lanes.get(lane_index(port, is_urgent)) is some(lane) { lane.cells } else { [] }
+}
+
+// Where the cell at a position in one of those queues came in.
+pub spec fn Switch.origin(self, port: Port, is_urgent: Bool, at: Int) -> Endpoint? {
+  lane = try @lanes.get(lane_index(port, is_urgent))
+  @routes.get(try lane.sources.get(at))?.from
 }
 
 // The number that the next cell to leave on a circuit will have.
@@ -223,6 +235,34 @@ pub proof fn shared_routes_merge(switch: Switch, one: Endpoint, other: Endpoint)
   }
 }
 
+// The shared cells are those that the routes hold beyond their reserves, and fit in the shared
+// room.
+pub proof fn shared_cells_add_up(switch: Switch) {
+  claim switch.shared_used() == switch.routes.sum(
+    route => switch.state(route.from).shared_cells(switch.queued_from(route.from))
+  )
+  claim switch.shared_used() <= switch.limits.pool_size - total_reserve(switch.routes)
+}
+
+pub proof fn queued_fits(switch: Switch, port: Port) {
+  claim switch.queued(port).size <= switch.used() <= switch.limits.pool_size
+
+  if port < switch.links.size {
+    sum_without(switch.lanes, lane_index(port, true), lane => lane.cells.size)
+    others = switch.lanes.without(lane_index(port, true))
+    prove others[lane_index(port, false)].cells.size <= others.sum(lane => lane.cells.size)
+  }
+}
+
+// A circuit's cells all wait in the same one of its port's two queues, so none overtakes another.
+pub proof fn circuit_has_one_lane(switch: Switch, to: Endpoint, from: Endpoint) {
+  claim if switch.state(from).to == to {
+    every cell in switch.lane(to.port, not switch.state(from).is_urgent) {
+      cell.circuit != to.circuit
+    }
+  }
+}
+
 spec fn Switch.input_state(self, index: Int) -> RouteState {
   input = @inputs.get(index) else return RouteState {}
   RouteState {
@@ -268,6 +308,7 @@ spec fn follows_routes(lane: Queue, at: Int, routes: [Route]) -> Bool {
 // Whether the switch has dealt with a cell at this input as the rules say, and done nothing else.
 spec fn Switch.has_handled(self, before: Switch, index: Int, cell: Cell, verdict: Verdict) -> Bool {
   was = before.input_state(index)
+  to = was.to else return false
   verdict == was.verdict(
     cell,
     @now,
@@ -281,12 +322,39 @@ spec fn Switch.has_handled(self, before: Switch, index: Int, cell: Cell, verdict
       == before.used()
         + Int(verdict is :accepted)
         - if verdict is :accepted and not cell.is_first { 0 } else { was.held.size }
-    and (every port: Port {
-      @lane(port, was.is_urgent)
-          == before.lane(port, was.is_urgent) + was.released(cell, @now, verdict, port)
-        and @lane(port, not was.is_urgent) == before.lane(port, not was.is_urgent)
-    })
+    and @shared_used() - @input_state(index).shared_cells(@input_queued(index))
+      == before.shared_used() - was.shared_cells(before.input_queued(index))
+    and @has_queued(before, index, was.released(cell, @now, verdict, to.port))
     and @is_same_except(before, index)
+}
+
+// Whether an input's lane has gained these cells from it, and no other lane has changed.
+spec fn Switch.has_queued(self, before: Switch, index: Int, cells: [Cell]) -> Bool {
+  route = before.routes.get(index) else return false
+  at = lane_index(route.to.port, route.is_urgent)
+  was = before.lanes.get(at) else return false
+  lane = @lanes.get(at) else return false
+  @lanes == before.lanes.with_item_at(at, lane)
+    and lane.cells == was.cells + cells
+    and (every position, source in lane.sources {
+      if position < was.sources.size { source == was.sources[position] } else { source == index }
+    })
+    and every other in 0..@inputs.size {
+      @input_queued(other)
+        == before.input_queued(other) + if other == index { cells.size } else { 0 }
+    }
+}
+
+// What a route's state becomes when its packet is dropped.
+spec fn RouteState.dropped(self, reason: DropReason) -> RouteState {
+  counts = Tally {
+    ..@counts,
+    overflowed: @counts.overflowed + Int(reason is :overflowed),
+    damaged: @counts.damaged + Int(reason is :damaged),
+    timed_out: @counts.timed_out + Int(reason is :timed_out),
+  }
+
+  RouteState { ..self, awaited: none, held: [], heard_at: none, counts }
 }
 
 // Whether nothing has changed but one input and what's in the queues.
@@ -318,4 +386,41 @@ spec fn has_tables_for(links: [Link], routes: [Route]) -> Bool {
         }
       }
     }
+}
+
+proof fn inputs_are_found(switch: Switch) {
+  claim every index, route in switch.routes {
+    switch.input_index(route.from) is some(found) and found == index
+  }
+
+  claim every from: Endpoint {
+    if switch.input_index(from) is some(index) { switch.routes.get(index)?.from == from }
+  }
+}
+
+proof fn counts_after_joining(earlier: [Source], added: [Source], index: Int) {
+  require every source in added { source == index }
+  claim every other: Int {
+    (earlier + added).count(source => source == other)
+      == earlier.count(source => source == other) + if other == index { added.size } else { 0 }
+  }
+}
+
+proof fn totals_after_waiting(before: Switch, after: Switch, now: Tick) {
+  require after.routes == before.routes and identical(after.lanes, before.lanes)
+  require every at in 0..after.inputs.size {
+    after.input_state(at) == before.input_state_at(at, now)
+  }
+
+  claim after.used() == before.used_at(now)
+  claim after.shared_used() == before.shared_used_at(now)
+
+  prove every at, input in after.inputs {
+    input.held.cells.size == before.input_state_at(at, now).held.size
+  }
+
+  prove every at, holding in after.room.holdings {
+    beyond(holding.used, holding.reserve)
+      == before.input_state_at(at, now).shared_cells(before.input_queued(at))
+  }
 }
