@@ -1,5 +1,5 @@
-// How much a circuit can get into a crowded switch, whatever it sends. It's measured by what a
-// caller sees, and not by anything that the switch keeps.
+// How much a circuit can get into a crowded switch, or into any switch if it's urgent, whatever it
+// sends. It's measured by what a caller sees, and not by anything that the switch keeps.
 
 part of proved
 
@@ -7,7 +7,8 @@ part of proved
 pub data Entry { time: Tick, index: Size }
 
 // Puts a new switch through any events. Returns the route's accepted cells, apart from those whose
-// packets met `excess_threshold`. A restart forgets the charges, so it begins the list again.
+// packets met `excess_threshold` on an ordinary route. A restart forgets the charges, so it begins
+// the list again.
 pub fn cheat(limits: Limits, routes: [Route], route: Route, events: [Event]) -> List<Entry>
     fails ConfigError {
   proved require routes.has(route)
@@ -15,11 +16,12 @@ pub fn cheat(limits: Limits, routes: [Route], route: Route, events: [Event]) -> 
   claim succeeds == are_valid(limits, routes)
   claim if succeeds and route.contract is some(contract) { is_within_a_packet(contract, result) }
 
-  var switch = Switch.new(limits, routes), entries = List<Entry>(), was_crowded = false, index = 0
+  var switch = Switch.new(limits, routes), entries = List<Entry>(), is_counted = false, index = 0
   for event in events {
     invariant switch.limits == limits and switch.state(route.from).contract == route.contract
     invariant switch.state(route.from).reserve == route.reserve
-    invariant if was_crowded {
+    invariant switch.state(route.from).is_urgent == route.is_urgent
+    invariant if is_counted {
       switch.state(route.from).has_priority and entries.last()?.index == index
     }
 
@@ -35,11 +37,12 @@ pub fn cheat(limits: Limits, routes: [Route], route: Route, events: [Event]) -> 
         if verdict is :accepted and route.from == (Endpoint { port, circuit: cell.circuit }) {
           if cell.is_first {
             is_shared = switch.used_by(route.from) is some(used) and used > route.reserve
-            was_crowded = switch.shared_used() - Int(is_shared) >= limits.excess_threshold
+            is_counted =
+              route.is_urgent or switch.shared_used() - Int(is_shared) >= limits.excess_threshold
           }
 
           index = if cell.is_first { 0 } else { index + 1 }
-          if was_crowded {
+          if is_counted {
             entry = Entry { time: now, index }
             proof if route.contract is some(contract) {
               one_more_entry(contract, entries, charged, entry)
@@ -55,7 +58,7 @@ pub fn cheat(limits: Limits, routes: [Route], route: Route, events: [Event]) -> 
       :restart(first_sequence) => {
         switch = Switch.new(limits, routes, first_sequence)
         entries.clear()
-        was_crowded = false
+        is_counted = false
       }
     }
   }

@@ -28,8 +28,13 @@ pub fn arrive_on_time(
     }
   }
 
-  // Its packets never have to meet `excess_threshold`.
+  // Its packets never have to meet `excess_threshold` or a ceiling.
   claim if cell.is_first and (old switch).shared_used() < switch.limits.threshold {
+    result is :accepted
+  }
+
+  // A reserve lets them in however crowded the switch is, and whatever the ceiling.
+  claim if cell.is_first and ((old switch).used_by(from) else 0) < switch.state(from).reserve {
     result is :accepted
   }
 

@@ -330,6 +330,11 @@ pub fn Switch.receive(edit self, now: Tick, port: Port, cell: Cell) -> Verdict {
         or was.rules_out(cell, now, @queued_from(from)))
   }
 
+  // A reserve lets in any packet that isn't excess, unless the route's own ceiling rules it out.
+  claim if cell.is_first and has_reserve and was.gives_priority(cell, now) {
+    result is :accepted or was.rules_out(cell, now, (old self).queued_from(from))
+  }
+
   // A packet that's under way goes on while there's any room that its route may use.
   claim if was.awaits(cell)
       and (has_reserve or (old self).shared_used() < @limits.pool_size - total_reserve(@routes)) {

@@ -68,11 +68,16 @@ test "whatever a circuit sends, it gets in at most one packet more than its cont
   ticks: Small,
   burst: Small,
   merges: Bool,
+  is_urgent: Bool,
   seed: u64,
 ) {
   contract = Contract { cells, ticks, burst }
   other = Route { ..route(2, contract), to: route(if merges { 1 } else { 2 }, contract).to }
-  var switch = Switch.new(strict, [route(1, contract), other]), sender = Sender.new(1)
+
+  // An urgent route is held to its contract even by a switch that has room for all that it sends.
+  limits = if is_urgent { Limits { ..strict, excess_threshold: strict.threshold } } else { strict }
+  routes = [route(1, contract), other].map(it => Route { ..it, is_urgent })
+  var switch = Switch.new(limits, routes), sender = Sender.new(1)
   var rng = random.new(seed), cell = sender.cut("")[0], now = 0
   var times = List<Int>(), packet_size = 0
   for _ in 0..200 {
