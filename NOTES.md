@@ -4,6 +4,8 @@
 - Should a ceiling below the reserve outrank rule 11? The ticket's order says so, and the switch follows
   it. But a busy port keeps a route's cells waiting, so neighbors can bring a route with no contract up
   to such a ceiling, and its new packets are then refused while it holds less than its reserve.
+- May the two new errors cost a program an edit? They're cases of `ConfigError`, so a `match` that lists
+  every case and has no `else` needs two more arms. A failure type of their own would break more callers.
 
 ## Rules that must always hold
 1. If I keep to my agreed rate and burst, none of my cells is marked as excess.

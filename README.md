@@ -2,8 +2,8 @@
 
 A Stet package that carries packets over simulated virtual circuits as small fixed cells. It polices
 each circuit's rate, merges circuits without interleaving their packets, and drops whole packets
-early when a switch is crowded. It does no input or output: you move the cells, and say what time it
-is, in ticks of any length.
+early when a switch is crowded. A circuit can have room of its own, and leave ahead of the others. The
+package does no input or output: you move the cells, and say what time it is, in ticks of any length.
 
 Add it to a project with `stet add PATH/TO/THIS/FOLDER net/cellswitch`.
 
@@ -46,6 +46,7 @@ received 120 bytes
 | `Switch.transmit(port)` | Returns the next cell to leave. Call it as often as the link can take one. |
 | `Switch.advance(now)` | Tells an idle switch the time, so that it drops packets that have fallen silent. |
 | `Switch.counts(from)`, `used()` | Say what became of a route's packets, and how many cells are in the pool. |
+| `Switch.used_by(from)`, `shared_used()` | Say how many cells a route holds, or none if there's no such route, and how many of the switch's cells are shared. |
 | `Policer.admit(now)` | Checks a cell's time against a contract. A sender can pace itself with one. |
 | `encode(cell)`, `decode(bytes)` | Write and read a cell as 64 bytes with a checksum. It isn't ATM's format. |
 
@@ -55,19 +56,85 @@ received 120 bytes
   `n * cells / ticks` cells, rounded up. Cells beyond both are marked as excess. Give a contract only
   at a circuit's first switch, since queues bunch cells together.
 - **`pool_size`** is how many cells all of the switch's queues can hold together.
-- **`threshold`.** With this many cells in the pool, new packets are refused, and the rest of the pool
+- **`threshold`.** With this many shared cells, new packets are refused, and the rest of the shared room
   is for packets that are under way. If it fills anyway, the packet whose cell doesn't fit is dropped.
-- **`excess_threshold`** is the same for a packet whose first cell is marked, or whose circuit has used
-  up its contract. A circuit is charged for each accepted cell of its other packets, marked or not, and
-  only waiting clears that. So even one that cheats gets at most one packet more than its contract
-  into a switch that's this crowded.
-- **Long packets.** A packet that's under way goes on while the pool has room, so one very long packet
-  can still crowd a switch, whatever its contract. The switch puts no limit on how long that lasts.
+  With no reserves (see below), every cell is shared, and the shared room is the whole pool.
+- **`excess_threshold`** is the same for an *excess* packet, whose first cell is marked or whose circuit
+  has used up its contract. A circuit is charged for each accepted cell of its other packets, marked or
+  not, and only waiting clears that. So even one that cheats gets at most one packet more than its
+  contract into a switch that's this crowded.
+- **Long packets.** A packet that's under way goes on while there's shared room, so one very long packet
+  can still fill that, whatever its contract or ceiling. The switch puts no limit on how long that lasts.
 - **Merging.** Routes with the same `to` merge. Their packets wait in the pool until they're whole, so
-  each has to fit in it, and one is dropped if it has no cell for more than **`max_silence`** ticks.
-  On other routes each cell can leave at once, and a packet can be of any size.
+  each has to fit in its route's reserve and the shared room, and one is dropped if it has no cell for
+  more than **`max_silence`** ticks. On other routes each cell can leave at once, and a packet can be of
+  any size.
 - **Circuit numbers.** Keep them low if there are many ports. A port's tables grow with its highest
   circuit, to about 1 MB at 65,535.
+
+## Protecting a circuit from its neighbors
+A route has three more settings. Each is optional, and works with or without a contract. A route *holds*
+each cell that came in by it, queued or waiting to merge, until that cell leaves or is dropped.
+
+- **`reserve`** is how many of the pool's cells are kept for this route alone, and never lent. While it
+  holds fewer, crowding can't stop its packets, apart from new ones that are excess. Whatever it holds
+  beyond that is *shared*, and the *shared room* is the pool less all of the reserves.
+- **`ceiling`.** While the route holds this many cells or more, its new packets are refused, even if its
+  reserve has room. If it has a contract, that's only the excess ones. A packet that's under way goes on.
+- **`is_urgent`.** A port only sends an ordinary cell when no urgent one is queued. An urgent route's
+  excess packets are always refused. Routes that merge have to agree on this setting, or `Switch.new`
+  fails with `:mixed_urgency(to)`.
+
+**An urgent route with no contract can starve its port.** If it sends as fast as the link, no ordinary
+cell leaves, and a ceiling doesn't prevent that. So police every urgent circuit at its first switch, and
+keep the urgent contracts on a port below its link's rate.
+
+Here voice shares a port with twice as much data as the link can carry:
+```stet
+import net/cellswitch { Contract, Endpoint, Limits, Route, Sender, Switch }
+
+fn main() {
+  voice = Route {
+    from: Endpoint { port: 0, circuit: 1 },
+    to: Endpoint { port: 1, circuit: 1 },
+    contract: Contract { cells: 1, ticks: 20, burst: 2 },
+    reserve: 2,
+    is_urgent: true,
+  }
+
+  bulk = Route { from: Endpoint { port: 0, circuit: 2 }, to: Endpoint { port: 1, circuit: 2 } }
+  limits = Limits { pool_size: 512, threshold: 256, excess_threshold: 128, max_silence: 100 }
+  var switch = Switch.new(limits, [voice, bulk])
+  var speaker = Sender.new(1), uploader = Sender.new(2), on_time = 0
+
+  for now in 0..10_000 {
+    if now % 16 == 0 {
+      for cell in uploader.cut("x".repeat(1500)) { _ = switch.receive(now, 0, cell) }
+    }
+
+    is_speaking = now % 20 == 0
+    if is_speaking { _ = switch.receive(now, 0, speaker.cut("hello")[0]) }
+    if switch.transmit(1)?.circuit == 1 and is_speaking { on_time += 1 }
+  }
+
+  Console.print("{on_time} of 500 voice packets left at once")
+}
+```
+```text
+500 of 500 voice packets left at once
+```
+
+### Sizing a reserve
+Make it the most cells that the route will hold at once. That's what its contract allows in `t` ticks,
+where `t` is the longest that one of its cells stays in the switch.
+- An urgent cell only waits for the link, and for the other urgent cells on its port. The voice above
+  never waits, so its burst is enough.
+- An ordinary cell can wait for up to `pool_size` others, and for any urgent ones that come meanwhile.
+- On a route that merges, add the time that its longest packet takes to arrive.
+- At a later switch, add the time spent in the earlier ones, since their queues bunch cells together.
+
+Then grow the pool by the same amount. If the reserves and `threshold` add up to more than `pool_size`,
+`Switch.new` fails with `:reserves_too_large`.
 
 ## Starting again after a crash
 `Sender.new` and `Switch.new` take a `first_sequence`, which can be any `u64`, and is 0 if you leave it
@@ -96,18 +163,25 @@ threshold of 32            100.0%     0.0%
 merged, threshold of 32     92.5%     0.0%
 ```
 bench/main.stet times cutting, policing, switching and reassembly together. On one server core they
-took 30 to 45 ns a cell with 16 circuits, and 170 to 270 ns with 65,536.
+took 35 to 45 ns a cell with 16 circuits, and 130 to 270 ns with 65,536.
 
 ## What's proved
 The numbers are those of the rules in NOTES.md.
 
 - **Marking (1, 9).** A switch marks a cell exactly when that cell, with the earlier ones that were within
   the contract, would go beyond it. If all of a circuit's cells arrive within its contract and
-  unmarked, none is marked, and none of its packets is refused below `threshold`. Cells that never
-  come faster than the agreed rate are within the contract, whatever its burst.
-- **Cheating (8).** Take the accepted cells of a circuit's packets that began while the switch held
-  `excess_threshold` cells or more. Whatever the circuit sends, in any stretch of time they're within its
-  contract, but for the later cells of the last packet. Just the cells that NOTES.md names are charged.
+  unmarked, none is marked, and none of its packets is refused while the shared cells are below
+  `threshold` or it holds less than its reserve. Cells that never come faster than the agreed rate are
+  within the contract, whatever its burst.
+- **Cheating (8, 13).** Take the accepted cells of a circuit's packets that began while the switch held
+  `excess_threshold` shared cells or more, or all of its accepted cells if it's urgent. Whatever the
+  circuit sends, in any stretch of time they're within its contract, but for the later cells of the last
+  packet. Just the cells that NOTES.md names are charged.
+- **Reserves (11).** If a route holds less than its reserve, then whatever the other circuits go on to do,
+  the next cell of its packet is accepted, unless its own silence has timed that packet out. So is a new
+  packet that isn't excess, unless the route has no contract and holds its ceiling.
+- **Urgency (12).** Whatever arrives later, a port's next turns go to the urgent cells that are queued
+  there, in order. All of an outgoing circuit's cells wait in one queue, so none overtakes another.
 - **Delivery (2, 3).** Over a link that loses any cells, a packet is delivered, once and byte for byte,
   exactly if it lost no cell and is within the receiver's size limit. What became of earlier packets
   makes no difference, even if they were too long. If the link also repeats or reorders cells, a
@@ -115,23 +189,26 @@ The numbers are those of the rules in NOTES.md.
   and nothing else ever is. Another circuit's cell changes nothing at a receiver.
 - **Across a switch (2, 3, 6).** Whatever cells are lost, repeated or reordered on either side of a
   switch, a receiver is only handed whole packets that were sent on a route to it. A packet whose last
-  cell was accepted is queued whole. Queued cells leave in order, each once and numbered without
-  gaps, and no other packet's cell comes between two of a packet's on their circuit. A merging packet
-  is queued whole or not at all.
+  cell was accepted is queued whole. A circuit's queued cells leave in order, each once and numbered
+  without gaps, and no other packet's cell comes between two of a packet's on their circuit. A merging
+  packet is queued whole or not at all.
 - **Restarts (10).** A sender, and each of a switch's outgoing circuits, numbers its cells from the first
   number that it's given. However often either is replaced by one that starts above the numbers used so
   far, a receiver is still only handed packets that were sent.
-- **Crowding (4, 5).** A new packet is refused exactly when the switch holds as many cells as the
-  threshold that applies to it, or more. The next cell of a packet that's under way is accepted exactly
-  when the pool has room. A cell that neither begins a packet nor continues one is never accepted,
+- **Crowding (4, 5).** A new packet is refused exactly when the four steps in NOTES.md say so. The next
+  cell of a packet that's under way is accepted exactly when its route holds less than its reserve, or
+  the shared room isn't full. A cell that neither begins a packet nor continues one is never accepted,
   and a dropped cell ends its packet.
 - **Timeouts (4).** `receive` and `advance` time a packet out exactly when it's merging and has been
   silent for more than `max_silence` ticks.
 - **The pool (7).** `used()` is the number of cells that are queued or held for merging, and never goes
   above `pool_size`. All the rest of the pool is free, and no queue disturbs another's cells.
-- **Routes and counts.** A switch is made exactly when its thresholds are in order and no endpoint has
-  two routes. Each cell follows its own route, and only its circuit, its number and its mark change.
-  Each count goes up exactly when what it counts happens.
+  `used_by` is how many of them came in by a route. `shared_used()` is how many are beyond their routes'
+  reserves, and never goes above the shared room.
+- **Routes and counts.** A switch is made exactly when its thresholds are in order, no endpoint has two
+  routes, the reserves and `threshold` fit in the pool, and routes that merge agree on urgency. Each cell
+  follows its own route, and only its circuit, its number and its mark change. Each count goes up
+  exactly when what it counts happens.
 - **Bytes.** A cell reads back from its bytes unchanged, no other bytes read as that cell, and no bytes
   can make `decode` panic.
 - **Panics.** No packet, cell or list of routes can make a sender, a receiver or a switch panic, apart
@@ -164,7 +241,7 @@ laws/ have those about several calls.
   setting gives.
 
 The switch is also tested against a plain model, cell for cell and count for count, including with
-long silences, large numbers, and cells that are repeated or out of order.
+reserves, ceilings, urgency, long silences, large numbers, and cells that are repeated or out of order.
 
 ## What's checked at run time
 `receive` and `advance` panic if time goes backward. A count would panic if it passed 2^56, and a
