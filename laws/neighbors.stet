@@ -53,8 +53,7 @@ pub fn serve(edit switch: Switch, port: Port, events: [Event]) -> List<Cell?> {
   claim every turn in 0..min(result.size, urgent.size) { is_sent_as(urgent[turn], result[turn]) }
 
   var sent = List<Cell?>()
-  for at, event in events {
-    invariant sent.size == events[..at].count(other => other == :leave(port))
+  for event in events {
     invariant every turn, cell in urgent {
       if turn < sent.size {
         is_sent_as(cell, sent[turn])

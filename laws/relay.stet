@@ -149,11 +149,7 @@ proof fn joins_its_circuit(
   }
 }
 
-proof fn waiting_fits(switch: Switch, to: Endpoint) {
-  claim waiting(switch, to).size < 1 << 32
-
-  queued_fits(switch, to.port)
-}
+proof fn waiting_fits(switch: Switch, to: Endpoint) { claim waiting(switch, to).size < 1 << 32 }
 
 // What the outgoing stream gains when a route accepts a cell.
 pub spec fn gained(route: RouteState, cell: Cell, incoming: [Piece]) -> [Piece] {

@@ -95,9 +95,7 @@ fn check_reserves(routes: [Route], most: u32) fails ConfigError {
   claim succeeds == (total_reserve(routes) <= most)
 
   var spare = most
-  for at, route in routes {
-    invariant spare == most - total_reserve(routes[..at])
-
+  for route in routes {
     spare = spare.checked_sub(route.reserve) else fail :reserves_too_large
   }
 }
@@ -107,7 +105,6 @@ fn check_urgency(routes: [Route]) fails ConfigError {
 
   var urgency_of = Map<Endpoint, Bool>()
   for at, route in routes {
-    invariant agree_on_urgency(routes[..at])
     invariant every earlier in routes[..at] { urgency_of.get(earlier.to) == earlier.is_urgent }
     invariant every to, _ in urgency_of {
       any earlier in 0..at { routes[earlier].to == to }

@@ -233,6 +233,7 @@ fn links_for(routes: [Route], first_sequence: u64) -> List<Link> {
   )
   var links = List.filled(port_count, Link {})
   for index, route in routes {
+    // The tables have just the routes so far.
     invariant has_tables_for(links, routes[..index])
 
     Route { from, to, .. } = route

@@ -244,16 +244,6 @@ pub proof fn shared_cells_add_up(switch: Switch) {
   claim switch.shared_used() <= switch.limits.pool_size - total_reserve(switch.routes)
 }
 
-pub proof fn queued_fits(switch: Switch, port: Port) {
-  claim switch.queued(port).size <= switch.used() <= switch.limits.pool_size
-
-  if port < switch.links.size {
-    sum_without(switch.lanes, lane_index(port, true), lane => lane.cells.size)
-    others = switch.lanes.without(lane_index(port, true))
-    prove others[lane_index(port, false)].cells.size <= others.sum(lane => lane.cells.size)
-  }
-}
-
 // A circuit's cells all wait in the same one of its port's two queues, so none overtakes another.
 pub proof fn circuit_has_one_lane(switch: Switch, to: Endpoint, from: Endpoint) {
   claim if switch.state(from).to == to {
