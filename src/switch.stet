@@ -287,7 +287,7 @@ pub fn Switch.receive(edit self, now: Tick, port: Port, cell: Cell) -> Verdict {
       and @lane(out, not was.is_urgent) == (old self).lane(out, not was.is_urgent)
   }
 
-  // The cells that it queues count for this route, and every other for the route that it did.
+  // The cells that it queues count for this route, and the other cells keep their routes.
   claim every out: Port {
     every is_urgent: Bool {
       every at in 0..@lane(out, is_urgent).size {
