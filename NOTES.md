@@ -1,11 +1,10 @@
 # Notes
 
 ## Open questions
-- Should a ceiling below the reserve outrank rule 11? The ticket's order says so, and the switch follows
-  it. But a busy port keeps a route's cells waiting, so neighbors can bring a route with no contract up
-  to such a ceiling, and its new packets are then refused while it holds less than its reserve.
-- May the two new errors cost a program an edit? They're cases of `ConfigError`, so a `match` that lists
-  every case and has no `else` needs two more arms. A failure type of their own would break more callers.
+- May clearing a port cut a packet short? The ticket says that later cells are handled as usual. But a
+  packet that doesn't merge can still be arriving when its queued cells are thrown away. They leave no gap
+  in the numbers, so if the rest went on, a receiver could be handed it with cells missing. Rules 2 and 5
+  outrank the ticket, so the rest of that one packet is discarded.
 
 ## Rules that must always hold
 1. If I keep to my agreed rate and burst, none of my cells is marked as excess.
@@ -28,6 +27,8 @@
     isn't excess. Only my own ceiling can refuse one.
 12. My urgent cell never waits for an ordinary one, and each outgoing circuit's cells leave in order.
 13. An urgent route with a contract gets in at most one packet beyond it, in any stretch of time.
+14. Once I've cleared a port, it has nothing to send, and all the room that its queued cells took is free.
+15. Clearing a port changes nothing that's queued on another.
 
 ## Other rules
 - A switch's routes are fixed when it's made. Each has one way out, so there's no multicast.
@@ -62,6 +63,8 @@
   marking later cells, but a cell within the contract does, even if the switch then drops it.
 - On a route that doesn't merge, the cells that were queued before a packet was damaged still leave.
   The receiver throws them away.
+- Clearing a port changes no count, so a packet that it cuts short counts as damaged when its route's
+  next cell arrives. One whose last cell was already queued stays counted as passed.
 - A cell that's repeated or out of order in the middle of a packet counts as a loss. A whole packet
   that's repeated is delivered again.
 - A stray cell may cost the packet that it lands in.
