@@ -584,6 +584,32 @@ pub fn Switch.transmit(edit self, port: Port) -> Cell? {
   Cell { ..cell, sequence }
 }
 
+// Throws away every cell that's queued on a port, and returns how many. Call it when the port's
+// link has failed. A packet that's still arriving can't go on if it loses a cell this way.
+pub fn Switch.clear_port(edit self, port: Port) -> Size {
+  if port >= @links.size { return 0 }
+  @clear_lane(lane_index(port, true)) + @clear_lane(lane_index(port, false))
+}
+
+fn Switch.clear_lane(edit self, at: Size) -> Size {
+  proved require at < @lanes.size
+
+  count = @lanes[at].size
+  while @pool.first_source(@lanes[at]) is some(index) {
+    _ = @pool.pop(edit @lanes[at])
+    @room.release(index, 1)
+    @inputs[index].cut_short()
+  }
+
+  count
+}
+
+// Ends a packet that's under way and doesn't merge, when its route's queued cells are thrown away.
+// Its latest cell is one of them, and no gap in the numbers would tell a receiver so.
+fn Input.cut_short(edit self) {
+  if not @is_merging { @expected = none }
+}
+
 fn Switch.input_index(self, from: Endpoint) -> u32? {
   link = try @links.get(from.port)
   try link.input_of.get(from.circuit)
