@@ -30,7 +30,7 @@ pub data Counts {
   refused: Size = 0,
   overflowed: Size = 0,
 
-  // It lost a cell on its way to this switch.
+  // It lost a cell on its way to this switch, or was cut short when its port was cleared.
   damaged: Size = 0,
   timed_out: Size = 0,
 
@@ -56,6 +56,9 @@ type Input {
 
   // The sequence number that continues the packet that's under way, if there is one.
   expected: u64? = none,
+
+  // Whether clearing a port ended the latest packet. The route's next cell counts it as damaged.
+  is_cut_short: Bool = false,
 
   // Whether other routes lead to the same circuit. If so, a packet waits in `held` until it's
   // whole, and then joins the outgoing queue in one piece.
@@ -387,7 +390,7 @@ fn Switch.start_packet(edit self, index: Size, cell: Cell) -> Verdict {
   proved require index < @inputs.size and cell.is_first
   claim @has_handled(old self, index, cell, result)
 
-  if @inputs[index].expected is not none { @drop_packet(index, :damaged) }
+  if @inputs[index].has_open_packet() { @drop_packet(index, :damaged) }
 
   // A first cell can be on time however fast the rest follow, so it's also judged by the cells that
   // the circuit has been charged for.
@@ -424,9 +427,8 @@ fn Switch.continue_packet(edit self, index: Size, cell: Cell) -> Verdict {
   claim @has_handled(old self, index, cell, result)
 
   is_excess = @inputs[index].police(cell, @now)
-  expected = @inputs[index].expected else return :discarded
-  if cell.sequence != expected {
-    @drop_packet(index, :damaged)
+  if @inputs[index].expected != cell.sequence {
+    if @inputs[index].has_open_packet() { @drop_packet(index, :damaged) }
     return :discarded
   }
 
@@ -494,6 +496,7 @@ fn Switch.drop_packet(edit self, index: Size, reason: DropReason) {
 
   edit input = @inputs[index]
   input.expected = none
+  input.is_cut_short = false
   @room.release(index, input.held.size)
   @pool.clear(edit input.held)
   @holding.remove(index)
@@ -504,6 +507,9 @@ fn Switch.drop_packet(edit self, index: Size, reason: DropReason) {
     :timed_out => add_one(edit input.counts.timed_out)
   }
 }
+
+// Whether a packet has begun and has yet to be counted.
+fn Input.has_open_packet(self) -> Bool { @expected is not none or @is_cut_short }
 
 // Returns whether a cell is excess, because it came marked or goes beyond the route's contract.
 fn Input.police(edit self, cell: Cell, now: Tick) -> Bool {
@@ -607,7 +613,10 @@ fn Switch.clear_lane(edit self, at: Size) -> Size {
 // Ends a packet that's under way and doesn't merge, when its route's queued cells are thrown away.
 // Its latest cell is one of them, and no gap in the numbers would tell a receiver so.
 fn Input.cut_short(edit self) {
-  if not @is_merging { @expected = none }
+  if @is_merging or @expected is none { return }
+
+  @expected = none
+  @is_cut_short = true
 }
 
 fn Switch.input_index(self, from: Endpoint) -> u32? {

@@ -23,6 +23,9 @@ pub spec data RouteState {
   // The sequence number that continues the packet that's under way, if there is one.
   awaited: u64? = none,
 
+  // Whether clearing a port ended the latest packet, and that has yet to be counted.
+  is_cut_short: Bool = false,
+
   // The cells of a merging packet that's under way, and when the latest of them arrived.
   held: List<Cell> = [],
   heard_at: Tick? = none,
@@ -209,19 +212,21 @@ pub spec fn RouteState.after(self, cell: Cell, now: Tick, verdict: Verdict) -> R
   has_priority = if is_let_in { @gives_priority(cell, now) } else { @has_priority }
   is_charged = @contract is not none and verdict is :accepted and has_priority
   goes_on = verdict is :accepted and not cell.is_last
+  is_damaged = @is_cut_short or (@awaited is not none and not @awaits(cell))
   RouteState {
     ..self,
     admitted: if is_admitted { @admitted + [now] } else { @admitted },
     charged: if is_charged { @charged + [now] } else { @charged },
     has_priority,
     awaited: if goes_on { cell.sequence +% 1 } else { none },
+    is_cut_short: false,
     held: if goes_on and @is_merging { @unqueued(cell, now) } else { [] },
     heard_at: if goes_on and @is_merging { now } else { none },
     counts: Tally {
       passed: @counts.passed + Int(verdict is :accepted and cell.is_last),
       refused: @counts.refused + Int(verdict is :refused),
       overflowed: @counts.overflowed + Int(verdict is :overflowed),
-      damaged: @counts.damaged + Int(@awaited is not none and not @awaits(cell)),
+      damaged: @counts.damaged + Int(is_damaged),
       timed_out: @counts.timed_out,
       marked_cells: @counts.marked_cells + Int(is_marked),
     },
@@ -266,6 +271,7 @@ spec fn Switch.input_state(self, index: Int) -> RouteState {
     charged: if input.account is some(account) { account.charged } else { [] },
     has_priority: input.has_priority,
     awaited: input.expected,
+    is_cut_short: input.is_cut_short,
     held: input.held.cells,
     heard_at: @holding.times[index],
     counts: tally(input.counts),
@@ -344,7 +350,7 @@ spec fn RouteState.dropped(self, reason: DropReason) -> RouteState {
     timed_out: @counts.timed_out + Int(reason is :timed_out),
   }
 
-  RouteState { ..self, awaited: none, held: [], heard_at: none, counts }
+  RouteState { ..self, awaited: none, is_cut_short: false, held: [], heard_at: none, counts }
 }
 
 // Whether nothing has changed but one input and what's in the queues.

@@ -156,3 +156,28 @@ test "a packet that's under way goes on if all of its cells so far have left" {
   left.append(drain(edit switch))
   expect deliveries(left, 1) == [packet('a', 3)]
 }
+
+test "a packet that's cut short is counted once, when its route's next cell arrives" {
+  var switch = Switch.new(limits, [route(1, 1)]), sender = Sender.new(1)
+  cells = sender.cut(packet('a', 4))
+  _ = offer(edit switch, cells[..2])
+  expect switch.clear_port(1) == 2 and switch.clear_port(1) == 0
+  expect switch.counts(entry(1)) == Counts {}
+
+  if each(false, true) {
+    expect offer(edit switch, cells[2..]) == [:discarded, :discarded]
+    expect switch.counts(entry(1)) == Counts { damaged: 1 }
+  }
+
+  expect offer_singly(edit switch, edit sender, 2) == accepted(2)
+  expect switch.counts(entry(1)) == Counts { passed: 2, damaged: 1 }
+}
+
+test "clearing a port times nothing out, and doesn't restart a packet's silence" {
+  var switch = Switch.new(limits, [route(1, 9), route(2, 9)]), sender = Sender.new(1)
+  _ = offer(edit switch, sender.cut(packet('a', 2))[..1])
+  switch.advance(100)
+  expect switch.clear_port(1) == 0 and switch.used() == 1
+  switch.advance(101)
+  expect switch.used() == 0 and switch.counts(entry(1)) == Counts { timed_out: 1 }
+}
