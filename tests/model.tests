@@ -12,6 +12,7 @@ type PlainRoute {
 
   // The accepted cells of the packet that's under way.
   packet: List<Cell> = [],
+  has_lost_cell: Bool = false,
   heard_at: Int = 0,
   counts: Counts = Counts {},
 }
@@ -96,7 +97,9 @@ fn PlainSwitch.receive(edit self, now: Int, port: u16, cell: Cell) -> Verdict {
   if cell.is_first { @routes[at].is_suspect = is_suspect }
   if is_marked { @routes[at].counts.marked_cells += 1 }
 
-  follows = @routes[at].packet.last() is some(last) and last.sequence +% 1 == cell.sequence
+  is_whole = not replace(edit @routes[at].has_lost_cell, false)
+  follows =
+    is_whole and @routes[at].packet.last() is some(last) and last.sequence +% 1 == cell.sequence
   if (cell.is_first or not follows) and not @routes[at].packet.is_empty() {
     @routes[at].packet.clear()
     @routes[at].counts.damaged += 1
@@ -140,6 +143,19 @@ fn PlainSwitch.transmit(edit self, port: u16) -> Cell? {
   sequence = @first_sequence +% u64(@sent.get(to) else 0)
   @sent.increment(to)
   Cell { ..cell, circuit: to.circuit, sequence }
+}
+
+fn PlainSwitch.clear_port(edit self, port: u16) -> Int {
+  thrown = @queued.filter(((route, _)) => route.to.port == port)
+  @queued.retain(((route, _)) => route.to.port != port)
+  for at in 0..@routes.size {
+    PlainRoute { route, packet, .. } = @routes[at]
+    if not @merges(route) and packet.any(cell => thrown.has((route, cell))) {
+      @routes[at].has_lost_cell = true
+    }
+  }
+
+  thrown.size
 }
 
 fn up_to(edit rng: random.Rng, most: Int) -> u32 { u32(1 + rng.below(most)) }
@@ -204,6 +220,7 @@ test "the switch agrees with a plain one, cell for cell" (seed: u64) {
   var senders = List.filled_by(routes.size + 1, from => Sender.new(endpoint(from).circuit))
   var unsent = List.filled(senders.size, List<Cell>()), now = 0
   drain_rate = 0.2 + 0.8 * rng.float()
+  clear_rate = if rng.chance(0.5) { 0.05 } else { 0.0 }
   for _ in 0..600 {
     now += rng.below(2)
     from = rng.below(senders.size)
@@ -218,6 +235,11 @@ test "the switch agrees with a plain one, cell for cell" (seed: u64) {
     if rng.chance(drain_rate) {
       port = u16(rng.below(2))
       expect switch.transmit(port) == plain.transmit(port)
+    }
+
+    if rng.chance(clear_rate) {
+      port = u16(rng.below(3))
+      expect switch.clear_port(port) == plain.clear_port(port)
     }
 
     expect_same_totals(switch, plain)
@@ -278,6 +300,11 @@ test "the switch agrees with a plain one at any scale, over an unruly link" (see
     if rng.chance(0.8) {
       out = routes[rng.below(routes.size)].to.port
       expect switch.transmit(out) == plain.transmit(out)
+    }
+
+    if rng.chance(0.01) {
+      out = routes[rng.below(routes.size)].to.port
+      expect switch.clear_port(out) == plain.clear_port(out)
     }
 
     expect_same_totals(switch, plain)

@@ -30,6 +30,7 @@ type Source { sender: Sender, pace: Policer, unsent: Deque<Cell> = Deque() }
 type Network {
   rng: random.Rng,
   loss: F64,
+  clear_rate: F64 = 0.0,
   sources: List<Source>,
   edge: Switch,
   core: Switch,
@@ -75,6 +76,9 @@ fn Network.tick(edit self, now: Int, is_sending: Bool) {
     if cell.is_excess { @marked_sources.add(cell.payload[0]) }
     if @receivers[cell.circuit].push(cell) is :packet(packet) { @delivered.push(packet) }
   }
+
+  if @rng.chance(@clear_rate) { _ = @edge.clear_port(1) }
+  if @rng.chance(@clear_rate) { _ = @core.clear_port(1) }
 }
 
 // The sources stop after 300 ticks, which leaves time for everything to drain or time out.
@@ -84,11 +88,12 @@ fn Network.run(edit self) {
   @core.advance(700)
 }
 
-test "under overload and loss, only whole packets arrive, in order, and no room is lost" (
+test "under overload, loss and clearing, only whole packets arrive, in order, and no room is lost" (
   seed: u64,
 ) {
   limits = Limits { pool_size: 24, threshold: 14, excess_threshold: 8, max_silence: 20 }
   var network = Network.new(seed, limits, 0.02)
+  network.clear_rate = each(0.0, 0.03)
   network.run()
 
   for id in 0..source_count {
