@@ -143,6 +143,8 @@ pub type Switch {
       @holding.times[index] is none and input.held.cells.size == 0
     }
   }
+  // A packet that was cut short isn't under way.
+  claim every input in @inputs { not input.is_cut_short or input.expected is none }
 
 // Makes a switch with these routes. It takes all of its memory now. Each outgoing circuit's cells
 // are numbered from `first_sequence`. If it replaces a switch, start it above every number that
@@ -443,6 +445,7 @@ fn Switch.continue_packet(edit self, index: Size, cell: Cell) -> Verdict {
 
 fn Switch.store(edit self, index: Size, cell: Cell, is_excess: Bool) {
   proved require index < @inputs.size and @room.has_space_for(index)
+  proved require not @inputs[index].is_cut_short
 
   spec was = (old self).input_state(index)
   spec cells = was.held + [Cell { ..cell, circuit: (old @routes)[index].to.circuit, is_excess }]
@@ -593,18 +596,62 @@ pub fn Switch.transmit(edit self, port: Port) -> Cell? {
 // Throws away every cell that's queued on a port, and returns how many. Call it when the port's
 // link has failed. A packet that's still arriving can't go on if it loses a cell this way.
 pub fn Switch.clear_port(edit self, port: Port) -> Size {
+  claim terminates
+  claim never panics
+
+  // The port has nothing to send, and all the room that its cells took is free.
+  claim result == (old self).queued(port).size and @queued(port).size == 0
+  claim @used() == (old self).used() - result
+  claim every from: Endpoint {
+    @queued_from(from)
+      == if @state(from).to?.port == port { 0 } else { (old self).queued_from(from) }
+  }
+
+  // The other ports keep their cells, and those keep their routes.
+  claim every other: Port {
+    every is_urgent: Bool {
+      other == port
+        or (@lane(other, is_urgent) == (old self).lane(other, is_urgent)
+          and every at in 0..@lane(other, is_urgent).size {
+            @origin(other, is_urgent, at) == (old self).origin(other, is_urgent, at)
+          })
+    }
+  }
+
+  // Nothing else changes, except that a packet that has lost a cell is cut short.
+  claim every from: Endpoint {
+    lost = (old self).queued_from(from) - @queued_from(from)
+    @state(from) == (old self).state(from).after_losing(lost)
+  }
+
+  claim every to: Endpoint { @next_sequence(to) == (old self).next_sequence(to) }
+  claim @now == old @now
+
   if port >= @links.size { return 0 }
   @clear_lane(lane_index(port, true)) + @clear_lane(lane_index(port, false))
 }
 
 fn Switch.clear_lane(edit self, at: Size) -> Size {
   proved require at < @lanes.size
+  claim result == (old @lanes)[at].cells.size and @lanes[at].cells.size == 0
+  claim @has_only_lost_cells(old self, at)
 
   count = @lanes[at].size
   while @pool.first_source(@lanes[at]) is some(index) {
+    invariant @has_only_lost_cells(old self, at)
+    decreases @lanes[at].size
+
+    spec before = self
     _ = @pool.pop(edit @lanes[at])
     @room.release(index, 1)
     @inputs[index].cut_short()
+    prove every other in 0..@inputs.size {
+      @input_queued(other) == before.input_queued(other) - Int(other == index)
+    }
+
+    prove every other in 0..@inputs.size {
+      @input_state(other) == before.input_state(other).after_losing(Int(other == index))
+    }
   }
 
   count

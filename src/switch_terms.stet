@@ -233,6 +233,16 @@ pub spec fn RouteState.after(self, cell: Cell, now: Tick, verdict: Verdict) -> R
   }
 }
 
+// What a route's state becomes when `count` of its queued cells are thrown away, and none is left.
+// If a packet that doesn't merge is under way, its latest cell was one of them.
+pub spec fn RouteState.after_losing(self, count: Int) -> RouteState {
+  if count > 0 and @awaited is not none and not @is_merging {
+    RouteState { ..self, awaited: none, is_cut_short: true }
+  } else {
+    self
+  }
+}
+
 // A route that doesn't merge has its outgoing circuit to itself.
 pub proof fn shared_routes_merge(switch: Switch, one: Endpoint, other: Endpoint) {
   claim if one != other and switch.state(one).to is some(to) and switch.state(other).to == to {
@@ -338,6 +348,23 @@ spec fn Switch.has_queued(self, before: Switch, index: Int, cells: [Cell]) -> Bo
     and every other in 0..@inputs.size {
       @input_queued(other)
         == before.input_queued(other) + if other == index { cells.size } else { 0 }
+    }
+}
+
+// Whether nothing has happened but that cells were thrown away from the lane at `at`.
+spec fn Switch.has_only_lost_cells(self, before: Switch, at: Int) -> Bool {
+  was = before.lanes.get(at) else return false
+  lane = @lanes.get(at) else return false
+  @lanes == before.lanes.with_item_at(at, lane)
+    and @used() == before.used() - was.cells.size + lane.cells.size
+    and @now == before.now
+    and @limits == before.limits
+    and @routes == before.routes
+    and @first_sequence == before.first_sequence
+    and identical(@links, before.links)
+    and every index in 0..@inputs.size {
+      lost = before.input_queued(index) - @input_queued(index)
+      lost >= 0 and @input_state(index) == before.input_state(index).after_losing(lost)
     }
 }
 
