@@ -8,7 +8,9 @@ import ./src/config { ConfigError, Endpoint, Limits, Port, Route, are_valid }
 import ./src/policer { Contract, Tick, fits, permits }
 import ./src/receiver { Arrival, Receiver }
 import ./src/sender { Sender, cell_count, is_piece }
-import ./src/switch { RouteState, Switch, Verdict, circuit_has_one_lane, shared_routes_merge }
+import ./src/switch {
+  RouteState, Switch, Verdict, circuit_has_one_lane, lone_route_owns_its_cells, shared_routes_merge,
+}
 
 // Sends a packet over a link that loses the cells whose positions are in `lost`, and returns all
 // that the receiver delivers meanwhile. It leaves the two ends as it needs to find them, so its

@@ -55,6 +55,7 @@ pub fn cheat(limits: Limits, routes: [Route], route: Route, events: [Event]) -> 
 
       :wait(now) => switch.advance(now)
       :leave(port) => _ = switch.transmit(port)
+      :clear(port) => _ = switch.clear_port(port)
       :restart(first_sequence) => {
         switch = Switch.new(limits, routes, first_sequence)
         entries.clear()

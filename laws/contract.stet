@@ -47,7 +47,7 @@ pub fn arrive_on_time(
 }
 
 // A route starts in good standing. The other circuits can't spoil that, since to this one their
-// cells are only the passing of time.
+// cells are only the passing of time. Nor can clearing a port.
 pub proof fn standing_is_kept(state: RouteState, times: [Tick], now: Tick, limits: Limits) {
   claim is_in_good_standing(
     RouteState {
@@ -61,6 +61,9 @@ pub proof fn standing_is_kept(state: RouteState, times: [Tick], now: Tick, limit
     [],
   )
   claim if is_in_good_standing(state, times) { is_in_good_standing(state.at(now, limits), times) }
+  claim if is_in_good_standing(state, times) {
+    every count: Int { is_in_good_standing(state.after_losing(count), times) }
+  }
 }
 
 // A circuit that never goes faster than its agreed rate keeps to its contract, whatever its burst,

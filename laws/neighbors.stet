@@ -14,11 +14,15 @@ pub fn arrive_after_neighbors(
   spec from = Endpoint { port, circuit: cell.circuit }
   spec was = (old switch).state_at(from, now)
   spec used = (old switch).used_by(from) else 0
+  spec queued = (old switch).queued_from(from)
+  spec may_be_cut =
+    not was.is_merging and queued > 0 and was.to is some(to) and events.has(:clear(to.port))
 
   proved require used < was.reserve
 
-  // The next cell of its packet gets in, unless its own silence has timed that packet out.
-  claim if was.awaits(cell) { result is :accepted }
+  // The next cell of its packet gets in, unless its own silence has timed that packet out, or
+  // clearing its own port has cut it short.
+  claim if was.awaits(cell) and not may_be_cut { result is :accepted }
 
   // So does a new packet that isn't excess, unless a route with no contract is at its own ceiling.
   claim if cell.is_first and was.gives_priority(cell, now) {
@@ -27,7 +31,10 @@ pub fn arrive_after_neighbors(
   }
 
   for event in events {
-    invariant switch.now > now or switch.state_at(from, now) == was
+    invariant switch.now > now
+      or switch.state_at(from, now) == was
+      or (may_be_cut and switch.state_at(from, now) == was.after_losing(queued))
+    invariant switch.queued_from(from) <= queued
     invariant (switch.used_by(from) else 0) <= used
 
     match event {
@@ -37,6 +44,7 @@ pub fn arrive_after_neighbors(
 
       :wait(time) => switch.advance(time)
       :leave(out) => _ = switch.transmit(out)
+      :clear(out) => _ = switch.clear_port(out)
       :restart(_) => {}
     }
   }
@@ -44,7 +52,8 @@ pub fn arrive_after_neighbors(
   switch.receive(now, port, cell)
 }
 
-// Puts a switch through any events but restarts, and returns what a port sent at each of its turns.
+// Puts a switch through any events, and returns what a port sent at each of its turns. Restarts and
+// clearing that port are left out, since they throw its cells away.
 pub fn serve(edit switch: Switch, port: Port, events: [Event]) -> List<Cell?> {
   spec urgent = (old switch).lane(port, true)
 
@@ -70,6 +79,7 @@ pub fn serve(edit switch: Switch, port: Port, events: [Event]) -> List<Cell?> {
         if out == port { sent.push(cell) }
       }
 
+      :clear(out) => if out != port { _ = switch.clear_port(out) }
       :restart(_) => {}
     }
   }

@@ -192,6 +192,28 @@ pub fn Relay.transmit(edit self, port: Port) -> Cell? {
   cell
 }
 
+// If it's the port of `to`, the stream goes on from the cells that left. It stays orderly, since a
+// packet that lost a cell gets no more.
+pub fn Relay.clear_port(edit self, port: Port) {
+  spec sent = (old @switch).next_sequence(old @to)
+
+  claim @stream == if port == @to.port { (old @stream)[..sent] } else { old @stream }
+  claim @switch.next_sequence(@to) == sent
+
+  spec before = @switch
+  _ = @switch.clear_port(port)
+  @stream = proof_only(if port == @to.port { @stream[..sent] } else { @stream })
+
+  prove every from: Endpoint {
+    state = before.state(from)
+    if state.to == @to and not state.is_merging and before.queued_from(from) == 0 {
+      waiting(before, @to).size == 0
+    }
+  } by {
+    lone_route_owns_its_cells(before, @to, from)
+  }
+}
+
 // Replaces the switch. The cells that it held are lost, and the stream goes on from those that
 // left.
 pub fn Relay.restart(edit self, limits: Limits, routes: [Route], first_sequence: u64)
@@ -219,7 +241,7 @@ pub fn Relay.restart(edit self, limits: Limits, routes: [Route], first_sequence:
   @stream = proof_only(restarted(@stream[..sent], first_sequence))
 }
 
-pub type Event = arrive(Tick, Port, Cell) | wait(Tick) | leave(Port) | restart(u64)
+pub type Event = arrive(Tick, Port, Cell) | wait(Tick) | leave(Port) | clear(Port) | restart(u64)
 
 // Puts the laws together. A new switch goes through any events, and a receiver on `to` then gets
 // the cells that left for it, picked by position so that any may be lost, repeated or reordered.
@@ -278,6 +300,7 @@ pub fn cross(
         left.push(cell)
       }
 
+      :clear(port) => relay.clear_port(port)
       :restart(first_sequence) => if left.all(cell => cell.sequence < first_sequence) {
         relay.restart(limits, routes, first_sequence)
       }

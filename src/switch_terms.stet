@@ -250,6 +250,14 @@ pub proof fn shared_routes_merge(switch: Switch, one: Endpoint, other: Endpoint)
   }
 }
 
+// So if such a route has no cells queued, nor has that circuit.
+pub proof fn lone_route_owns_its_cells(switch: Switch, to: Endpoint, from: Endpoint) {
+  spec state = switch.state(from)
+  claim if state.to == to and not state.is_merging and switch.queued_from(from) == 0 {
+    every cell in switch.queued(to.port) { cell.circuit != to.circuit }
+  }
+}
+
 // The shared cells are those that the routes hold beyond their reserves, and fit in the shared
 // room.
 pub proof fn shared_cells_add_up(switch: Switch) {
