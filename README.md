@@ -44,6 +44,7 @@ received 120 bytes
 | `Receiver.push(cell)` | Returns `:packet(bytes)` when a packet is whole, or else what became of the cell. |
 | `Switch.receive(now, port, cell)` | Polices a cell, and queues or drops it. It panics if time goes backward. |
 | `Switch.transmit(port)` | Returns the next cell to leave. Call it as often as the link can take one. |
+| `Switch.clear_port(port)` | Throws away the cells that are queued on a port, and returns how many. |
 | `Switch.advance(now)` | Tells an idle switch the time, so that it drops packets that have fallen silent. |
 | `Switch.counts(from)`, `used()` | Say what became of a route's packets, and how many cells are in the pool. |
 | `Switch.used_by(from)`, `shared_used()` | Say how many cells a route holds, or none if there's no such route, and how many of the switch's cells are shared. |
@@ -136,6 +137,20 @@ where `t` is the longest that one of its cells stays in the switch.
 Then grow the pool by the same amount. If the reserves and `threshold` add up to more than `pool_size`,
 `Switch.new` fails with `:reserves_too_large`.
 
+## When a link fails
+Nothing leaves by its port, so the cells that are queued there keep their room, and can get every other
+port's packets refused. Call `clear_port` then, and don't transmit them just to throw them away:
+```stet
+if not is_link_up { lost += switch.clear_port(1) }
+```
+The room is free at once. The cells use up no numbers, so the far end sees no gap. It takes time only for
+the cells that it throws away, and changes no count or charge.
+- **The port stays open,** and fills again if cells keep coming. So keep clearing it while the link is down.
+- **A merging packet** that's waiting for its last cell isn't queued yet, so it stays.
+- **Any other packet that's still arriving** is cut short if one of its cells is thrown away. The rest of it
+  is discarded, since a receiver couldn't tell that cells were missing. It counts as damaged when its
+  route's next cell arrives.
+
 ## Starting again after a crash
 `Sender.new` and `Switch.new` take a `first_sequence`, which can be any `u64`, and is 0 if you leave it
 out. A sender numbers its cells from there, and a switch each of its outgoing circuits. Start a new one
@@ -178,10 +193,16 @@ The numbers are those of the rules in NOTES.md.
   circuit sends, in any stretch of time they're within its contract, but for the later cells of the last
   packet. Just the cells that NOTES.md names are charged.
 - **Reserves (11).** If a route holds less than its reserve, then whatever the other circuits go on to do,
-  the next cell of its packet is accepted, unless its own silence has timed that packet out. So is a new
-  packet that isn't excess, unless the route has no contract and holds its ceiling.
+  the next cell of its packet is accepted, unless its own silence has timed that packet out, or clearing
+  its own port has cut it short. So is a new packet that isn't excess, unless the route has no contract
+  and holds its ceiling.
 - **Urgency (12).** Whatever arrives later, a port's next turns go to the urgent cells that are queued
-  there, in order. All of an outgoing circuit's cells wait in one queue, so none overtakes another.
+  there, in order, unless that port is cleared. All of an outgoing circuit's cells wait in one queue, so
+  none overtakes another.
+- **Clearing a port (14, 15).** It returns how many cells were queued there, and leaves none. Their room is
+  free, and their routes no longer hold them. Other ports' queues, waiting merging packets, numbers, counts,
+  charges and the time don't change. A packet that's under way is cut short exactly when it doesn't merge
+  and its route had cells queued there. The rest of this list holds whenever ports are cleared.
 - **Delivery (2, 3).** Over a link that loses any cells, a packet is delivered, once and byte for byte,
   exactly if it lost no cell and is within the receiver's size limit. What became of earlier packets
   makes no difference, even if they were too long. If the link also repeats or reorders cells, a
@@ -189,9 +210,9 @@ The numbers are those of the rules in NOTES.md.
   and nothing else ever is. Another circuit's cell changes nothing at a receiver.
 - **Across a switch (2, 3, 6).** Whatever cells are lost, repeated or reordered on either side of a
   switch, a receiver is only handed whole packets that were sent on a route to it. A packet whose last
-  cell was accepted is queued whole. A circuit's queued cells leave in order, each once and numbered
-  without gaps, and no other packet's cell comes between two of a packet's on their circuit. A merging
-  packet is queued whole or not at all.
+  cell was accepted is queued whole. A circuit's queued cells leave in order, each once unless it's
+  cleared away, and numbered without gaps. No other packet's cell comes between two of a packet's on
+  their circuit. A merging packet is queued whole or not at all.
 - **Restarts (10).** A sender, and each of a switch's outgoing circuits, numbers its cells from the first
   number that it's given. However often either is replaced by one that starts above the numbers used so
   far, a receiver is still only handed packets that were sent.
@@ -208,7 +229,7 @@ The numbers are those of the rules in NOTES.md.
 - **Routes and counts.** A switch is made exactly when its thresholds are in order, no endpoint has two
   routes, the reserves and `threshold` fit in the pool, and routes that merge agree on urgency. Each cell
   follows its own route, and only its circuit, its number and its mark change. Each count goes up
-  exactly when what it counts happens.
+  exactly when what it counts happens, or for a packet that's cut short, at its route's next cell.
 - **Bytes.** A cell reads back from its bytes unchanged, no other bytes read as that cell, and no bytes
   can make `decode` panic.
 - **Panics.** No packet, cell or list of routes can make a sender, a receiver or a switch panic, apart
@@ -241,7 +262,8 @@ laws/ have those about several calls.
   setting gives.
 
 The switch is also tested against a plain model, cell for cell and count for count, including with
-reserves, ceilings, urgency, long silences, large numbers, and cells that are repeated or out of order.
+reserves, ceilings, urgency, cleared ports, long silences, large numbers, and cells that are repeated or
+out of order.
 
 ## What's checked at run time
 `receive` and `advance` panic if time goes backward. A count would panic if it passed 2^56, and a
