@@ -62,8 +62,8 @@ received 120 bytes
   With no reserves (see below), every cell is shared, and the shared room is the whole pool.
 - **`excess_threshold`** is the same for an *excess* packet, whose first cell is marked or whose circuit
   has used up its contract. A circuit is charged for each accepted cell of its other packets, marked or
-  not, and only waiting clears that. So even one that cheats gets at most one packet more than its
-  contract into a switch that's this crowded.
+  not, and only waiting clears that. So even if it cheats, the packets that it begins in a switch that's
+  this crowded go beyond its contract by one packet at most.
 - **Long packets.** A packet that's under way goes on while there's shared room, so one very long packet
   can still fill that, whatever its contract or ceiling. The switch puts no limit on how long that lasts.
 - **Merging.** Routes with the same `to` merge. Their packets wait in the pool until they're whole, so
@@ -88,7 +88,8 @@ each cell that came in by it, queued or waiting to merge, until that cell leaves
 
 **An urgent route with no contract can starve its port.** If it sends as fast as the link, no ordinary
 cell leaves, and a ceiling doesn't prevent that. So police every urgent circuit at its first switch, and
-keep the urgent contracts on a port below its link's rate.
+keep the urgent contracts on a port below its link's rate. Even then, one very long urgent packet can hold
+the port until it ends.
 
 Here voice shares a port with twice as much data as the link can carry:
 ```stet
@@ -183,15 +184,15 @@ took 35 to 45 ns a cell with 16 circuits, and 130 to 270 ns with 65,536.
 ## What's proved
 The numbers are those of the rules in NOTES.md.
 
-- **Marking (1, 9).** A switch marks a cell exactly when that cell, with the earlier ones that were within
-  the contract, would go beyond it. If all of a circuit's cells arrive within its contract and
-  unmarked, none is marked, and none of its packets is refused while the shared cells are below
-  `threshold` or it holds less than its reserve. Cells that never come faster than the agreed rate are
-  within the contract, whatever its burst.
-- **Cheating (8, 13).** Take the accepted cells of a circuit's packets that began while the switch held
-  `excess_threshold` shared cells or more, or all of its accepted cells if it's urgent. Whatever the
-  circuit sends, in any stretch of time they're within its contract, but for the later cells of the last
-  packet. Just the cells that NOTES.md names are charged.
+- **Marking (1, 9).** A switch marks an unmarked cell exactly when that cell, with the circuit's earlier
+  ones that stayed unmarked, would go beyond the contract. If all of a circuit's cells arrive within its
+  contract and unmarked, none is marked, and none of its packets is refused while the shared cells are
+  below `threshold` or it holds less than its reserve. Cells that never come faster than the agreed rate
+  are within the contract, whatever its burst.
+- **Cheating (8, 13).** Whatever a circuit sends, it gets in at most one packet beyond its contract, in any
+  stretch of time. That packet can be of any length. On an ordinary route, this only counts the packets
+  that began while the switch held `excess_threshold` shared cells or more. On an urgent one, it counts
+  them all. Just the cells that NOTES.md names are charged.
 - **Reserves (11).** If a route holds less than its reserve, then whatever the other circuits go on to do,
   the next cell of its packet is accepted, unless its own silence has timed that packet out, or clearing
   its own port has cut it short. So is a new packet that isn't excess, unless the route has no contract
@@ -202,7 +203,7 @@ The numbers are those of the rules in NOTES.md.
 - **Clearing a port (14, 15).** It returns how many cells were queued there, and leaves none. Their room is
   free, and their routes no longer hold them. Other ports' queues, waiting merging packets, numbers, counts,
   charges and the time don't change. A packet that's under way is cut short exactly when it doesn't merge
-  and its route had cells queued there. The rest of this list holds whenever ports are cleared.
+  and its route had cells queued there. The rest of this list still holds if ports are cleared.
 - **Delivery (2, 3).** Over a link that loses any cells, a packet is delivered, once and byte for byte,
   exactly if it lost no cell and is within the receiver's size limit. What became of earlier packets
   makes no difference, even if they were too long. If the link also repeats or reorders cells, a
@@ -226,10 +227,12 @@ The numbers are those of the rules in NOTES.md.
   above `pool_size`. All the rest of the pool is free, and no queue disturbs another's cells.
   `used_by` is how many of them came in by a route. `shared_used()` is how many are beyond their routes'
   reserves, and never goes above the shared room.
-- **Routes and counts.** A switch is made exactly when its thresholds are in order, no endpoint has two
+- **Routes.** A switch is made exactly when its thresholds are in order, no endpoint has two
   routes, the reserves and `threshold` fit in the pool, and routes that merge agree on urgency. Each cell
-  follows its own route, and only its circuit, its number and its mark change. Each count goes up
-  exactly when what it counts happens, or for a packet that's cut short, at its route's next cell.
+  follows its own route, and only its circuit, its number and its mark change.
+- **Counts.** Marks, refusals, overflows and timeouts are counted as they happen. A packet counts as passed
+  when its last cell is queued, even if it's then cleared away. One that loses a cell or is cut short only
+  counts as damaged when its route's next cell arrives. One whose first cell never arrives isn't counted.
 - **Bytes.** A cell reads back from its bytes unchanged, no other bytes read as that cell, and no bytes
   can make `decode` panic.
 - **Panics.** No packet, cell or list of routes can make a sender, a receiver or a switch panic, apart
@@ -238,15 +241,16 @@ The numbers are those of the rules in NOTES.md.
 ### Where the proofs stop
 - Those about delivery cover cells numbered below 2^64 - 1. They suppose that a circuit has one
   sender at a time, and that links don't make cells up or change them, except to mark them.
-- The whole path is proved for one switch, and for replacements that have its settings. Their first
-  numbers, plus one for each call, have to stay over 2^33 below the wrap. A switch's output is proved to
-  be the kind of stream that the next one needs, but no one claim follows a packet through several.
-- A sender's restart is proved to keep its stream the kind that switches and receivers need. That the
-  first number you choose really is above the old ones is up to you, and nothing checks it.
+- That nothing wrong is delivered is proved across one switch, and any replacements that have its
+  settings. A replacement's first number, plus one for each call, has to stay below 2^64 - 2^33.
+- Longer paths and a sender's restart are proved a stage at a time: what each stage puts out is what the
+  next one needs. So is a packet's getting across: it's accepted, queued, sent and put together. No one
+  claim joins those stages.
+- It's up to you to choose a first number above the old ones, and nothing checks it.
 - The limit on cheating is for the life of one switch, since a new one has no charges.
-- That a packet does get across a switch is proved a stage at a time: it's accepted, queued, sent and
-  put together. The one claim about the whole path only says that nothing wrong is delivered.
-- A contract is judged by the times that you pass to `receive`, and not by when the cells were sent.
+- A contract is judged by the times that you pass to `receive`, and not by when the cells were sent. So
+  an honest sender's cells can be marked if a link bunches or repeats them, or if rounding to whole ticks
+  brings a full burst and the cells after it closer together.
 - A queued cell only leaves when you call `transmit`. Nothing is proved about speed or memory.
 
 The claims on a switch's methods are written in the terms of src/switch_terms.stet. proved.stet and
