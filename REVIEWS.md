@@ -38,3 +38,59 @@ The pool is 512, `threshold` 256, `excess_threshold` 128 and `max_silence` 100.
    README.md's summary under `excess_threshold` didn't say so.
 7. **High circuit numbers take a lot of memory.** 2,000 routes, each on circuit 65,535 of its own port, took
    1.4 GB.
+
+## 2027-01-08, a second review, at d5dc145
+**One bug found.** The review above checked what's delivered, so I looked at what's lost, above all after a
+circuit's first switch. A link here takes one cell at the end of each tick, unless I
+say otherwise. These showed nothing wrong:
+- Every error of one, two or three bits in one encoded cell, bytes read at the wrong offset, and runs of one byte.
+  None decoded, and the cell's checksum matches a separate CRC-32C.
+- Up to 1.6 million packets cut into one list, small packets after a huge one, and 800,000 timeouts in one call.
+- The benchmark before and after `clear_port` was added. Any difference is within this machine's noise, which
+  took one build from 32 to 68 ns a cell.
+
+### Bug: a cheat crowds an honest circuit out at the second switch
+**Input.** This is fault 1 of the ticket in b2fca72, with one more switch on the path.
+- Both switches have a pool of 256, `threshold` 128, `excess_threshold` 32 and `max_silence` 100. In each,
+  circuits 1 and 2 go unmerged from port 0 to port 1, with no reserve, ceiling or urgency.
+- Each circuit has a contract of 1 cell in 10 ticks and a burst of 2, at the first switch only, as README.md says.
+- At ticks 0, 10, ... 9,990, circuit 1 sends a 16-cell packet, and then circuit 2 sends a one-cell packet.
+- In each tick, all that the first switch has queued goes to the second, which then transmits one cell.
+
+**The right answer.** All 1,000 honest packets arrive, as they do through one switch. README.md says that even
+if a circuit cheats, "the packets that it begins in a switch that's this crowded go beyond its contract by one
+packet at most". That's about 1,017 cells. The owner has also called this same loss a fault at one switch.
+
+**What it did.** Only 16 honest packets arrived. The cheat got 10,032 cells in, in packets that began while the
+second switch held 32 or more. No packet reached that switch with its first cell marked.
+
+Each switch does follow NOTES.md's four steps, and that ticket left marking as it was, so a fix may have to change
+one of the owner's rules. All 1,000 arrived if the cheat sent the same load as one-cell packets, if the first
+switch's `excess_threshold` was 0, or if the honest route had a reserve of 28 at the second. But when the two
+circuits merged at the first switch, a reserve of 64 at the second got only 26 honest packets through.
+
+### More gaps for the owner to decide
+I saw each one, and the worst is first. The pool is 512, `threshold` 256, `excess_threshold` 128 and
+`max_silence` 100, unless I say otherwise.
+
+8. **Following "Sizing a reserve" once can give far too small a reserve.** Seven ordinary circuits each send a
+   one-cell packet every 10 ticks, within a contract with a burst of 2. They share a port with a flood of 32-cell
+   packets, at two cells a tick. README.md's steps give reserves of 53, and then a pool of 883. With those, 11,123
+   of their 70,000 packets were refused. A larger pool means a longer wait, and README.md doesn't say to go round
+   again. Repeating its steps until they settle gives 175 and 1,737, and then none was refused.
+9. **A neighbor at one switch can time a circuit out at the next, despite its reserves.** Every 1,000 ticks, a
+   circuit sends a two-cell packet, with 10 ticks between its cells. Between them, a neighbor queues 100 cells
+   for the same port. Both keep to their contracts. The circuit merges only at the second switch, and has reserves
+   of 64 and 128. All 100 of its packets timed out there, and with 99 cells none did. So rule 11 is only about
+   neighbors at the same switch, and nothing says that `max_silence` has to allow for earlier queues.
+10. **Many slow circuits that merge can lose most of their packets on a link that's half idle.** 64 circuits each
+    send 32-cell packets at 1 cell in 128 ticks, within their contracts, with their starts spread out.
+    `max_silence` is 1,000. Unmerged, all 6,400 packets passed. Merged, 1,721 passed, 3,717 were refused and 962
+    overflowed. With a pool of 4,096 and a `threshold` of 2,048, all passed. README.md says that each merging
+    packet has to fit, but not that all those under way have to fit together.
+11. **With a small burst, sending slightly too fast costs an urgent route up to half of its packets.** The switch
+    was empty, and the contract was 1 cell in 1,000 ticks. With a burst of 1, a cell every 999 ticks lost half.
+    With a burst of 2 and 32-cell packets, one every 990 lost a fifth. With a burst of 64, that lost 1%.
+12. **A `Policer` doesn't say when time goes backward,** though a switch panics. With 1 cell in 10 ticks and a
+    burst of 2, it admitted a cell at tick 1,000,000, and then refused those at 10 and 500,000. So a sender that
+    paces itself by a clock that's set back stops until the clock catches up.
