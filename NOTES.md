@@ -1,10 +1,7 @@
 # Notes
 
 ## Open questions
-- May clearing a port cut a packet short? The ticket says that later cells are handled as usual. But a
-  packet that doesn't merge can still be arriving when its queued cells are thrown away. They leave no gap
-  in the numbers, so if the rest went on, a receiver could be handed it with cells missing. Rules 2 and 5
-  outrank the ticket, so the rest of that one packet is discarded.
+None.
 
 ## Rules that must always hold
 1. If I keep to my agreed rate and burst, none of my cells is marked as excess.
@@ -13,7 +10,7 @@
    limit, whatever happened to the one before it.
 4. When the shared cells reach the congestion threshold, a new packet is refused at its first cell, unless
    rule 11 lets it in. A packet that's under way keeps going for as long as its route's reserve or the
-   shared room has space, whatever its ceiling.
+   shared room has space, whatever its ceiling, unless clearing its port cuts it short.
 5. Once a packet has lost a cell, the switch spends no more room on it.
 6. Packets from circuits that merge are never interleaved.
 7. The switch never holds more cells than its one pool has, and no room in the pool is lost.
