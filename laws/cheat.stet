@@ -1,5 +1,6 @@
-// How much a circuit can get into a crowded switch, or into any switch if it's urgent, whatever it
-// sends. It's measured by what a caller sees, and not by anything that the switch keeps.
+// How much a circuit can get into a crowded switch, into any switch if it's urgent, or through one
+// unmarked, whatever it sends. It's measured by verdicts and marks, and not by the switch's
+// charges.
 
 part of proved
 
@@ -7,16 +8,22 @@ part of proved
 pub data Entry { time: Tick, index: Size }
 
 // Puts a new switch through any events. Returns the route's accepted cells, apart from those whose
-// packets met `excess_threshold` on an ordinary route. A restart forgets the charges, so it begins
-// the list again.
-pub fn cheat(limits: Limits, routes: [Route], route: Route, events: [Event]) -> List<Entry>
-    fails ConfigError {
+// packets met `excess_threshold` on an ordinary route and go on with their first cell marked. A
+// restart forgets the charges, so it begins the list again.
+pub fn cheat(
+  limits: Limits,
+  routes: [Route],
+  route: Route,
+  events: [Event],
+) -> ProofOnly<List<Entry>> fails ConfigError {
   proved require routes.has(route)
 
   claim succeeds == are_valid(limits, routes)
   claim if succeeds and route.contract is some(contract) { is_within_a_packet(contract, result) }
 
-  var switch = Switch.new(limits, routes), entries = List<Entry>(), is_counted = false, index = 0
+  var switch = Switch.new(limits, routes), index = 0
+  spec var entries = List<Entry>()
+  spec var is_counted = false
   for event in events {
     invariant switch.limits == limits and switch.state(route.from).contract == route.contract
     invariant switch.state(route.from).reserve == route.reserve
@@ -36,20 +43,19 @@ pub fn cheat(limits: Limits, routes: [Route], route: Route, events: [Event]) -> 
         verdict = switch.receive(now, port, cell)
         if verdict is :accepted and route.from == (Endpoint { port, circuit: cell.circuit }) {
           if cell.is_first {
-            is_shared = switch.used_by(route.from) is some(used) and used > route.reserve
-            is_counted =
-              route.is_urgent or switch.shared_used() - Int(is_shared) >= limits.excess_threshold
+            spec is_shared = switch.used_by(route.from) is some(used) and used > route.reserve
+            spec is_crowded = switch.shared_used() - Int(is_shared) >= limits.excess_threshold
+            spec is_marked = newest_cell(switch, route.from) is some(kept) and kept.is_excess
+            spec is_counted = route.is_urgent or is_crowded or not is_marked
           }
 
           index = if cell.is_first { 0 } else { index + 1 }
-          if is_counted {
-            entry = Entry { time: now, index }
-            proof if route.contract is some(contract) {
-              one_more_entry(contract, entries, charged, entry)
-            }
-
-            entries.push(entry)
+          spec entry = Entry { time: now, index }
+          proof if is_counted and route.contract is some(contract) {
+            one_more_entry(contract, entries, charged, entry)
           }
+
+          spec entries = if is_counted { entries + [entry] } else { entries }
         }
       }
 
@@ -58,13 +64,20 @@ pub fn cheat(limits: Limits, routes: [Route], route: Route, events: [Event]) -> 
       :clear(port) => _ = switch.clear_port(port)
       :restart(first_sequence) => {
         switch = Switch.new(limits, routes, first_sequence)
-        entries.clear()
-        is_counted = false
+        spec entries = []
+        spec is_counted = false
       }
     }
   }
 
-  entries
+  proof_only(entries)
+}
+
+// The cell that a route has just had accepted, with the mark that it will leave with.
+spec fn newest_cell(switch: Switch, from: Endpoint) -> Cell? {
+  state = switch.state(from)
+  to = try state.to
+  state.held.last() else switch.lane(to.port, state.is_urgent).last()
 }
 
 // Whether each stretch of time is within the contract, but for the later cells of its last packet.

@@ -92,3 +92,37 @@ test "whatever a circuit sends, it gets in at most one packet more than its cont
     }
   }
 }
+
+test "whatever a circuit sends, at most one packet beyond its contract leaves unmarked" (
+  cells: Small,
+  ticks: Small,
+  burst: Small,
+  merges: Bool,
+  seed: u64,
+) {
+  contract = Contract { cells, ticks, burst }
+  other = Route { ..route(2, contract), to: route(if merges { 1 } else { 2 }, contract).to }
+  lenient = Limits { ..strict, excess_threshold: strict.threshold }
+  var switch = Switch.new(lenient, [route(1, contract), other]), sender = Sender.new(1)
+  var rng = random.new(seed), cell = sender.cut("")[0], now: u8 = 0
+
+  // Each cell carries the time at which it arrived.
+  for _ in 0..200 {
+    now += u8(rng.below(2))
+    cell = forge(edit rng, cell)
+    cell.payload[0] = now
+    _ = switch.receive(now, 0, cell)
+  }
+
+  var times = List<Int>(), packet_size = 0, is_marked = false
+  while switch.transmit(1) is some(sent) {
+    if sent.is_first { is_marked = sent.is_excess }
+    if is_marked { continue }
+
+    times.push(sent.payload[0])
+    packet_size = if sent.is_first { 1 } else { packet_size + 1 }
+    for first, start in times {
+      expect times.size - first < allowance(contract, sent.payload[0] - start) + packet_size
+    }
+  }
+}
