@@ -26,6 +26,8 @@ None.
 13. An urgent route with a contract gets in at most one packet beyond it, in any stretch of time.
 14. Once I've cleared a port, it has nothing to send, and all the room that its queued cells took is free.
 15. Clearing a port changes nothing that's queued on another.
+16. Whatever a policed circuit sends, its packets that leave with an unmarked first cell went beyond its
+    contract by one packet at most, in any stretch of time in which they arrived.
 
 ## Other rules
 - A switch's routes are fixed when it's made. Each has one way out, so there's no multicast.
@@ -56,8 +58,11 @@ None.
   the reserves, and merging routes that differ in urgency. The last names the outgoing endpoint of the
   first route that differs from an earlier one.
 - Once a packet is under way, its excess cells are treated like any others.
-- A cell that arrives marked stays marked. Neither it nor a cell that's marked here counts toward
-  marking later cells, but a cell within the contract does, even if the switch then drops it.
+- A cell that arrives marked stays marked. Neither it nor a cell that's marked here for coming too soon
+  counts toward marking later cells. Any other cell does, even if the switch then drops it, or marks it
+  for beginning an excess packet.
+- `marked_cells` counts a cell once if it arrived unmarked, and either came too soon or began an excess
+  packet that was accepted.
 - On a route that doesn't merge, the cells that were queued before a packet was damaged still leave.
   The receiver throws them away.
 - Clearing a port changes no count, so a packet that it cuts short counts as damaged when its route's

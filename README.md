@@ -63,7 +63,8 @@ received 120 bytes
 - **`excess_threshold`** is the same for an *excess* packet, whose first cell is marked or whose circuit
   has used up its contract. A circuit is charged for each accepted cell of its other packets, marked or
   not, and only waiting clears that. So even if it cheats, the packets that it begins in a switch that's
-  this crowded go beyond its contract by one packet at most.
+  this crowded go beyond its contract by one packet at most. An excess packet that's accepted leaves
+  with its first cell marked, so later switches treat it as excess too.
 - **Long packets.** A packet that's under way goes on while there's shared room, so one very long packet
   can still fill that, whatever its contract or ceiling. The switch puts no limit on how long that lasts.
 - **Merging.** Routes with the same `to` merge. Their packets wait in the pool until they're whole, so
@@ -185,14 +186,14 @@ took 35 to 45 ns a cell with 16 circuits, and 130 to 270 ns with 65,536.
 The numbers are those of the rules in NOTES.md.
 
 - **Marking (1, 9).** A switch marks an unmarked cell exactly when that cell, with the circuit's earlier
-  ones that stayed unmarked, would go beyond the contract. If all of a circuit's cells arrive within its
-  contract and unmarked, none is marked, and none of its packets is refused while the shared cells are
-  below `threshold` or it holds less than its reserve. Cells that never come faster than the agreed rate
-  are within the contract, whatever its burst.
-- **Cheating (8, 13).** Whatever a circuit sends, it gets in at most one packet beyond its contract, in any
-  stretch of time. That packet can be of any length. On an ordinary route, this only counts the packets
-  that began while the switch held `excess_threshold` shared cells or more. On an urgent one, it counts
-  them all. Just the cells that NOTES.md names are charged.
+  ones that stayed unmarked, would go beyond the contract, or when it begins an excess packet that's
+  accepted. If all of a circuit's cells arrive within its contract and unmarked, none is marked, and none
+  of its packets is refused while the shared cells are below `threshold` or it holds less than its
+  reserve. Cells that never come faster than the agreed rate are within the contract, whatever its burst.
+- **Cheating (8, 13, 16).** Whatever a circuit sends, it gets in at most one packet beyond its contract, in
+  any stretch of time. That packet can be of any length. On an ordinary route, this only counts the
+  packets that go on with an unmarked first cell, or that began while the switch held `excess_threshold`
+  shared cells or more. On an urgent one, it counts them all. Just the cells that NOTES.md names are charged.
 - **Reserves (11).** If a route holds less than its reserve, then whatever the other circuits go on to do,
   the next cell of its packet is accepted, unless its own silence has timed that packet out, or clearing
   its own port has cut it short. So is a new packet that isn't excess, unless the route has no contract

@@ -403,8 +403,10 @@ fn Switch.start_packet(edit self, index: Size, cell: Cell) -> Verdict {
     return :refused
   }
 
+  // A later switch has only the first cell's mark to tell it that the packet is excess.
+  if not has_priority and not is_excess { add_one(edit @inputs[index].counts.marked_cells) }
   @inputs[index].has_priority = has_priority
-  @store(index, cell, is_excess)
+  @store(index, cell, is_excess: not has_priority)
   :accepted
 }
 

@@ -108,12 +108,12 @@ const policed: List<Route> = [
   side_by_side[1],
 ]
 
-test "only the cells beyond the contract are marked, and they still arrive" {
+test "only early cells and an excess packet's first are marked, and they still arrive" {
   var switch = Switch.new(limits(9, 9), policed), ann = Sender.new(1), bo = Sender.new(2)
   _ = switch.offer(ann.cut(packet('a', 3)) + bo.cut(packet('b', 3)))
   _ = switch.offer(ann.cut(packet('c', 1)), now: 10)
   cells = switch.drain()
-  expect cells.map(cell => cell.is_excess) == [false, false, true, false, false, false, false]
+  expect cells.map(cell => cell.is_excess) == [false, false, true, false, false, false, true]
   expect deliveries(cells, 11) == [packet('a', 3), packet('c', 1)]
 }
 

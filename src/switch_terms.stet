@@ -111,7 +111,7 @@ pub spec fn RouteState.at(self, now: Tick, limits: Limits) -> RouteState {
   }
 }
 
-// A cell is marked only if it isn't marked yet, and it goes beyond the route's contract.
+// Policing marks a cell only if it isn't marked yet, and it goes beyond the route's contract.
 pub spec fn RouteState.marks(self, cell: Cell, now: Tick) -> Bool {
   not cell.is_excess and @contract is some(contract) and not fits(contract, @admitted, now)
 }
@@ -121,6 +121,11 @@ pub spec fn RouteState.marks(self, cell: Cell, now: Tick) -> Bool {
 pub spec fn RouteState.gives_priority(self, cell: Cell, now: Tick) -> Bool {
   is_overdrawn = @contract is some(contract) and not fits(contract, @charged, now)
   not (cell.is_excess or @marks(cell, now) or is_overdrawn)
+}
+
+// Whether a cell has a mark once it's accepted. A first cell does exactly if its packet is excess.
+pub spec fn RouteState.leaves_marked(self, cell: Cell, now: Tick) -> Bool {
+  if cell.is_first { not @gives_priority(cell, now) } else { cell.is_excess or @marks(cell, now) }
 }
 
 // Whether a route's own settings refuse a new packet, when `queued` of its cells are queued.
@@ -188,7 +193,7 @@ pub spec fn RouteState.verdict(
 // the cell's circuit and its mark can change.
 pub spec fn RouteState.unqueued(self, cell: Cell, now: Tick) -> [Cell] {
   to = @to else return []
-  forwarded = Cell { ..cell, circuit: to.circuit, is_excess: cell.is_excess or @marks(cell, now) }
+  forwarded = Cell { ..cell, circuit: to.circuit, is_excess: @leaves_marked(cell, now) }
   if cell.is_first { [forwarded] } else { @held + [forwarded] }
 }
 
@@ -206,8 +211,13 @@ pub spec fn RouteState.released(
 
 // What a route's state becomes when a cell gets this verdict.
 pub spec fn RouteState.after(self, cell: Cell, now: Tick, verdict: Verdict) -> RouteState {
-  is_marked = @marks(cell, now)
-  is_admitted = @contract is not none and not cell.is_excess and not is_marked
+  is_marked = if verdict is :accepted {
+    not cell.is_excess and @leaves_marked(cell, now)
+  } else {
+    @marks(cell, now)
+  }
+
+  is_admitted = @contract is not none and not cell.is_excess and not @marks(cell, now)
   is_let_in = verdict is :accepted and cell.is_first
   has_priority = if is_let_in { @gives_priority(cell, now) } else { @has_priority }
   is_charged = @contract is not none and verdict is :accepted and has_priority

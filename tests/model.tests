@@ -119,7 +119,12 @@ fn PlainSwitch.receive(edit self, now: Int, port: u16, cell: Cell) -> Verdict {
   }
 
   if not @routes[at].is_suspect { @routes[at].charged_times.push(now) }
-  kept = Cell { ..cell, is_excess: cell.is_excess or is_marked }
+  var kept = Cell { ..cell, is_excess: cell.is_excess or is_marked }
+  if cell.is_first and is_suspect and not kept.is_excess {
+    kept.is_excess = true
+    @routes[at].counts.marked_cells += 1
+  }
+
   @routes[at].packet.push(kept)
   @routes[at].heard_at = now
   if not @merges(route) {
