@@ -27,6 +27,10 @@ pub data Route {
   // Whether its cells leave before ordinary ones. Its excess packets are then always refused, but
   // with no contract it can starve its port. Routes that merge have to agree on this.
   is_urgent: Bool = false,
+
+  // The most cells of one packet that are accepted. A packet that goes on is dropped as too long,
+  // even if the route's reserve has room.
+  max_packet_cells: Positive? = none,
 }
 
 pub data Limits {

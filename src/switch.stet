@@ -21,6 +21,8 @@ pub type Verdict =
   // It's part of a packet that had already been dropped, or had lost a cell.
   | discarded
   | no_route
+  // It would have taken its packet beyond its route's `max_packet_cells`.
+  | too_long
 
 // What has happened on one route. Each packet whose first cell arrived is counted once, when its
 // fate is settled.
@@ -29,6 +31,7 @@ pub data Counts {
   passed: Size = 0,
   refused: Size = 0,
   overflowed: Size = 0,
+  too_long: Size = 0,
 
   // It lost a cell on its way to this switch, or was cut short when its port was cleared.
   damaged: Size = 0,

@@ -37,14 +37,15 @@ pub spec data Tally {
   passed: Int = 0,
   refused: Int = 0,
   overflowed: Int = 0,
+  too_long: Int = 0,
   damaged: Int = 0,
   timed_out: Int = 0,
   marked_cells: Int = 0,
 }
 
 pub spec fn tally(counts: Counts) -> Tally {
-  Counts { passed, refused, overflowed, damaged, timed_out, marked_cells } = counts
-  Tally { passed, refused, overflowed, damaged, timed_out, marked_cells }
+  Counts { passed, refused, overflowed, too_long, damaged, timed_out, marked_cells } = counts
+  Tally { passed, refused, overflowed, too_long, damaged, timed_out, marked_cells }
 }
 
 // The state of the route that starts at an endpoint. It's blank if there's no such route.
