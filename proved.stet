@@ -1,6 +1,6 @@
 // Laws about several calls. This file is only here for its proofs, and users can't import it.
 
-part laws/bytes, laws/cheat, laws/contract, laws/neighbors, laws/relay, laws/stream
+part laws/bytes, laws/cheat, laws/contract, laws/length, laws/neighbors, laws/relay, laws/stream
 
 import ./cellswitch { decode, encode }
 import ./src/cell { Cell, Circuit, payload_size }

@@ -112,6 +112,12 @@ fn PlainSwitch.receive(edit self, now: Int, port: u16, cell: Cell) -> Verdict {
 
   if not cell.is_first and not follows { return :discarded }
 
+  if route.max_packet_cells is some(most) and @routes[at].packet.size >= most {
+    @routes[at].packet.clear()
+    @routes[at].counts.too_long += 1
+    return :too_long
+  }
+
   if not cell.is_first and not @accepts_next_cell(@routes[at]) {
     @routes[at].packet.clear()
     @routes[at].counts.overflowed += 1
@@ -200,6 +206,7 @@ fn protect_some(edit rng: random.Rng, edit limits: Limits, edit routes: List<Rou
     route.reserve = if rng.chance(0.6) { up_to(edit rng, 6) } else { 0 }
     route.ceiling = if rng.chance(0.4) { u32(rng.below(8)) } else { none }
     route.is_urgent = urgency_of.get_or_insert(route.to, rng.chance(0.4))
+    route.max_packet_cells = if rng.chance(0.4) { up_to(edit rng, 7) } else { none }
     limits.pool_size += route.reserve
   }
 }
