@@ -10,7 +10,8 @@ None.
    limit, whatever happened to the one before it.
 4. When the shared cells reach the congestion threshold, a new packet is refused at its first cell, unless
    rule 11 lets it in. A packet that's under way keeps going for as long as its route's reserve or the
-   shared room has space, whatever its ceiling, unless clearing its port cuts it short.
+   shared room has space, whatever its ceiling, unless clearing its port cuts it short, or it goes beyond
+   its route's `max_packet_cells`.
 5. Once a packet has lost a cell, the switch spends no more room on it.
 6. Packets from circuits that merge are never interleaved.
 7. The switch never holds more cells than its one pool has, and no room in the pool is lost.
@@ -21,13 +22,15 @@ None.
 10. If a new sender or switch starts above every number that the old ones used, and numbers haven't
     wrapped, I'm only handed packets that were sent, whichever cells are lost.
 11. While I hold less than my reserve, nothing that other circuits do costs me a cell of a packet that
-    isn't excess. Only my own ceiling can refuse one.
+    isn't excess. Only my own ceiling can refuse one, and my own `max_packet_cells` still applies.
 12. My urgent cell never waits for an ordinary one, and each outgoing circuit's cells leave in order.
 13. An urgent route with a contract gets in at most one packet beyond it, in any stretch of time.
 14. Once I've cleared a port, it has nothing to send, and all the room that its queued cells took is free.
 15. Clearing a port changes nothing that's queued on another.
 16. Whatever a policed circuit sends, its packets that leave with an unmarked first cell went beyond its
     contract by one packet at most, in any stretch of time in which they arrived.
+17. A switch never accepts more of one packet's cells than its route's `max_packet_cells`, and never calls
+    a packet within that limit too long.
 
 ## Other rules
 - A switch's routes are fixed when it's made. Each has one way out, so there's no multicast.
@@ -57,13 +60,15 @@ None.
 - Of several bad settings, the first of these is reported: the thresholds, an endpoint with two routes,
   the reserves, and merging routes that differ in urgency. The last names the outgoing endpoint of the
   first route that differs from an earlier one.
+- Only the cell that would continue a packet can be `too_long`, and it is even if there's also no room.
+  If that cell is lost, the packet counts as damaged.
 - Once a packet is under way, its excess cells are treated like any others.
 - A cell that arrives marked stays marked. Neither it nor a cell that's marked here for coming too soon
   counts toward marking later cells. Any other cell does, even if the switch then drops it, or marks it
   for beginning an excess packet.
 - `marked_cells` counts a cell once if it arrived unmarked, and either came too soon or began an excess
   packet that was accepted.
-- On a route that doesn't merge, the cells that were queued before a packet was damaged still leave.
+- On a route that doesn't merge, the cells that were queued before a packet was dropped still leave.
   The receiver throws them away.
 - Clearing a port changes no count, so a packet that it cuts short counts as damaged when its route's
   next cell arrives. One whose last cell was already queued stays counted as passed.

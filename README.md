@@ -65,12 +65,15 @@ received 120 bytes
   not, and only waiting clears that. So even if it cheats, the packets that it begins in a switch that's
   this crowded go beyond its contract by one packet at most. An excess packet that's accepted leaves
   with its first cell marked, so later switches treat it as excess too.
-- **Long packets.** A packet that's under way goes on while there's shared room, so one very long packet
-  can still fill that, whatever its contract or ceiling. The switch puts no limit on how long that lasts.
+- **`max_packet_cells`** is an optional limit on a route, with or without a contract. Once that many of a
+  packet's cells have been accepted, the next is `:too_long`, even if the route's reserve has room. The
+  packet is dropped as one that overflows is, and counts as `too_long`. **Set it on every route whose sender
+  you don't trust.** Without it, one endless packet can fill the shared room for as long as it likes,
+  whatever its contract or ceiling.
 - **Merging.** Routes with the same `to` merge. Their packets wait in the pool until they're whole, so
   each has to fit in its route's reserve and the shared room, and one is dropped if it has no cell for
-  more than **`max_silence`** ticks. On other routes each cell can leave at once, and a packet can be of
-  any size.
+  more than **`max_silence`** ticks. On other routes each cell can leave at once, and a packet can be
+  larger than the pool.
 - **Circuit numbers.** Keep them low if there are many ports. A port's tables grow with its highest
   circuit, to about 1 MB at 65,535.
 
@@ -89,8 +92,8 @@ each cell that came in by it, queued or waiting to merge, until that cell leaves
 
 **An urgent route with no contract can starve its port.** If it sends as fast as the link, no ordinary
 cell leaves, and a ceiling doesn't prevent that. So police every urgent circuit at its first switch, and
-keep the urgent contracts on a port below its link's rate. Even then, one very long urgent packet can hold
-the port until it ends.
+keep the urgent contracts on a port below its link's rate. Give each a `max_packet_cells` too, or one very
+long urgent packet can hold the port until it ends.
 
 Here voice shares a port with twice as much data as the link can carry:
 ```stet
@@ -103,6 +106,7 @@ fn main() {
     contract: Contract { cells: 1, ticks: 20, burst: 2 },
     reserve: 2,
     is_urgent: true,
+    max_packet_cells: 1,
   }
 
   bulk = Route { from: Endpoint { port: 0, circuit: 2 }, to: Endpoint { port: 1, circuit: 2 } }
@@ -191,13 +195,16 @@ The numbers are those of the rules in NOTES.md.
   of its packets is refused while the shared cells are below `threshold` or it holds less than its
   reserve. Cells that never come faster than the agreed rate are within the contract, whatever its burst.
 - **Cheating (8, 13, 16).** Whatever a circuit sends, it gets in at most one packet beyond its contract, in
-  any stretch of time. That packet can be of any length. On an ordinary route, this only counts the
-  packets that go on with an unmarked first cell, or that began while the switch held `excess_threshold`
-  shared cells or more. On an urgent one, it counts them all. Just the cells that NOTES.md names are charged.
+  any stretch of time. Only `max_packet_cells` limits that packet's length. On an ordinary route, this only
+  counts the packets that go on with an unmarked first cell, or that began while the switch held
+  `excess_threshold` shared cells or more. On an urgent one, it counts them all. Just the cells that
+  NOTES.md names are charged.
+- **Long packets (17).** Whatever a circuit sends, no more of a packet's cells are accepted than its route's
+  `max_packet_cells`. A cell is only too long if it's the next of its packet, and beyond that limit.
 - **Reserves (11).** If a route holds less than its reserve, then whatever the other circuits go on to do,
-  the next cell of its packet is accepted, unless its own silence has timed that packet out, or clearing
-  its own port has cut it short. So is a new packet that isn't excess, unless the route has no contract
-  and holds its ceiling.
+  the next cell of its packet is accepted, unless its own silence has timed that packet out, clearing
+  its own port has cut it short, or it's too long. So is a new packet that isn't excess, unless the route
+  has no contract and holds its ceiling.
 - **Urgency (12).** Whatever arrives later, a port's next turns go to the urgent cells that are queued
   there, in order, unless that port is cleared. All of an outgoing circuit's cells wait in one queue, so
   none overtakes another.
@@ -219,9 +226,9 @@ The numbers are those of the rules in NOTES.md.
   number that it's given. However often either is replaced by one that starts above the numbers used so
   far, a receiver is still only handed packets that were sent.
 - **Crowding (4, 5).** A new packet is refused exactly when the four steps in NOTES.md say so. The next
-  cell of a packet that's under way is accepted exactly when its route holds less than its reserve, or
-  the shared room isn't full. A cell that neither begins a packet nor continues one is never accepted,
-  and a dropped cell ends its packet.
+  cell of a packet that's under way is accepted exactly when it isn't too long, and either its route holds
+  less than its reserve or the shared room isn't full. A cell that neither begins a packet nor continues
+  one is never accepted, and a dropped cell ends its packet.
 - **Timeouts (4).** `receive` and `advance` time a packet out exactly when it's merging and has been
   silent for more than `max_silence` ticks.
 - **The pool (7).** `used()` is the number of cells that are queued or held for merging, and never goes
@@ -231,9 +238,10 @@ The numbers are those of the rules in NOTES.md.
 - **Routes.** A switch is made exactly when its thresholds are in order, no endpoint has two
   routes, the reserves and `threshold` fit in the pool, and routes that merge agree on urgency. Each cell
   follows its own route, and only its circuit, its number and its mark change.
-- **Counts.** Marks, refusals, overflows and timeouts are counted as they happen. A packet counts as passed
-  when its last cell is queued, even if it's then cleared away. One that loses a cell or is cut short only
-  counts as damaged when its route's next cell arrives. One whose first cell never arrives isn't counted.
+- **Counts.** Marks, refusals, overflows, timeouts and packets that are too long are counted as they happen.
+  A packet counts as passed when its last cell is queued, even if it's then cleared away. One that loses a
+  cell or is cut short only counts as damaged when its route's next cell arrives. One whose first cell never
+  arrives isn't counted.
 - **Bytes.** A cell reads back from its bytes unchanged, no other bytes read as that cell, and no bytes
   can make `decode` panic.
 - **Panics.** No packet, cell or list of routes can make a sender, a receiver or a switch panic, apart
@@ -267,8 +275,8 @@ laws/ have those about several calls.
   setting gives.
 
 The switch is also tested against a plain model, cell for cell and count for count, including with
-reserves, ceilings, urgency, cleared ports, long silences, large numbers, and cells that are repeated or
-out of order.
+reserves, ceilings, urgency, packet limits, cleared ports, long silences, large numbers, and cells that are
+repeated or out of order.
 
 ## What's checked at run time
 `receive` and `advance` panic if time goes backward. A count would panic if it passed 2^56, and a

@@ -57,6 +57,7 @@ pub proof fn standing_is_kept(state: RouteState, times: [Tick], now: Tick, limit
       reserve: state.reserve,
       ceiling: state.ceiling,
       is_urgent: state.is_urgent,
+      max_packet_cells: state.max_packet_cells,
     },
     [],
   )

@@ -21,6 +21,12 @@ pub fn judge_lengths(limits: Limits, routes: [Route], route: Route, events: [Eve
   var awaited: u64? = none, accepted: Size = 0
   for event in events {
     invariant every judged in cells { keeps_to_limit(route, judged) }
+    invariant switch.state(route.from).max_packet_cells == route.max_packet_cells
+    invariant if switch.state(route.from).awaited is some(sequence) {
+      awaited == sequence
+        and switch.state(route.from).cells_left
+          == route.max_packet_cells.map(most => most - accepted)
+    }
 
     match event {
       :arrive(now, port, cell) => {

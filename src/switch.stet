@@ -6,7 +6,7 @@ import ./cell { Cell }
 import ./config {
   ConfigError, Endpoint, Limits, Port, Route, are_distinct, are_valid, merges, total_reserve,
 }
-import ./policer { Account, Contract, Policer, Tick, account_is_full, fits }
+import ./policer { Account, Contract, Policer, Positive, Tick, account_is_full, fits }
 import ./pool { Pool, Queue, Source }
 import ./recency { Recency }
 import ./room { Room, beyond }
@@ -44,7 +44,7 @@ pub data Counts {
 // It's a function so that the claims can allow a count to overflow.
 fn add_one(edit count: Size) { count += 1 }
 
-type DropReason = overflowed | damaged | timed_out
+type DropReason = overflowed | too_long | damaged | timed_out
 
 // The state of one route.
 type Input {
@@ -53,6 +53,10 @@ type Input {
   account: Account?,
   ceiling: u32?,
   is_urgent: Bool,
+  max_packet_cells: Positive?,
+
+  // How many more cells the latest packet to be let in may have, if the route has a limit.
+  cells_left: u32? = none,
 
   // Whether the latest packet to be let in wasn't excess. Its cells are then charged.
   has_priority: Bool = false,
@@ -111,6 +115,7 @@ pub type Switch {
       and input.account?.contract == @routes[index].contract
       and input.ceiling == @routes[index].ceiling
       and input.is_urgent == @routes[index].is_urgent
+      and input.max_packet_cells == @routes[index].max_packet_cells
       and input.is_merging == merges(@routes, input.to)
   }
   claim has_tables_for(@links, @routes)
@@ -191,6 +196,7 @@ pub fn Switch.new(limits: Limits, routes: [Route], first_sequence: u64 = 0) -> S
     account: routes[index].contract.map(Account.new),
     ceiling: routes[index].ceiling,
     is_urgent: routes[index].is_urgent,
+    max_packet_cells: routes[index].max_packet_cells,
     is_merging: routes_to.get(routes[index].to) != 1,
     held: Queue.new(index),
   })
@@ -344,8 +350,10 @@ pub fn Switch.receive(edit self, now: Tick, port: Port, cell: Cell) -> Verdict {
     result is :accepted or was.rules_out(cell, now, (old self).queued_from(from))
   }
 
-  // A packet that's under way goes on while there's any room that its route may use.
+  // A packet that's under way goes on, up to its limit, while there's any room that its route may
+  // use.
   claim if was.awaits(cell)
+      and was.cells_left != 0
       and (has_reserve or (old self).shared_used() < @limits.pool_size - total_reserve(@routes)) {
     result is :accepted
   }
@@ -409,6 +417,7 @@ fn Switch.start_packet(edit self, index: Size, cell: Cell) -> Verdict {
   // A later switch has only the first cell's mark to tell it that the packet is excess.
   if not has_priority and not is_excess { add_one(edit @inputs[index].counts.marked_cells) }
   @inputs[index].has_priority = has_priority
+  @inputs[index].cells_left = @inputs[index].max_packet_cells
   @store(index, cell, is_excess: not has_priority)
   :accepted
 }
@@ -439,6 +448,11 @@ fn Switch.continue_packet(edit self, index: Size, cell: Cell) -> Verdict {
     return :discarded
   }
 
+  if @inputs[index].cells_left == 0 {
+    @drop_packet(index, :too_long)
+    return :too_long
+  }
+
   if not @room.has_space_for(index) {
     @drop_packet(index, :overflowed)
     return :overflowed
@@ -450,7 +464,7 @@ fn Switch.continue_packet(edit self, index: Size, cell: Cell) -> Verdict {
 
 fn Switch.store(edit self, index: Size, cell: Cell, is_excess: Bool) {
   proved require index < @inputs.size and @room.has_space_for(index)
-  proved require not @inputs[index].is_cut_short
+  proved require not @inputs[index].is_cut_short and @inputs[index].cells_left != 0
 
   spec was = (old self).input_state(index)
   spec cells = was.held + [Cell { ..cell, circuit: (old @routes)[index].to.circuit, is_excess }]
@@ -460,6 +474,7 @@ fn Switch.store(edit self, index: Size, cell: Cell, is_excess: Bool) {
   claim @input_state(index) == RouteState {
     ..was,
     charged: if is_charged { was.charged + [@now] } else { was.charged },
+    cells_left: one_fewer(was.cells_left),
     awaited: if cell.is_last { none } else { cell.sequence +% 1 },
     held: if is_held { cells } else { [] },
     heard_at: if is_held { @now } else { none },
@@ -473,6 +488,7 @@ fn Switch.store(edit self, index: Size, cell: Cell, is_excess: Bool) {
   edit input = @inputs[index]
   edit outgoing = @lanes[lane_index(input.to.port, input.is_urgent)]
   input.expected = if cell.is_last { none } else { cell.sequence +% 1 }
+  if edit input.cells_left is some(left) { left -= 1 }
   if cell.is_last { add_one(edit input.counts.passed) }
   if input.has_priority and edit input.account is some(account) { account.charge(@now) }
 
@@ -511,6 +527,7 @@ fn Switch.drop_packet(edit self, index: Size, reason: DropReason) {
 
   match reason {
     :overflowed => add_one(edit input.counts.overflowed)
+    :too_long => add_one(edit input.counts.too_long)
     :damaged => add_one(edit input.counts.damaged)
     :timed_out => add_one(edit input.counts.timed_out)
   }

@@ -10,6 +10,10 @@ pub spec data RouteState {
   reserve: u32 = 0,
   ceiling: u32? = none,
   is_urgent: Bool = false,
+  max_packet_cells: Positive? = none,
+
+  // How many more cells the latest packet to be let in may have, if the route has a limit.
+  cells_left: Int? = none,
 
   // The times of the cells that were within the contract.
   admitted: List<Tick> = [],
@@ -55,8 +59,16 @@ pub spec fn Switch.state(self, from: Endpoint) -> RouteState {
 
 // A route's state in a new switch.
 pub spec fn first_state(route: Route, routes: [Route]) -> RouteState {
-  Route { to, contract, reserve, ceiling, is_urgent, .. } = route
-  RouteState { to, is_merging: merges(routes, to), contract, reserve, ceiling, is_urgent }
+  Route { to, contract, reserve, ceiling, is_urgent, max_packet_cells, .. } = route
+  RouteState {
+    to,
+    is_merging: merges(routes, to),
+    contract,
+    reserve,
+    ceiling,
+    is_urgent,
+    max_packet_cells,
+  }
 }
 
 // What a route's state will be at a time, if none of the route's cells arrives before then.
@@ -183,6 +195,8 @@ pub spec fn RouteState.verdict(
 
   if not @awaits(cell) {
     :discarded
+  } else if @cells_left == 0 {
+    :too_long
   } else if queued + @held.size < @reserve or shared_used < limits.pool_size - reserved {
     :accepted
   } else {
@@ -221,6 +235,7 @@ pub spec fn RouteState.after(self, cell: Cell, now: Tick, verdict: Verdict) -> R
   is_admitted = @contract is not none and not cell.is_excess and not @marks(cell, now)
   is_let_in = verdict is :accepted and cell.is_first
   has_priority = if is_let_in { @gives_priority(cell, now) } else { @has_priority }
+  allowed: Int? = if cell.is_first { @max_packet_cells } else { @cells_left }
   is_charged = @contract is not none and verdict is :accepted and has_priority
   goes_on = verdict is :accepted and not cell.is_last
   is_damaged = @is_cut_short or (@awaited is not none and not @awaits(cell))
@@ -229,6 +244,7 @@ pub spec fn RouteState.after(self, cell: Cell, now: Tick, verdict: Verdict) -> R
     admitted: if is_admitted { @admitted + [now] } else { @admitted },
     charged: if is_charged { @charged + [now] } else { @charged },
     has_priority,
+    cells_left: if verdict is :accepted { one_fewer(allowed) } else { @cells_left },
     awaited: if goes_on { cell.sequence +% 1 } else { none },
     is_cut_short: false,
     held: if goes_on and @is_merging { @unqueued(cell, now) } else { [] },
@@ -237,12 +253,15 @@ pub spec fn RouteState.after(self, cell: Cell, now: Tick, verdict: Verdict) -> R
       passed: @counts.passed + Int(verdict is :accepted and cell.is_last),
       refused: @counts.refused + Int(verdict is :refused),
       overflowed: @counts.overflowed + Int(verdict is :overflowed),
+      too_long: @counts.too_long + Int(verdict is :too_long),
       damaged: @counts.damaged + Int(is_damaged),
       timed_out: @counts.timed_out,
       marked_cells: @counts.marked_cells + Int(is_marked),
     },
   }
 }
+
+spec fn one_fewer(count: Int?) -> Int? { (try count) - 1 }
 
 // What a route's state becomes when `count` of its queued cells are thrown away, and none is left.
 // If a packet that doesn't merge is under way, its latest cell was one of them.
@@ -296,6 +315,8 @@ spec fn Switch.input_state(self, index: Int) -> RouteState {
     reserve: @routes[index].reserve,
     ceiling: input.ceiling,
     is_urgent: input.is_urgent,
+    max_packet_cells: input.max_packet_cells,
+    cells_left: input.cells_left,
     admitted: if input.policer is some(policer) { policer.admitted } else { [] },
     charged: if input.account is some(account) { account.charged } else { [] },
     has_priority: input.has_priority,
@@ -392,6 +413,7 @@ spec fn RouteState.dropped(self, reason: DropReason) -> RouteState {
   counts = Tally {
     ..@counts,
     overflowed: @counts.overflowed + Int(reason is :overflowed),
+    too_long: @counts.too_long + Int(reason is :too_long),
     damaged: @counts.damaged + Int(reason is :damaged),
     timed_out: @counts.timed_out + Int(reason is :timed_out),
   }
