@@ -1,6 +1,9 @@
 // Follows README.md's advice on sizing a switch, and checks that what it gives is enough.
 
-import cellswitch { Cell, Contract, Counts, Endpoint, Limits, Route, Sender, Switch, payload_size }
+import cellswitch {
+  Cell, Contract, Counts, Endpoint, Limits, Policer, Route, Sender, Switch, payload_size,
+}
+import random
 
 const base = Limits { pool_size: 512, threshold: 256, excess_threshold: 128, max_silence: 100 }
 
@@ -57,4 +60,81 @@ test "with the advised reserves, seven circuits lose nothing beside a flood" {
   counts = routes.filter_map(it => switch.counts(it.from))
   expect counts.sum(count => count.refused) == 0
   expect counts == List.filled(7, Counts { passed: 10_000 })
+}
+
+// Routes whose rates add up to at most `total_rate`. Some merge, and some are urgent.
+fn random_routes(edit rng: random.Rng, total_rate: Int) -> List<Route> {
+  count = rng.between(1, 6)
+  List.filled_by(count, id => {
+    cells = if rng.chance(0.7) { total_rate / count } else { rng.between(1, total_rate / count) }
+    contract = Contract { cells: u32(cells), ticks: period, burst: u32(rng.between(1, 5)) }
+    to = rng.below(4)
+    Route {
+      ..route(id, to, contract),
+      is_urgent: to == 0,
+      max_packet_cells: u32(rng.between(1, 8)),
+    }
+  })
+}
+
+type Source { route: Route, sender: Sender, pace: Policer, unsent: Deque<Cell> = Deque() }
+
+fn Source.new(route: Route) -> Source {
+  Source { route, sender: Sender.new(route.from.circuit), pace: Policer.new(contract_of(route)) }
+}
+
+fn longest_packet(route: Route) -> Size {
+  route.max_packet_cells else panic("the route has a limit")
+}
+
+fn Source.next_cell(edit self) -> Cell {
+  if @unsent.is_empty() {
+    @unsent = Deque.of(cut(edit @sender, longest_packet(@route)))
+  }
+
+  @unsent.pop_front() else panic("a packet has a cell")
+}
+
+// Sends all that the contract allows.
+fn Source.expect_accepted(edit self, edit switch: Switch, now: Int) {
+  while @pace.admit(now) { expect switch.receive(now, 0, @next_cell()) == :accepted }
+}
+
+fn end_tick(edit switch: Switch, now: Int, link_rate: Int) {
+  for _ in now * link_rate / period..(now + 1) * link_rate / period { _ = switch.transmit(1) }
+}
+
+test "beside a flood, no route loses a cell or holds more than its advised reserve" (seed: u64) {
+  var rng = random.new(seed)
+  link_rate = rng.between(period / 4, 3 * period)
+  shared_room = u32(rng.between(1, 24))
+  var limits = Limits {
+    pool_size: shared_room,
+    threshold: shared_room,
+    excess_threshold: 0,
+    max_silence: 2000,
+  }
+
+  var routes = random_routes(edit rng, link_rate * 9 / 10)
+  size_reserves(edit limits, edit routes, link_rate)
+
+  var switch = Switch.new(limits, routes + [route(9, 9)])
+  var sources = routes.map(Source.new), flooder = Sender.new(9)
+  urgent_ones_cheat = rng.chance(0.5)
+  for now in 0..1500 {
+    for cell in cut(edit flooder, 4) { _ = switch.receive(now, 0, cell) }
+    for edit source in sources {
+      if rng.chance(0.1) { continue }
+
+      if source.route.is_urgent and urgent_ones_cheat {
+        for _ in 0..rng.below(12) { _ = switch.receive(now, 0, source.next_cell()) }
+      } else {
+        source.expect_accepted(edit switch, now)
+      }
+
+      expect switch.used_by(source.route.from) is some(used) and used <= source.route.reserve
+    }
+
+    end_tick(edit switch, now, link_rate)
+  }
 }
