@@ -104,13 +104,13 @@ fn main() {
     from: Endpoint { port: 0, circuit: 1 },
     to: Endpoint { port: 1, circuit: 1 },
     contract: Contract { cells: 1, ticks: 20, burst: 2 },
-    reserve: 2,
+    reserve: 3,
     is_urgent: true,
     max_packet_cells: 1,
   }
 
   bulk = Route { from: Endpoint { port: 0, circuit: 2 }, to: Endpoint { port: 1, circuit: 2 } }
-  limits = Limits { pool_size: 512, threshold: 256, excess_threshold: 128, max_silence: 100 }
+  limits = Limits { pool_size: 515, threshold: 256, excess_threshold: 128, max_silence: 100 }
   var switch = Switch.new(limits, [voice, bulk])
   var speaker = Sender.new(1), uploader = Sender.new(2), on_time = 0
 
@@ -131,17 +131,50 @@ fn main() {
 500 of 500 voice packets left at once
 ```
 
-### Sizing a reserve
-Make it the most cells that the route will hold at once. That's what its contract allows in `t` ticks,
-where `t` is the longest that one of its cells stays in the switch.
-- An urgent cell only waits for the link, and for the other urgent cells on its port. The voice above
-  never waits, so its burst is enough.
-- An ordinary cell can wait for up to `pool_size` others, and for any urgent ones that come meanwhile.
-- On a route that merges, add the time that its longest packet takes to arrive.
-- At a later switch, add the time spent in the earlier ones, since their queues bunch cells together.
+## How much room to give
+This supposes that each link takes cells at a steady rate. First work out two numbers for each route:
+- Its *rate* is its contract's `cells / ticks`.
+- Its *bunch* is its burst, plus its longest packet's cells if it merges. If it's urgent, add its
+  `max_packet_cells` as well, since it can get that far beyond its contract.
 
-Then grow the pool by the same amount. If the reserves and `threshold` add up to more than `pool_size`,
-`Switch.new` fails with `:reserves_too_large`.
+At a later switch, go by the contract at the first. Queues bunch cells together, so add to the bunch the
+rate times the longest that a cell can spend in the earlier switches, queued or waiting to merge. If circuits
+have already merged into the route, add up their rates and their bunches.
+
+### Sizing a reserve
+A reserve has to hold all that its route sends while one of its cells waits. Larger reserves make that wait
+longer, so size all of a port's together:
+1. List the port's urgent routes, and the ordinary ones that you want to protect.
+2. Take their rates from the link's. What's left is the *spare rate*, which has to be above 0.
+3. Add up their bunches, the shared room, and the reserves of the port's urgent and unlisted routes.
+4. Divide that by the spare rate, and round up. No queued cell *waits* for more ticks than this.
+5. Give each ordinary route on the list a reserve of `bunch + rate * wait`, rounded down.
+
+Size the urgent routes' reserves first, by the same steps. List only them, and in step 3 add only their
+bunches. When every port is done, make `pool_size` the shared room plus all of the reserves. If the reserves and
+`threshold` add up to more than `pool_size`, `Switch.new` fails with `:reserves_too_large`.
+
+Here the link takes one cell a tick, the shared room is 512, and every burst is 2:
+
+| | The urgent voice above | Seven ordinary circuits, each 1 cell in 10 ticks |
+|-|-|-|
+| Spare rate | 1 - 0.05 = 0.95 | 1 - 7 × 0.1 = 0.3 |
+| Step 3 | 2 + 1 = 3 | 7 × 2 + 512 = 526 |
+| Wait | 3 / 0.95, so 4 | 526 / 0.3, so 1,754 |
+| Each reserve | 3 + 0.05 × 4, so **3** | 2 + 0.1 × 1,754, so **177** |
+| `pool_size` | 512 + 3 = **515** | 512 + 7 × 177 = **1,751** |
+
+**No reserve can be enough** in these cases:
+- The route is ordinary, and the listed rates add up to the link's or more, as ten of those circuits' would.
+  The link never makes up for the cells that a flood gets in, so the wait keeps growing. Lower the rates, or
+  use a faster link.
+- An urgent circuit on the port has no contract or no `max_packet_cells` at its first switch, or the link
+  stops. The wait then has no limit.
+- The route itself carries more than its contract, as it can if a cheat has merged into it. A reserve never
+  lets an excess packet in, but those that do get in take it up.
+
+Nor does a reserve stop a merging packet from timing out. At a later switch, `max_silence` has to allow for
+the time that a cell can spend in the earlier ones.
 
 ## When a link fails
 Nothing leaves by its port, so the cells that are queued there keep their room, and can get every other
@@ -267,8 +300,11 @@ laws/ have those about several calls.
 
 ## What's only tested
 - Paths through up to five crowded switches, over links that lose, corrupt, repeat and reorder cells.
+- That a cheat doesn't crowd an honest circuit out at a second switch.
 - That over a link that loses cells, a whole packet is delivered unless its first cell is marked, or
   the cells that got through before it have used up the contract.
+- That the advice under "How much room to give" is enough at a circuit's first switch. What it adds for later
+  switches isn't tested.
 - A packet that spans the point where a circuit's numbers start again from 0.
 - The byte layout, and that the checksum catches a flipped bit or a corrupt byte.
 - Which of `:partial`, `:damaged` and `:too_long` a receiver reports, and which `ConfigError` a bad

@@ -28,11 +28,30 @@ fn rate(route: Route) -> Int {
   Int(contract_of(route).cells) * period / contract_of(route).ticks
 }
 
-// The steps of "Sizing a reserve", for routes that share a port.
+fn longest_packet(route: Route) -> Size {
+  route.max_packet_cells else panic("the route has a limit")
+}
+
+fn bunch(route: Route, routes: [Route]) -> Int {
+  merges = routes.count(other => other.to == route.to) > 1
+  var cells = Int(contract_of(route).burst)
+  if merges { cells += longest_packet(route) }
+  if route.is_urgent { cells += longest_packet(route) }
+  cells
+}
+
+// The steps of "Sizing a reserve", for routes that share a port and have no reserves yet.
 fn size_reserves(edit limits: Limits, edit routes: List<Route>, link_rate: Int) {
-  wait = (Int(limits.pool_size) * period).ceil_div(link_rate)
-  for edit route in routes {
-    route.reserve = u32(contract_of(route).burst + rate(route) * wait / period)
+  for is_urgent in [true, false] {
+    listed = routes.filter(route => route.is_urgent or not is_urgent)
+    spare_rate = link_rate - listed.sum(rate)
+    ahead = if is_urgent { 0 } else { Int(limits.pool_size) + routes.sum(route => route.reserve) }
+    wait = ((listed.sum(route => bunch(route, listed)) + ahead) * period).ceil_div(spare_rate)
+    for edit route in routes {
+      if route.is_urgent == is_urgent {
+        route.reserve = u32(bunch(route, listed) + rate(route) * wait / period)
+      }
+    }
   }
 
   limits.pool_size += u32(routes.sum(route => route.reserve))
@@ -42,6 +61,7 @@ test "with the advised reserves, seven circuits lose nothing beside a flood" {
   contract = Contract { cells: 1, ticks: 10, burst: 2 }
   var limits = base, routes = List.filled_by(7, id => route(id, id, contract))
   size_reserves(edit limits, edit routes, link_rate: period)
+  expect routes.all(it => it.reserve == 177) and limits.pool_size == 1751
 
   var switch = Switch.new(limits, routes + [route(7, 7)])
   var senders = routes.map(it => Sender.new(it.from.circuit)), flooder = Sender.new(7)
@@ -81,10 +101,6 @@ type Source { route: Route, sender: Sender, pace: Policer, unsent: Deque<Cell> =
 
 fn Source.new(route: Route) -> Source {
   Source { route, sender: Sender.new(route.from.circuit), pace: Policer.new(contract_of(route)) }
-}
-
-fn longest_packet(route: Route) -> Size {
-  route.max_packet_cells else panic("the route has a limit")
 }
 
 fn Source.next_cell(edit self) -> Cell {
