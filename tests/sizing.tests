@@ -154,3 +154,33 @@ test "beside a flood, no route loses a cell or holds more than its advised reser
     end_tick(edit switch, now, link_rate)
   }
 }
+
+// README.md asks only that each packet fits.
+fn room_for_merging(routes: [Route], _link_rate: Int, max_silence: Int) -> Limits {
+  expect routes.all(route => longest_packet(route) <= base.threshold)
+  Limits { ..base, max_silence }
+}
+
+const slow_merging: List<Route> = List.filled_by(64, id => Route {
+  ..route(id, 0, Contract { cells: 1, ticks: 128, burst: 2 }),
+  max_packet_cells: 32,
+})
+
+// Each circuit sends 100 packets at its agreed rate, and starts 66 ticks after the one before it.
+fn slow_packets_passed(limits: Limits) -> Int {
+  var switch = Switch.new(limits, slow_merging), sources = slow_merging.map(Source.new)
+  arrivals = List.filled_by(64 * 3200, at => (at % 64 * 66 + at / 64 * 128, at % 64))
+  var now = 0
+  for (time, id) in arrivals.sorted() {
+    for _ in now..time { _ = switch.transmit(1) }
+    now = time
+    _ = switch.receive(now, 0, sources[id].next_cell())
+  }
+
+  slow_merging.filter_map(route => switch.counts(route.from)).sum(counts => counts.passed)
+}
+
+test "with the advised room, 64 slow circuits that merge lose nothing" {
+  limits = room_for_merging(slow_merging, period, max_silence: 1000)
+  expect slow_packets_passed(limits) == 6400
+}
