@@ -184,3 +184,24 @@ test "with the advised room, 64 slow circuits that merge lose nothing" {
   limits = room_for_merging(slow_merging, period, max_silence: 1000)
   expect slow_packets_passed(limits) == 6400
 }
+
+test "with the advised room, routes that keep to their contracts lose nothing" (seed: u64) {
+  var rng = random.new(seed)
+  link_rate = rng.between(period / 4, 3 * period)
+  var routes = random_routes(edit rng, link_rate)
+  for edit route in routes {
+    route.max_packet_cells = u32(rng.between(1, 1 << rng.below(9)))
+  }
+
+  var switch = Switch.new(room_for_merging(routes, link_rate, max_silence: 2000), routes)
+  var sources = routes.map(Source.new)
+  for now in 0..1500 {
+    for edit source in sources {
+      // For a while, each holds back its packet's last cell, so that they all wait together.
+      is_stalled = now % 500 < 250 and source.unsent.size == 1
+      if not is_stalled { source.expect_accepted(edit switch, now) }
+    }
+
+    end_tick(edit switch, now, link_rate)
+  }
+}
