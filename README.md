@@ -71,7 +71,7 @@ received 120 bytes
   you don't trust.** Without it, one endless packet can fill the shared room for as long as it likes,
   whatever its contract or ceiling.
 - **Merging.** Routes with the same `to` merge. Their packets wait in the pool until they're whole, so
-  each has to fit in its route's reserve and the shared room, and one is dropped if it has no cell for
+  all those under way have to fit together (see "Room for merging"). One is dropped if it has no cell for
   more than **`max_silence`** ticks. On other routes each cell can leave at once, and a packet can be
   larger than the pool.
 - **Circuit numbers.** Keep them low if there are many ports. A port's tables grow with its highest
@@ -175,6 +175,24 @@ Here the link takes one cell a tick, the shared room is 512, and every burst is 
 
 Nor does a reserve stop a merging packet from timing out. At a later switch, `max_silence` has to allow for
 the time that a cell can spend in the earlier ones.
+
+### Room for merging
+**All the merging packets that are under way have to fit at once,** across all of the switch's ports. Their
+waiting cells count toward `threshold`, unless they're in a reserve, so they can get new packets refused
+even while the link is idle. Slow circuits need as much room as fast ones, and hold it for longer.
+1. Make `threshold` at least the sum of every route's bunch, which has a whole packet for each one that
+   merges. Add the cells that each outgoing link takes in a tick, rounded up.
+2. Make the shared room `threshold` plus every route's longest packet, so that a packet that's let in can
+   always finish. `pool_size` is that plus any reserves.
+
+No packet is then refused or overflows, so long as every route keeps to its contract, and each port's rates
+add up to no more than its link's. A flood can fill any `threshold`, so beside one, give the merging routes
+reserves too.
+
+Say that 64 circuits merge into a link that takes one cell a tick. Each sends 32-cell packets at 1 cell in 128
+ticks, with a burst of 2. `threshold` is then 64 × (32 + 2) + 1 = **2,177**, and the pool is 2,177 + 64 × 32 =
+**4,225**. `max_silence` has to cover the 128 ticks between cells. With those, all of 6,400 packets pass. With
+a `threshold` of 256 and a pool of 512, only 1,705 do, though they need just half of the link.
 
 ## When a link fails
 Nothing leaves by its port, so the cells that are queued there keep their room, and can get every other

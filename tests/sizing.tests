@@ -155,10 +155,11 @@ test "beside a flood, no route loses a cell or holds more than its advised reser
   }
 }
 
-// README.md asks only that each packet fits.
-fn room_for_merging(routes: [Route], _link_rate: Int, max_silence: Int) -> Limits {
-  expect routes.all(route => longest_packet(route) <= base.threshold)
-  Limits { ..base, max_silence }
+// The steps of "Room for merging", for routes that share a port and have no reserves.
+fn room_for_merging(routes: [Route], link_rate: Int, max_silence: Int) -> Limits {
+  threshold = u32(routes.sum(route => bunch(route, routes)) + link_rate.ceil_div(period))
+  pool_size = threshold + u32(routes.sum(longest_packet))
+  Limits { pool_size, threshold, excess_threshold: 0, max_silence }
 }
 
 const slow_merging: List<Route> = List.filled_by(64, id => Route {
@@ -182,7 +183,12 @@ fn slow_packets_passed(limits: Limits) -> Int {
 
 test "with the advised room, 64 slow circuits that merge lose nothing" {
   limits = room_for_merging(slow_merging, period, max_silence: 1000)
+  expect limits.threshold == 2177 and limits.pool_size == 4225
   expect slow_packets_passed(limits) == 6400
+}
+
+test "merging packets that each fit are lost if they don't fit together" {
+  expect slow_packets_passed(Limits { ..base, max_silence: 1000 }) == 1705
 }
 
 test "with the advised room, routes that keep to their contracts lose nothing" (seed: u64) {
