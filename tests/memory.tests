@@ -1,6 +1,7 @@
 // Checks that a switch's memory doesn't depend on its circuits' numbers.
 
 import cellswitch { Cell, Endpoint, Limits, Route, Sender, Switch }
+import random
 import sim
 
 const limits = Limits { pool_size: 512, threshold: 256, excess_threshold: 128, max_silence: 100 }
@@ -31,4 +32,17 @@ test "2,000 ports that use the highest circuit take under 100 MB" {
   }))
 
   expect bytes_to_switch(endpoints.map(from => Route { from, to: from })) < 100_000_000
+}
+
+fn random_endpoint(edit rng: random.Rng, port_count: Int) -> Endpoint {
+  Endpoint { port: u16(rng.below(port_count)), circuit: u16(rng.below(1 << rng.between(0, 16))) }
+}
+
+test "memory goes by the pool, the number of routes and the highest port" (seed: u64) {
+  var rng = random.new(seed)
+  port_count = 1 << rng.below(8)
+  starts = Set.of(List.filled_by(1 << rng.below(9), _ => random_endpoint(edit rng, port_count)))
+  routes = starts.map(from => Route { from, to: random_endpoint(edit rng, port_count) })
+  expect bytes_to_switch(routes)
+    <= 100 * Int(limits.pool_size) + 1000 * routes.size + 200 * port_count
 }
