@@ -2,10 +2,11 @@
 
 import cellswitch { Cell, Contract, Endpoint, Limits, Receiver, Route, Sender, Switch }
 
-// Each round sends one packet on every circuit, with their cells interleaved.
-fn time_rounds(circuits: Size, packet_size: Size, rounds: Size, merge: Bool) {
+// Each round sends one packet on every circuit, with their cells interleaved. The circuits' numbers
+// are `spacing` apart.
+fn time_rounds(circuits: Size, packet_size: Size, rounds: Size, merge: Bool, spacing: Size = 1) {
   routes = List.filled_by(circuits, id => Route {
-    from: Endpoint { port: 0, circuit: u16(id) },
+    from: Endpoint { port: 0, circuit: u16(id * spacing) },
     to: Endpoint { port: 1, circuit: if merge { 0 } else { u16(id) } },
     contract: Contract { cells: 1, ticks: u32(circuits), burst: 4 },
   })
@@ -16,7 +17,7 @@ fn time_rounds(circuits: Size, packet_size: Size, rounds: Size, merge: Bool) {
   var switch = Switch.new(limits, routes)
 
   packet = List.filled_by(packet_size, at => u8.wrap(at))
-  var senders = List.filled_by(circuits, id => Sender.new(u16(id)))
+  var senders = List.filled_by(circuits, id => Sender.new(u16(id * spacing)))
   var receivers = List.filled_by(circuits, id => Receiver.new(u16(id), packet_size))
   var round = List<Cell>(), now = 0, delivered = 0
 
@@ -42,13 +43,15 @@ fn time_rounds(circuits: Size, packet_size: Size, rounds: Size, merge: Bool) {
   if delivered != rounds * circuits { panic("the switch had room for every packet") }
 
   kind = if merge { "merged" } else { "separate" }
-  load = "{circuits} {kind} circuits, {packet_size}-byte packets"
+  load = "{circuits} {kind} circuits, {spacing} apart, {packet_size}-byte packets"
   Console.print("{load}: {nanoseconds.to_fixed(1)} ns a cell")
 }
 
 fn main() {
   for merge in [false, true] {
     time_rounds(circuits: 16, packet_size: 1500, rounds: 40_000, merge)
+    time_rounds(circuits: 16, packet_size: 1500, rounds: 40_000, merge, spacing: 4000)
+    time_rounds(circuits: 2000, packet_size: 1500, rounds: 300, merge, spacing: 32)
     time_rounds(circuits: 65_536, packet_size: 1500, rounds: 5, merge)
     time_rounds(circuits: 2, packet_size: 100_000_000, rounds: 2, merge)
   }
