@@ -74,11 +74,14 @@ type Input {
   counts: Counts = Counts {},
 }
 
-// One port's two tables, which are indexed by circuit.
-type Link {
+// The tables of the circuits that routes use, on all of the switch's links.
+type Links {
   // Where each incoming circuit is in the switch's inputs.
-  input_of: List<u32?> = [],
-  next_sequence: List<u64> = [],
+  input_of: Map<Endpoint, u32> = Map(),
+  next_sequence: Map<Endpoint, u64> = Map(),
+
+  // Where each input's outgoing circuit is in `next_sequence`, which saves a search for each cell.
+  output_of: List<Size> = [],
 }
 
 // Where a port's urgent or ordinary queue is in the switch's lanes.
@@ -94,7 +97,7 @@ pub type Switch {
   pool: Pool,
   room: Room,
   inputs: List<Input>,
-  links: List<Link>,
+  links: Links,
 
   // The outgoing queues. Each port has an urgent one and an ordinary one.
   lanes: List<Queue>,
@@ -119,7 +122,8 @@ pub type Switch {
       and input.is_merging == merges(@routes, input.to)
   }
   claim has_tables_for(@links, @routes)
-  claim @lanes.size == 2 * @links.size
+  claim @lanes.size % 2 == 0
+  claim every route in @routes { lane_index(route.to.port, true) < @lanes.size }
   // Each cell is where its route leads, and so on a circuit that its port can number.
   claim every input in @inputs {
     every cell in input.held.cells { cell.circuit == input.to.circuit }
@@ -202,7 +206,7 @@ pub fn Switch.new(limits: Limits, routes: [Route], first_sequence: u64 = 0) -> S
   })
 
   links = links_for(routes, first_sequence)
-  lanes = List.filled_by(2 * links.size, at => Queue.new(routes.size + at))
+  lanes = List.filled_by(2 * outgoing_port_count(routes), at => Queue.new(routes.size + at))
   switch = Switch {
     limits,
     routes: proof_only(routes),
@@ -223,20 +227,10 @@ pub fn Switch.new(limits: Limits, routes: [Route], first_sequence: u64 = 0) -> S
   switch
 }
 
-fn links_for(routes: [Route], first_sequence: u64) -> List<Link> {
+fn links_for(routes: [Route], first_sequence: u64) -> Links {
   proved require are_distinct(routes)
-  claim has_tables_for(result, routes)
-  claim result.size <= 1 << 16 and routes.size <= 1 << 32
-  claim every link in result {
-    every sequence in link.next_sequence { sequence == first_sequence }
-  }
-
-  var port_count = 0
-  for at, route in routes {
-    invariant every earlier in routes[..at] { max(earlier.from.port, earlier.to.port) < port_count }
-
-    port_count = max(port_count, Int(max(route.from.port, route.to.port)) + 1)
-  }
+  claim has_tables_for(result, routes) and routes.size <= 1 << 32
+  claim every _, sequence in result.next_sequence { sequence == first_sequence }
 
   // There are only so many endpoints, so a route's position fits in a u32.
   proof pigeonhole_in_range(
@@ -245,18 +239,30 @@ fn links_for(routes: [Route], first_sequence: u64) -> List<Link> {
     0,
     1 << 32,
   )
-  var links = List.filled(port_count, Link {})
+  var links = Links {}
   for index, route in routes {
     // The tables have just the routes so far.
     invariant has_tables_for(links, routes[..index])
 
-    Route { from, to, .. } = route
-    links[from.port].input_of.grow_to(Int(from.circuit) + 1, none)
-    links[from.port].input_of[from.circuit] = u32(index)
-    links[to.port].next_sequence.grow_to(Int(to.circuit) + 1, first_sequence)
+    links.input_of[route.from] = u32(index)
+    links.output_of.push(links.next_sequence.position_or_insert(route.to, first_sequence))
   }
 
   links
+}
+
+// How many ports there are, up to the highest that a route leaves by.
+fn outgoing_port_count(routes: [Route]) -> Size {
+  claim result <= 1 << 16 and every route in routes { route.to.port < result }
+
+  var count = 0
+  for at, route in routes {
+    invariant every earlier in routes[..at] { earlier.to.port < count }
+
+    count = max(count, Int(route.to.port) + 1)
+  }
+
+  count
 }
 
 // How many cells the switch holds.
@@ -603,15 +609,17 @@ pub fn Switch.transmit(edit self, port: Port) -> Cell? {
   claim every from: Endpoint { @state(from) == (old self).state(from) }
   claim @now == old @now
 
-  edit link = try @links.get(port)
+  if not @has_lanes_for(port) { return none }
   edit lane = @lanes[lane_index(port, is_urgent: @lanes[lane_index(port, true)].size > 0)]
-  @room.release(try @pool.first_source(lane), 1)
+  index = try @pool.first_source(lane)
+  @room.release(index, 1)
   cell = try @pool.pop(edit lane)
 
   // Numbering the cells afresh hides those that were dropped here. That's safe, since a drop takes
   // the rest of the packet with it, and what went before has no last cell.
-  sequence = link.next_sequence[cell.circuit]
-  link.next_sequence[cell.circuit] +%= 1
+  edit next = @links.next_sequence.value_at(@links.output_of[index])
+  sequence = next
+  next +%= 1
   Cell { ..cell, sequence }
 }
 
@@ -649,7 +657,7 @@ pub fn Switch.clear_port(edit self, port: Port) -> Size {
   claim every to: Endpoint { @next_sequence(to) == (old self).next_sequence(to) }
   claim @now == old @now
 
-  if port >= @links.size { return 0 }
+  if not @has_lanes_for(port) { return 0 }
   @clear_lane(lane_index(port, true)) + @clear_lane(lane_index(port, false))
 }
 
@@ -688,7 +696,6 @@ fn Input.cut_short(edit self) {
   @is_cut_short = true
 }
 
-fn Switch.input_index(self, from: Endpoint) -> u32? {
-  link = try @links.get(from.port)
-  try link.input_of.get(from.circuit)
-}
+fn Switch.has_lanes_for(self, port: Port) -> Bool { lane_index(port, true) < @lanes.size }
+
+fn Switch.input_index(self, from: Endpoint) -> u32? { @links.input_of.get(from) }

@@ -235,7 +235,7 @@ test "a merging packet may be silent for exactly max_silence, however long that 
 test "a packet is unharmed wherever it falls in the outgoing circuit's numbering" {
   var switch = Switch.new(limits(9, 9), side_by_side), sender = Sender.new(1)
   start = u64.max_value() >> each(0..64)
-  switch.links[1].next_sequence[11] = start
+  switch.links.next_sequence[at(1, 11)] = start
   _ = switch.offer(sender.cut(packet('a', 3)))
   cells = switch.drain()
   expect cells.map(cell => cell.sequence) == [start, start +% 1, start +% 2]

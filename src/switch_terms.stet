@@ -109,8 +109,7 @@ pub spec fn Switch.origin(self, port: Port, is_urgent: Bool, at: Int) -> Endpoin
 
 // The number that the next cell to leave on a circuit will have.
 pub spec fn Switch.next_sequence(self, to: Endpoint) -> u64 {
-  link = @links.get(to.port) else return @first_sequence
-  link.next_sequence.get(to.circuit) else @first_sequence
+  @links.next_sequence.get(to) else @first_sequence
 }
 
 // A merging packet is dropped once it has been silent for longer than `max_silence`. Nothing else
@@ -433,23 +432,14 @@ spec fn Switch.is_same_except(self, before: Switch, index: Int) -> Bool {
 }
 
 // Whether the links find each route by where it starts, find no other, and can number its cells.
-spec fn has_tables_for(links: [Link], routes: [Route]) -> Bool {
-  (every index, route in routes {
-    links.get(route.from.port) is some(entry)
-      and entry.input_of.get(route.from.circuit) is some(some(found))
-      and found == index
-      and links.get(route.to.port) is some(exit)
-      and route.to.circuit < exit.next_sequence.size
-  })
-    and every port, link in links {
-      every circuit, found in link.input_of {
-        if found is some(index) {
-          index < routes.size
-            and routes[index].from.port == port
-            and routes[index].from.circuit == circuit
-        }
-      }
-    }
+spec fn has_tables_for(links: Links, routes: [Route]) -> Bool {
+  links.output_of.size == routes.size
+    and (every index, route in routes {
+      links.input_of.get(route.from) is some(found)
+        and found == index
+        and links.next_sequence.position(route.to) == links.output_of[index]
+    })
+    and every from, index in links.input_of { routes.get(index)?.from == from }
 }
 
 proof fn inputs_are_found(switch: Switch) {
