@@ -6,6 +6,7 @@ import ./cell { Cell }
 import ./config {
   ConfigError, Endpoint, Limits, Port, Route, are_distinct, are_valid, merges, total_reserve,
 }
+import ./directory { Directory }
 import ./policer { Account, Contract, Policer, Positive, Tick, account_is_full, fits }
 import ./pool { Pool, Queue, Source }
 import ./recency { Recency }
@@ -77,11 +78,11 @@ type Input {
 // The tables of the circuits that routes use, on all of the switch's links.
 type Links {
   // Where each incoming circuit is in the switch's inputs.
-  input_of: Map<Endpoint, u32> = Map(),
-  next_sequence: Map<Endpoint, u64> = Map(),
+  input_of: Directory,
+  next_sequence: Map<Endpoint, u64>,
 
   // Where each input's outgoing circuit is in `next_sequence`, which saves a search for each cell.
-  output_of: List<Size> = [],
+  output_of: List<Size>,
 }
 
 // Where a port's urgent or ordinary queue is in the switch's lanes.
@@ -239,16 +240,15 @@ fn links_for(routes: [Route], first_sequence: u64) -> Links {
     0,
     1 << 32,
   )
-  var links = Links {}
+  var input_of = Map<Endpoint, u32>()
+  var next_sequence = Map<Endpoint, u64>()
+  var output_of = List<Size>()
   for index, route in routes {
-    // The tables have just the routes so far.
-    invariant has_tables_for(links, routes[..index])
-
-    links.input_of[route.from] = u32(index)
-    links.output_of.push(links.next_sequence.position_or_insert(route.to, first_sequence))
+    input_of[route.from] = u32(index)
+    output_of.push(next_sequence.position_or_insert(route.to, first_sequence))
   }
 
-  links
+  Links { input_of: Directory.new(input_of), next_sequence, output_of }
 }
 
 // How many ports there are, up to the highest that a route leaves by.

@@ -435,11 +435,11 @@ spec fn Switch.is_same_except(self, before: Switch, index: Int) -> Bool {
 spec fn has_tables_for(links: Links, routes: [Route]) -> Bool {
   links.output_of.size == routes.size
     and (every index, route in routes {
-      links.input_of.get(route.from) is some(found)
+      links.input_of.indexes.get(route.from) is some(found)
         and found == index
         and links.next_sequence.position(route.to) == links.output_of[index]
     })
-    and every from, index in links.input_of { routes.get(index)?.from == from }
+    and every from, index in links.input_of.indexes { routes.get(index)?.from == from }
 }
 
 proof fn inputs_are_found(switch: Switch) {
