@@ -74,8 +74,7 @@ received 120 bytes
   all those under way have to fit together (see "Room for merging"). One is dropped if it has no cell for
   more than **`max_silence`** ticks. On other routes each cell can leave at once, and a packet can be
   larger than the pool.
-- **Circuit numbers.** Keep them low if there are many ports. A port's tables grow with its highest
-  circuit, to about 1 MB at 65,535.
+- **Memory** goes by the pool, the number of routes and the highest port, whichever circuits you use.
 
 ## Protecting a circuit from its neighbors
 A route has three more settings. Each is optional, and works with or without a contract. A route *holds*
@@ -324,6 +323,7 @@ laws/ have those about several calls.
 - That the advice under "How much room to give" is enough at a circuit's first switch. What it adds for later
   switches isn't tested.
 - A packet that spans the point where a circuit's numbers start again from 0.
+- That a switch's memory doesn't grow with its circuits' numbers.
 - The byte layout, and that the checksum catches a flipped bit or a corrupt byte.
 - Which of `:partial`, `:damaged` and `:too_long` a receiver reports, and which `ConfigError` a bad
   setting gives.
