@@ -663,6 +663,7 @@ pub fn Switch.clear_port(edit self, port: Port) -> Size {
 
 fn Switch.clear_lane(edit self, at: Size) -> Size {
   proved require at < @lanes.size
+  claim terminates
   claim result == (old @lanes)[at].cells.size and @lanes[at].cells.size == 0
   claim @has_only_lost_cells(old self, at)
 
@@ -675,6 +676,7 @@ fn Switch.clear_lane(edit self, at: Size) -> Size {
     _ = @pool.pop(edit @lanes[at])
     @room.release(index, 1)
     @inputs[index].cut_short()
+    prove @lanes[at].size == before.lanes[at].size - 1
     prove every other in 0..@inputs.size {
       @input_queued(other) == before.input_queued(other) - Int(other == index)
     }
