@@ -143,10 +143,7 @@ proof fn joins_its_circuit(
   require (every cell in cells { cell.circuit != to.circuit })
     or every cell in before.lane(to.port, not is_urgent) { cell.circuit != to.circuit }
 
-  claim waiting(after, to)
-      == waiting(before, to) + cells.filter(cell => cell.circuit == to.circuit) by {
-    cases is_urgent
-  }
+  claim waiting(after, to) == waiting(before, to) + cells.filter(cell => cell.circuit == to.circuit)
 }
 
 proof fn waiting_fits(switch: Switch, to: Endpoint) { claim waiting(switch, to).size < 1 << 32 }
@@ -181,8 +178,6 @@ pub fn Relay.transmit(edit self, port: Port) -> Cell? {
   cell = @switch.transmit(port)
   spec gone = if port == @to.port and cell is not none { [before.queued(port)[0]] } else { [] }
   prove before.queued(@to.port) == gone + @switch.queued(@to.port)
-  prove waiting(before, @to)
-    == gone.filter(other => other.circuit == @to.circuit) + waiting(@switch, @to)
   prove if port == @to.port and cell?.circuit == @to.circuit {
     waiting(before, @to) == [before.queued(port)[0]] + waiting(@switch, @to)
   } else {

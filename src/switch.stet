@@ -256,11 +256,7 @@ fn outgoing_port_count(routes: [Route]) -> Size {
   claim result <= 1 << 16 and every route in routes { route.to.port < result }
 
   var count = 0
-  for at, route in routes {
-    invariant every earlier in routes[..at] { earlier.to.port < count }
-
-    count = max(count, Int(route.to.port) + 1)
-  }
+  for route in routes { count = max(count, Int(route.to.port) + 1) }
 
   count
 }
