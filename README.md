@@ -234,7 +234,7 @@ threshold of 32            100.0%     0.0%
 merged, threshold of 32     92.5%     0.0%
 ```
 bench/main.stet times cutting, policing, switching and reassembly together. On one server core they
-took 35 to 45 ns a cell with 16 circuits, and 130 to 270 ns with 65,536.
+took about 50 ns a cell with 16 circuits, and 175 to 245 ns with 65,536.
 
 ## What's proved
 The numbers are those of the rules in NOTES.md.
