@@ -239,26 +239,26 @@ took about 50 ns a cell with 16 circuits, and 175 to 245 ns with 65,536.
 ## What's proved
 The numbers are those of the rules in NOTES.md.
 
-- **Marking (1, 9).** A switch marks an unmarked cell exactly when that cell, with the circuit's earlier
+- **Marking (1).** A switch marks an unmarked cell exactly when that cell, with the circuit's earlier
   ones that stayed unmarked, would go beyond the contract, or when it begins an excess packet that's
   accepted. If all of a circuit's cells arrive within its contract and unmarked, none is marked, and none
   of its packets is refused while the shared cells are below `threshold` or it holds less than its
   reserve. Cells that never come faster than the agreed rate are within the contract, whatever its burst.
-- **Cheating (8, 13, 16).** Whatever a circuit sends, it gets in at most one packet beyond its contract, in
+- **Cheating (8).** Whatever a circuit sends, it gets in at most one packet beyond its contract, in
   any stretch of time. Only `max_packet_cells` limits that packet's length. On an ordinary route, this only
   counts the packets that go on with an unmarked first cell, or that began while the switch held
   `excess_threshold` shared cells or more. On an urgent one, it counts them all. Just the cells that
   NOTES.md names are charged.
-- **Long packets (17).** Whatever a circuit sends, no more of a packet's cells are accepted than its route's
+- **Long packets (12).** Whatever a circuit sends, no more of a packet's cells are accepted than its route's
   `max_packet_cells`. A cell is only too long if it's the next of its packet, and beyond that limit.
-- **Reserves (11).** If a route holds less than its reserve, then whatever the other circuits go on to do,
+- **Reserves (9).** If a route holds less than its reserve, then whatever the other circuits go on to do,
   the next cell of its packet is accepted, unless its own silence has timed that packet out, clearing
   its own port has cut it short, or it's too long. So is a new packet that isn't excess, unless the route
   has no contract and holds its ceiling.
-- **Urgency (12).** Whatever arrives later, a port's next turns go to the urgent cells that are queued
+- **Urgency (10).** Whatever arrives later, a port's next turns go to the urgent cells that are queued
   there, in order, unless that port is cleared. All of an outgoing circuit's cells wait in one queue, so
   none overtakes another.
-- **Clearing a port (14, 15).** It returns how many cells were queued there, and leaves none. Their room is
+- **Clearing a port (11).** It returns how many cells were queued there, and leaves none. Their room is
   free, and their routes no longer hold them. Other ports' queues, waiting merging packets, numbers, counts,
   charges and the time don't change. A packet that's under way is cut short exactly when it doesn't merge
   and its route had cells queued there. The rest of this list still holds if ports are cleared.
@@ -272,7 +272,7 @@ The numbers are those of the rules in NOTES.md.
   cell was accepted is queued whole. A circuit's queued cells leave in order, each once unless it's
   cleared away, and numbered without gaps. No other packet's cell comes between two of a packet's on
   their circuit. A merging packet is queued whole or not at all.
-- **Restarts (10).** A sender, and each of a switch's outgoing circuits, numbers its cells from the first
+- **Restarts (2).** A sender, and each of a switch's outgoing circuits, numbers its cells from the first
   number that it's given. However often either is replaced by one that starts above the numbers used so
   far, a receiver is still only handed packets that were sent.
 - **Crowding (4, 5).** A new packet is refused exactly when the four steps in NOTES.md say so. The next
