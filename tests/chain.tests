@@ -1,13 +1,11 @@
 // Follows packets through a row of switches, over links that carry bytes and mistreat them.
 
-import cellswitch { Cell, Endpoint, Limits, Receiver, Route, Sender, Switch, decode, encode }
+import cellswitch { Cell, Limits, Route, Sender, Switch, decode, encode }
 import random
+import ./helpers { deliveries, route }
 
 // At each switch, a new sender's circuit 1 merges into circuit 0, which runs along the whole row.
-const routes: List<Route> = List.filled_by(2, circuit => Route {
-  from: Endpoint { port: 0, circuit: u16(circuit) },
-  to: Endpoint { port: 1, circuit: 0 },
-})
+const routes: List<Route> = [route(0, 0), route(1, 0)]
 
 // Each cell may be corrupted, repeated or swapped with the one before it.
 fn mistreat(edit rng: random.Rng, cells: [Cell], fault_rate: F64) -> List<Cell> {
@@ -47,11 +45,7 @@ fn cross_five_switches(seed: u64, limits: Limits, fault_rate: F64) -> Outcome {
     through = mistreat(edit rng, left, fault_rate)
   }
 
-  var receiver = Receiver.new(0, 1000)
-  for cell in through {
-    if receiver.push(cell) is :packet(bytes) { outcome.delivered.push(bytes) }
-  }
-
+  outcome.delivered = deliveries(through, 0)
   outcome
 }
 

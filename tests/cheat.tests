@@ -1,16 +1,13 @@
 // Checks that a sender gains nothing by what it marks, skips, repeats or puts between its packets.
 
-import cellswitch { Cell, Contract, Endpoint, Limits, Route, Sender, Switch, payload_size }
+import cellswitch { Cell, Contract, Limits, Route, Sender, Switch }
 import random
-
-fn route(circuit: u16, contract: Contract) -> Route {
-  Route { from: Endpoint { port: 0, circuit }, to: Endpoint { port: 1, circuit }, contract }
-}
+import ./helpers { cut, offer, route }
 
 type Trick = plain | marks_own_cells | adds_marked_empty_packet | skips_a_number
 
 fn cut_with(trick: Trick, edit sender: Sender, cell_count: Size) -> List<Cell> {
-  var cells = sender.cut(List.filled(cell_count * payload_size, u8('x')))
+  var cells = cut(edit sender, cell_count)
   match trick {
     :plain => {}
     :marks_own_cells => for edit cell in cells { cell.is_excess = not cell.is_first }
@@ -25,13 +22,13 @@ test "a flood can't crowd an honest circuit out, whatever its trick" {
   trick = each(Trick.all)
   contract = Contract { cells: 1, ticks: 10, burst: 2 }
   limits = Limits { pool_size: 256, threshold: 128, excess_threshold: 32, max_silence: 0 }
-  routes = [route(1, contract), route(2, contract)]
+  routes = [route(1, 1, contract), route(2, 2, contract)]
   var switch = Switch.new(limits, routes), flooder = Sender.new(1), honest = Sender.new(2)
   var most_used = 0
   for now in 0..10_000 {
     if now % 10 == 0 {
       cells = cut_with(trick, edit flooder, 16) + honest.cut("honest")
-      for cell in cells { _ = switch.receive(now, 0, cell) }
+      _ = offer(edit switch, cells, now)
     }
 
     most_used = max(most_used, switch.used())
@@ -72,11 +69,11 @@ test "whatever a circuit sends, it gets in at most one packet more than its cont
   seed: u64,
 ) {
   contract = Contract { cells, ticks, burst }
-  other = Route { ..route(2, contract), to: route(if merges { 1 } else { 2 }, contract).to }
+  other = route(2, if merges { 1 } else { 2 }, contract)
 
   // An urgent route is held to its contract even by a switch that has room for all that it sends.
   limits = if is_urgent { Limits { ..strict, excess_threshold: strict.threshold } } else { strict }
-  routes = [route(1, contract), other].map(it => Route { ..it, is_urgent })
+  routes = [route(1, 1, contract), other].map(it => Route { ..it, is_urgent })
   var switch = Switch.new(limits, routes), sender = Sender.new(1)
   var rng = random.new(seed), cell = sender.cut("")[0], now = 0
   var times = List<Int>(), packet_size = 0
@@ -101,9 +98,9 @@ test "whatever a circuit sends, at most one packet beyond its contract leaves un
   seed: u64,
 ) {
   contract = Contract { cells, ticks, burst }
-  other = Route { ..route(2, contract), to: route(if merges { 1 } else { 2 }, contract).to }
+  other = route(2, if merges { 1 } else { 2 }, contract)
   lenient = Limits { ..strict, excess_threshold: strict.threshold }
-  var switch = Switch.new(lenient, [route(1, contract), other]), sender = Sender.new(1)
+  var switch = Switch.new(lenient, [route(1, 1, contract), other]), sender = Sender.new(1)
   var rng = random.new(seed), cell = sender.cut("")[0], now: u8 = 0
 
   // Each cell carries the time at which it arrived.

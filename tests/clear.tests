@@ -1,60 +1,22 @@
 // Checks what clearing a port throws away, and what it leaves alone.
 
-import cellswitch {
-  Cell, Contract, Counts, Endpoint, Limits, Receiver, Route, Sender, Switch, Verdict, payload_size,
+import cellswitch { Contract, Counts, Limits, Route, Sender, Switch }
+import ./helpers {
+  accepted, deliveries, drain, entry, offer, packet, route, single_cells, transmit,
 }
 
 const limits = Limits { pool_size: 12, threshold: 4, excess_threshold: 2, max_silence: 100 }
-
-fn entry(circuit: u16) -> Endpoint { Endpoint { port: 0, circuit } }
-
-fn route(from: u16, to: u16, port: u16 = 1) -> Route {
-  Route { from: entry(from), to: Endpoint { port, circuit: to } }
-}
-
-fn packet(letter: u8, cell_count: Size) -> List<u8> {
-  List.filled(cell_count * payload_size, letter)
-}
-
-fn offer(edit switch: Switch, cells: [Cell], now: Int = 0) -> List<Verdict> {
-  cells.map(cell => switch.receive(now, 0, cell))
-}
-
-fn offer_singly(edit switch: Switch, edit sender: Sender, count: Size) -> List<Verdict> {
-  offer(edit switch, List.filled_by(count, _ => sender.cut("x")[0]))
-}
-
-fn accepted(count: Size) -> List<Verdict> { List.filled(count, Verdict.accepted) }
-
-fn transmit(edit switch: Switch, count: Size) -> List<Cell> {
-  List.filled_by(count, _ => switch.transmit(1) else panic("a cell is queued"))
-}
-
-fn drain(edit switch: Switch) -> List<Cell> {
-  var cells = List<Cell>()
-  while switch.transmit(1) is some(cell) { cells.push(cell) }
-  cells
-}
-
-fn deliveries(cells: [Cell], circuit: u16) -> List<List<u8>> {
-  var receiver = Receiver.new(circuit, 1000), packets = List<List<u8>>()
-  for cell in cells {
-    if receiver.push(cell) is :packet(bytes) { packets.push(bytes) }
-  }
-
-  packets
-}
 
 test "clearing a stuck port makes room for a healthy one" {
   var switch = Switch.new(limits, [route(1, 1), route(2, 2, port: 2)])
   var stuck = Sender.new(1), healthy = Sender.new(2)
   expect offer(edit switch, stuck.cut(packet('d', 4))) == accepted(4)
-  expect offer_singly(edit switch, edit healthy, 1) == [:refused]
+  expect offer(edit switch, single_cells(edit healthy, 1)) == [:refused]
   expect switch.clear_port(1) == 4
   expect switch.used() == 0 and switch.transmit(1) is none
   expect switch.counts(entry(1)) == Counts { passed: 1 }
 
-  expect offer_singly(edit switch, edit healthy, 1) == [:accepted]
+  expect offer(edit switch, single_cells(edit healthy, 1)) == [:accepted]
   expect switch.clear_port(1) == 0 and switch.clear_port(0) == 0 and switch.clear_port(65_535) == 0
   expect switch.transmit(2)?.circuit == 2
 }
@@ -112,9 +74,9 @@ test "a circuit is still charged for the cells that are thrown away" {
   contract = Contract { cells: 1, ticks: 10, burst: 2 }
   var switch = Switch.new(limits, [Route { ..route(1, 1), contract, is_urgent: true }])
   var voice = Sender.new(1)
-  expect offer_singly(edit switch, edit voice, 2) == accepted(2)
+  expect offer(edit switch, single_cells(edit voice, 2)) == accepted(2)
   expect switch.clear_port(1) == 2
-  expect offer_singly(edit switch, edit voice, 1) == [:refused]
+  expect offer(edit switch, single_cells(edit voice, 1)) == [:refused]
   expect offer(edit switch, voice.cut("x"), now: 10) == [:accepted]
   expect switch.counts(entry(1)) == Counts { passed: 3, refused: 1, marked_cells: 1 }
 }
@@ -122,9 +84,9 @@ test "a circuit is still charged for the cells that are thrown away" {
 test "all of a large pool can be used again" {
   large = Limits { ..limits, pool_size: 100_000, threshold: 100_000 }
   var switch = Switch.new(large, [route(1, 1)]), sender = Sender.new(1)
-  expect offer_singly(edit switch, edit sender, 100_001) == accepted(100_000) + [:refused]
+  expect offer(edit switch, single_cells(edit sender, 100_001)) == accepted(100_000) + [:refused]
   expect switch.clear_port(1) == 100_000
-  expect offer_singly(edit switch, edit sender, 100_001) == accepted(100_000) + [:refused]
+  expect offer(edit switch, single_cells(edit sender, 100_001)) == accepted(100_000) + [:refused]
   expect switch.transmit(1)?.sequence == 0
 }
 
@@ -169,7 +131,7 @@ test "a packet that's cut short is counted once, when its route's next cell arri
     expect switch.counts(entry(1)) == Counts { damaged: 1 }
   }
 
-  expect offer_singly(edit switch, edit sender, 2) == accepted(2)
+  expect offer(edit switch, single_cells(edit sender, 2)) == accepted(2)
   expect switch.counts(entry(1)) == Counts { passed: 2, damaged: 1 }
 }
 

@@ -1,38 +1,24 @@
 // Checks that a later switch can tell which packets a circuit's first switch found excess.
 
-import cellswitch {
-  Cell, Contract, Endpoint, Limits, Receiver, Route, Sender, Switch, payload_size,
-}
+import cellswitch { Contract, Limits, Receiver, Sender, Switch }
+import ./helpers { counts_of, cut, drain, offer, roomy, route }
 
 const contract = Contract { cells: 1, ticks: 10, burst: 2 }
-const limits = Limits { pool_size: 512, threshold: 256, excess_threshold: 128, max_silence: 100 }
-
-fn route(from: u16, to: u16, policed: Contract? = none) -> Route {
-  Route {
-    from: Endpoint { port: 0, circuit: from },
-    to: Endpoint { port: 1, circuit: to },
-    contract: policed,
-  }
-}
-
-fn cut(edit sender: Sender, cell_count: Size) -> List<Cell> {
-  sender.cut(List.filled(cell_count * payload_size, u8('x')))
-}
 
 test "a cheat can't crowd an honest circuit out at the second switch" {
   merges = each(false, true)
   honest_circuit: u16 = if merges { 1 } else { 2 }
-  small = Limits { ..limits, pool_size: 256, threshold: 128, excess_threshold: 32 }
+  small = Limits { ..roomy, pool_size: 256, threshold: 128, excess_threshold: 32 }
   var first = Switch.new(small, [route(1, 1, contract), route(2, honest_circuit, contract)])
   var second = Switch.new(small, [route(1, 1), route(2, 2)])
   var cheat = Sender.new(1), honest = Sender.new(2), receiver = Receiver.new(honest_circuit, 1000)
   var arrived = 0, most_used = 0
   for now in 0..10_100 {
     if now % 10 == 0 and now < 10_000 {
-      for cell in cut(edit cheat, 16) + honest.cut("honest") { _ = first.receive(now, 0, cell) }
+      _ = offer(edit first, cut(edit cheat, 16) + honest.cut("honest"), now)
     }
 
-    while first.transmit(1) is some(cell) { _ = second.receive(now, 0, cell) }
+    _ = offer(edit second, drain(edit first), now)
     most_used = max(most_used, second.used())
     sent = second.transmit(1) else continue
     if receiver.push(sent) is :packet(bytes) and bytes == "honest".bytes { arrived += 1 }
@@ -45,16 +31,14 @@ test "a cheat can't crowd an honest circuit out at the second switch" {
 // Sends four cells at tick 0, and then three at `now`. Returns the marks that those three leave
 // with, and `marked_cells`.
 fn marks_after_overrun(now: Int, excess_threshold: u32 = 128) -> (List<Bool>, Int) {
-  policed = route(1, 1, contract)
-  var switch = Switch.new(Limits { ..limits, excess_threshold }, [policed]), sender = Sender.new(1)
-  for cell in cut(edit sender, 4) { _ = switch.receive(0, 0, cell) }
-  for cell in cut(edit sender, 3) { _ = switch.receive(now, 0, cell) }
+  var switch = Switch.new(Limits { ..roomy, excess_threshold }, [route(1, 1, contract)])
+  var sender = Sender.new(1)
+  _ = offer(edit switch, cut(edit sender, 4))
+  _ = offer(edit switch, cut(edit sender, 3), now)
 
-  var marks = List<Bool>()
-  while switch.transmit(1) is some(cell) { marks.push(cell.is_excess) }
+  var marks = drain(edit switch).map(cell => cell.is_excess)
   expect marks[..4] == [false, false, true, true]
-  counts = switch.counts(policed.from) else panic("the switch has this route")
-  (marks.split_off(4), counts.marked_cells)
+  (marks.split_off(4), counts_of(switch, 1).marked_cells)
 }
 
 test "an excess packet's first cell leaves marked, and is counted once" {

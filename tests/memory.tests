@@ -1,17 +1,16 @@
 // Checks that a switch's memory doesn't depend on its circuits' numbers.
 
-import cellswitch { Cell, Endpoint, Limits, Route, Sender, Switch }
+import cellswitch { Cell, Endpoint, Route, Sender, Switch }
 import random
 import sim
-
-const limits = Limits { pool_size: 512, threshold: 256, excess_threshold: 128, max_silence: 100 }
+import ./helpers { roomy }
 
 // Makes a switch, and checks that a packet on each route leaves by that route's port and circuit,
 // with that circuit's next number. Returns how many bytes it all asked for, freed or not.
 fn bytes_to_switch(routes: [Route]) -> Int {
   var sent = Map.of(routes, route => (route.to, 0))
   sim.bytes_allocated(() => {
-    var switch = Switch.new(limits, routes)
+    var switch = Switch.new(roomy, routes)
     for route in routes {
       var sender = Sender.new(route.from.circuit)
       cell = sender.cut("x")[0]
@@ -44,5 +43,5 @@ test "memory goes by the pool, the number of routes and the highest port" (seed:
   starts = Set.of(List.filled_by(1 << rng.below(9), _ => random_endpoint(edit rng, port_count)))
   routes = starts.map(from => Route { from, to: random_endpoint(edit rng, port_count) })
   expect bytes_to_switch(routes)
-    <= 100 * Int(limits.pool_size) + 1000 * routes.size + 200 * port_count
+    <= 100 * Int(roomy.pool_size) + 1000 * routes.size + 200 * port_count
 }

@@ -3,38 +3,15 @@
 import cellswitch {
   Cell, Contract, Counts, Endpoint, Limits, Receiver, Route, Sender, Switch, Verdict, payload_size,
 }
+import ./helpers { accepted, cut, entry, offer, roomy, route, single_cells, transmit }
 
 const limits = Limits { pool_size: 12, threshold: 4, excess_threshold: 2, max_silence: 100 }
-
-fn entry(circuit: u16) -> Endpoint { Endpoint { port: 0, circuit } }
-
-fn route(from: u16, to: u16) -> Route {
-  Route { from: entry(from), to: Endpoint { port: 1, circuit: to } }
-}
-
-fn packet(edit sender: Sender, cell_count: Size) -> List<Cell> {
-  sender.cut(List.filled(cell_count * payload_size, u8(sender.circuit)))
-}
-
-fn single_cells(edit sender: Sender, count: Size) -> List<Cell> {
-  List.filled_by(count, _ => packet(edit sender, 1)[0])
-}
-
-fn offer(edit switch: Switch, cells: [Cell], now: Int = 0) -> List<Verdict> {
-  cells.map(cell => switch.receive(now, 0, cell))
-}
-
-fn accepted(count: Size) -> List<Verdict> { List.filled(count, Verdict.accepted) }
-
-fn transmit(edit switch: Switch, count: Size) -> List<Cell> {
-  List.filled_by(count, _ => switch.transmit(1) else panic("a cell is queued"))
-}
 
 const voice_and_data: List<Route> = [Route { ..route(1, 1), reserve: 3 }, route(2, 2)]
 
 test "an unused reserve is never lent, and is there when the shared room is full" {
   var switch = Switch.new(limits, voice_and_data), voice = Sender.new(1), bulk = Sender.new(2)
-  expect offer(edit switch, packet(edit bulk, 10)) == accepted(9) + [:overflowed]
+  expect offer(edit switch, cut(edit bulk, 10)) == accepted(9) + [:overflowed]
   expect offer(edit switch, single_cells(edit voice, 4)) == accepted(3) + [:refused]
   expect switch.used_by(entry(1)) == 3 and switch.used_by(entry(2)) == 9
   expect switch.used() == 12 and switch.shared_used() == 9
@@ -43,7 +20,7 @@ test "an unused reserve is never lent, and is there when the shared room is full
 
 test "only shared cells count toward a threshold, and a reserve doesn't let an excess packet in" {
   var switch = Switch.new(limits, voice_and_data), voice = Sender.new(1), bulk = Sender.new(2)
-  expect offer(edit switch, packet(edit voice, 5)) == accepted(5)
+  expect offer(edit switch, cut(edit voice, 5)) == accepted(5)
   expect switch.shared_used() == 2
   expect offer(edit switch, single_cells(edit bulk, 3)) == accepted(2) + [:refused]
   _ = transmit(edit switch, 3)
@@ -58,12 +35,12 @@ test "a merging packet that's cut short or times out gives its room back to its 
   routes = [Route { ..route(1, 9), reserve: 2 }, route(2, 9), route(3, 3)]
   var switch = Switch.new(limits, routes)
   var ann = Sender.new(1), bo = Sender.new(2), bulk = Sender.new(3)
-  expect offer(edit switch, packet(edit ann, 4)[..3]) == accepted(3)
+  expect offer(edit switch, cut(edit ann, 4)[..3]) == accepted(3)
   expect switch.used_by(entry(1)) == 3 and switch.shared_used() == 1
-  expect offer(edit switch, packet(edit bulk, 4)) == accepted(4)
-  expect offer(edit switch, packet(edit ann, 2)[..1]) == accepted(1)
+  expect offer(edit switch, cut(edit bulk, 4)) == accepted(4)
+  expect offer(edit switch, cut(edit ann, 2)[..1]) == accepted(1)
   expect switch.used_by(entry(1)) == 1 and switch.shared_used() == 4
-  expect offer(edit switch, packet(edit bo, 1)) == [:refused]
+  expect offer(edit switch, cut(edit bo, 1)) == [:refused]
 
   switch.advance(101)
   expect switch.used_by(entry(1)) == 0 and switch.shared_used() == 4
@@ -90,13 +67,13 @@ test "the reserves and the threshold have to fit in the pool" {
 test "a ceiling refuses only its own route's new packets, and never stops one that's under way" {
   var switch = Switch.new(limits, [Route { ..route(1, 1), ceiling: 2 }, route(2, 2)])
   var greedy = Sender.new(1), bulk = Sender.new(2)
-  expect offer(edit switch, packet(edit greedy, 3)) == accepted(3)
-  expect offer(edit switch, packet(edit greedy, 1)) == [:refused]
-  expect offer(edit switch, packet(edit bulk, 1)) == [:accepted]
+  expect offer(edit switch, cut(edit greedy, 3)) == accepted(3)
+  expect offer(edit switch, cut(edit greedy, 1)) == [:refused]
+  expect offer(edit switch, cut(edit bulk, 1)) == [:accepted]
   _ = transmit(edit switch, 1)
-  expect offer(edit switch, packet(edit greedy, 1)) == [:refused]
+  expect offer(edit switch, cut(edit greedy, 1)) == [:refused]
   _ = transmit(edit switch, 1)
-  expect offer(edit switch, packet(edit greedy, 1)) == [:accepted]
+  expect offer(edit switch, cut(edit greedy, 1)) == [:accepted]
 }
 
 test "a ceiling comes before a reserve" {
@@ -107,13 +84,13 @@ test "a ceiling comes before a reserve" {
     == accepted(ceiling) + [:refused]
 }
 
-const policed = Route { ..route(1, 1), contract: Contract { cells: 1, ticks: 10, burst: 2 } }
+const policed = route(1, 1, Contract { cells: 1, ticks: 10, burst: 2 })
 const lenient = Limits { ..limits, excess_threshold: 4 }
 
 // The third of these packets is beyond the contract of `policed`.
 fn overrun_once(edit switch: Switch) -> List<Verdict> {
   var sender = Sender.new(1)
-  [0, 0, 0, 10].flat_map(now => offer(edit switch, packet(edit sender, 1), now))
+  [0, 0, 0, 10].flat_map(now => offer(edit switch, cut(edit sender, 1), now))
 }
 
 test "an excess packet gets into a switch that isn't crowded" {
@@ -134,16 +111,16 @@ test "an urgent route's excess packet is refused, however much room there is" {
   expect switch.counts(entry(1)) == Counts { passed: 3, refused: 1, marked_cells: 1 }
 }
 
-fn urgent(from: u16, to: u16) -> Route { Route { ..route(from, to), is_urgent: true } }
+fn urgent(from: Int, to: Int) -> Route { Route { ..route(from, to), is_urgent: true } }
 
 test "urgent packets leave in the middle of an ordinary one, and all of them are delivered" {
   var switch = Switch.new(limits, [urgent(1, 9), urgent(2, 9), route(3, 3)])
   var ann = Sender.new(1), bo = Sender.new(2), bulk = Sender.new(3)
-  slow = packet(edit ann, 2)
-  _ = offer(edit switch, packet(edit bulk, 3) + slow[..1])
+  slow = cut(edit ann, 2)
+  _ = offer(edit switch, cut(edit bulk, 3) + slow[..1])
   var left = transmit(edit switch, 1)
-  _ = offer(edit switch, packet(edit bo, 2) + slow[1..])
-  for circuit in 1..=3 { expect switch.used_by(entry(u16(circuit))) == 2 }
+  _ = offer(edit switch, cut(edit bo, 2) + slow[1..])
+  for circuit in 1..=3 { expect switch.used_by(entry(circuit)) == 2 }
 
   left.append(transmit(edit switch, 2))
   expect switch.used_by(entry(2)) == 0 and switch.used_by(entry(1)) == 2
@@ -171,17 +148,16 @@ test "routes that merge have to agree on urgency, and the first that doesn't is 
 test "beside a flood of data, every voice packet leaves in the tick that it arrives" {
   contract = Contract { cells: 1, ticks: 20, burst: 2 }
   routes = [Route { ..urgent(1, 1), reserve: 1, contract }, route(2, 2)]
-  roomy = Limits { ..limits, pool_size: 512, threshold: 256, excess_threshold: 128 }
   var switch = Switch.new(roomy, routes), voice = Sender.new(1), bulk = Sender.new(2)
   var flood = List<Cell>()
   for now in 0..10_000 {
     at = now * 2 % 32
-    if at == 0 { flood = packet(edit bulk, 32) }
+    if at == 0 { flood = cut(edit bulk, 32) }
     _ = offer(edit switch, flood[at..at + 2], now)
 
     is_speaking = now % 20 == 0
     if is_speaking {
-      expect offer(edit switch, packet(edit voice, 1), now) == [:accepted]
+      expect offer(edit switch, cut(edit voice, 1), now) == [:accepted]
     }
 
     expect switch.transmit(1)?.circuit == if is_speaking { 1 } else { 2 }

@@ -1,20 +1,13 @@
 // Checks what senders and receivers see across two crowded switches and links that lose cells.
 
-import cellswitch { Cell, Contract, Endpoint, Limits, Policer, Receiver, Route, Sender, Switch }
+import cellswitch { Cell, Contract, Limits, Policer, Receiver, Route, Sender, Switch }
 import random
+import ./helpers { route }
 
 // Source 0 ignores the contract, and the others keep to it. Sources 0 and 1 merge at the edge
 // switch, and source 2 joins them at the core. Source 3 has a circuit to itself all the way.
 const source_count = 4
 const contract = Contract { cells: 2, ticks: 9, burst: 3 }
-
-fn route(from: u16, to: u16, policed: Contract? = none) -> Route {
-  Route {
-    from: Endpoint { port: 0, circuit: from },
-    to: Endpoint { port: 1, circuit: to },
-    contract: policed,
-  }
-}
 
 const edge_routes: List<Route> = [
   route(0, 1, contract),

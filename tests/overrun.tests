@@ -1,91 +1,73 @@
 // Checks which packets pay when a circuit goes beyond its contract.
 
-import cellswitch {
-  Cell, Contract, Counts, Endpoint, Limits, Receiver, Route, Sender, Switch, Tick,
-}
+import cellswitch { Contract, Counts, Limits, Receiver, Sender, Switch, Tick }
 import random
+import ./helpers { accepted, counts_of, cut, drain, offer, route }
 
-const route = Route {
-  from: Endpoint { port: 0, circuit: 1 },
-  to: Endpoint { port: 1, circuit: 1 },
-  contract: Contract { cells: 1, ticks: 10, burst: 2 },
-}
+const policed = route(1, 1, Contract { cells: 1, ticks: 10, burst: 2 })
 
 // The pool is never crowded, so a packet is refused exactly when it has to meet `excess_threshold`.
 const limits = Limits { pool_size: 64, threshold: 32, excess_threshold: 0, max_silence: 0 }
 
-fn cut(edit sender: Sender, cell_count: Size) -> List<Cell> {
-  sender.cut(List.filled(cell_count * cellswitch.payload_size, u8('x')))
-}
-
-fn expect_accepted(edit switch: Switch, now: Tick, cells: [Cell]) {
-  for cell in cells { expect switch.receive(now, 0, cell) == :accepted }
-}
-
 // A one-cell packet is refused a tick before this time, and another is then accepted.
 fn expect_paid_up_at(edit switch: Switch, edit sender: Sender, now: Tick) {
-  expect switch.receive(now - 1, 0, cut(edit sender, 1)[0]) == :refused
-  expect_accepted(edit switch, now, cut(edit sender, 1))
+  expect offer(edit switch, cut(edit sender, 1), now - 1) == [:refused]
+  expect offer(edit switch, cut(edit sender, 1), now) == accepted(1)
 }
 
 test "all of a packet's cells are charged, marked or not" {
-  var switch = Switch.new(limits, [route]), sender = Sender.new(1)
-  expect_accepted(edit switch, 0, cut(edit sender, 4))
+  var switch = Switch.new(limits, [policed]), sender = Sender.new(1)
+  expect offer(edit switch, cut(edit sender, 4)) == accepted(4)
   expect_paid_up_at(edit switch, edit sender, 30)
-  expect switch.counts(route.from) == Counts { passed: 2, refused: 1, marked_cells: 2 }
+  expect switch.counts(policed.from) == Counts { passed: 2, refused: 1, marked_cells: 2 }
 }
 
 type Trick = marks_own_cells | skips_a_number | adds_empty_packet
 
 test "no trick clears what was charged" {
   trick = each(Trick.all)
-  var switch = Switch.new(limits, [route]), sender = Sender.new(1)
+  var switch = Switch.new(limits, [policed]), sender = Sender.new(1)
   var cells = cut(edit sender, 4)
   for edit cell in cells[1..] { cell.is_excess = trick == :marks_own_cells }
-  expect_accepted(edit switch, 0, cells)
+  expect offer(edit switch, cells) == accepted(4)
   if trick == :skips_a_number { _ = sender.cut("") }
   if trick == :adds_empty_packet { expect switch.receive(10, 0, sender.cut("")[0]) == :refused }
   expect_paid_up_at(edit switch, edit sender, 30)
 }
 
 test "a packet that loses its first cell isn't charged" {
-  var switch = Switch.new(limits, [route]), sender = Sender.new(1)
+  var switch = Switch.new(limits, [policed]), sender = Sender.new(1)
   for cell in cut(edit sender, 4)[1..] { expect switch.receive(0, 0, cell) == :discarded }
-  expect_accepted(edit switch, 10, cut(edit sender, 1))
+  expect offer(edit switch, cut(edit sender, 1), now: 10) == accepted(1)
 }
 
 test "a packet that loses its last cell stays charged for the others, even if it times out" {
-  merging = Route { from: Endpoint { port: 0, circuit: 2 }, to: route.to }
-  var switch = Switch.new(limits, [route, merging][..each(1, 2)]), sender = Sender.new(1)
-  expect_accepted(edit switch, 0, cut(edit sender, 4)[..3])
+  var switch = Switch.new(limits, [policed, route(2, 1)][..each(1, 2)]), sender = Sender.new(1)
+  expect offer(edit switch, cut(edit sender, 4)[..3]) == accepted(3)
   expect_paid_up_at(edit switch, edit sender, 20)
 }
 
 test "a packet that had to meet excess_threshold isn't charged" {
-  var switch = Switch.new(Limits { ..limits, excess_threshold: 16 }, [route])
+  var switch = Switch.new(Limits { ..limits, excess_threshold: 16 }, [policed])
   var sender = Sender.new(1)
-  expect_accepted(edit switch, 0, cut(edit sender, 4))
-  expect_accepted(edit switch, 10, cut(edit sender, 12))
+  expect offer(edit switch, cut(edit sender, 4)) == accepted(4)
+  expect offer(edit switch, cut(edit sender, 12), now: 10) == accepted(12)
   expect switch.used() == 16
   expect_paid_up_at(edit switch, edit sender, 30)
 }
 
 test "one long packet can fill the pool, and is charged for just the cells that fit" {
-  var switch = Switch.new(limits, [route]), sender = Sender.new(1)
-  for cell in cut(edit sender, 100) { _ = switch.receive(0, 0, cell) }
+  var switch = Switch.new(limits, [policed]), sender = Sender.new(1)
+  _ = offer(edit switch, cut(edit sender, 100))
   expect switch.used() == 64
-  while switch.transmit(1) is not none {}
+  _ = drain(edit switch)
   expect_paid_up_at(edit switch, edit sender, 630)
-}
-
-fn marked_cells(switch: Switch) -> Int {
-  switch.counts(route.from)?.marked_cells else panic("the switch has this route")
 }
 
 test "whichever cells are lost, a packet only pays for itself and the cells that got through" (
   seed: u64,
 ) {
-  var rng = random.new(seed), switch = Switch.new(limits, [route]), now = 0
+  var rng = random.new(seed), switch = Switch.new(limits, [policed]), now = 0
   var sender = Sender.new(1), receiver = Receiver.new(1, 200)
 
   // Each cell that gets through takes up 10 ticks, and the burst lets the circuit be one cell
@@ -93,7 +75,7 @@ test "whichever cells are lost, a packet only pays for itself and the cells that
   var paid_until = 0
   for _ in 0..100 {
     packet = rng.bytes(rng.below(200))
-    marked_before = marked_cells(switch)
+    marked_before = counts_of(switch, 1).marked_cells
     var is_whole = true, starts_early = false, is_delivered = false
     for cell in sender.cut(packet) {
       now += rng.below(20)
@@ -104,7 +86,7 @@ test "whichever cells are lost, a packet only pays for itself and the cells that
 
       _ = switch.receive(now, 0, cell)
       if cell.is_first {
-        starts_early = marked_cells(switch) > marked_before or paid_until > now + 10
+        starts_early = counts_of(switch, 1).marked_cells > marked_before or paid_until > now + 10
       }
 
       sent = switch.transmit(1) else continue

@@ -1,26 +1,11 @@
 // Follows README.md's advice on sizing a switch, and checks that what it gives is enough.
 
-import cellswitch {
-  Cell, Contract, Counts, Endpoint, Limits, Policer, Route, Sender, Switch, payload_size,
-}
+import cellswitch { Cell, Contract, Counts, Limits, Policer, Route, Sender, Switch }
 import random
-
-const base = Limits { pool_size: 512, threshold: 256, excess_threshold: 128, max_silence: 100 }
+import ./helpers { cut, offer, roomy, route }
 
 // Every rate here is a whole number of cells in this many ticks, so that none is rounded.
 const period = 640
-
-fn route(from: Int, to: Int, contract: Contract? = none) -> Route {
-  Route {
-    from: Endpoint { port: 0, circuit: u16(from) },
-    to: Endpoint { port: 1, circuit: u16(to) },
-    contract,
-  }
-}
-
-fn cut(edit sender: Sender, cell_count: Size) -> List<Cell> {
-  sender.cut(List.filled(cell_count * payload_size, u8('x')))
-}
 
 fn contract_of(route: Route) -> Contract { route.contract else panic("the route has a contract") }
 
@@ -59,16 +44,14 @@ fn size_reserves(edit limits: Limits, edit routes: List<Route>, link_rate: Int) 
 
 test "with the advised reserves, seven circuits lose nothing beside a flood" {
   contract = Contract { cells: 1, ticks: 10, burst: 2 }
-  var limits = base, routes = List.filled_by(7, id => route(id, id, contract))
+  var limits = roomy, routes = List.filled_by(7, id => route(id, id, contract))
   size_reserves(edit limits, edit routes, link_rate: period)
   expect routes.all(it => it.reserve == 177) and limits.pool_size == 1751
 
   var switch = Switch.new(limits, routes + [route(7, 7)])
   var senders = routes.map(it => Sender.new(it.from.circuit)), flooder = Sender.new(7)
   for now in 0..100_000 {
-    if now % 16 == 0 {
-      for cell in cut(edit flooder, 32) { _ = switch.receive(now, 0, cell) }
-    }
+    if now % 16 == 0 { _ = offer(edit switch, cut(edit flooder, 32), now) }
 
     if now % 10 == 0 {
       for edit sender in senders { _ = switch.receive(now, 0, sender.cut("honest")[0]) }
@@ -138,7 +121,7 @@ test "beside a flood, no route loses a cell or holds more than its advised reser
   var sources = routes.map(Source.new), flooder = Sender.new(9)
   urgent_ones_cheat = rng.chance(0.5)
   for now in 0..1500 {
-    for cell in cut(edit flooder, 4) { _ = switch.receive(now, 0, cell) }
+    _ = offer(edit switch, cut(edit flooder, 4), now)
     for edit source in sources {
       if rng.chance(0.1) { continue }
 
@@ -188,7 +171,7 @@ test "with the advised room, 64 slow circuits that merge lose nothing" {
 }
 
 test "merging packets that each fit are lost if they don't fit together" {
-  expect slow_packets_passed(Limits { ..base, max_silence: 1000 }) == 1705
+  expect slow_packets_passed(Limits { ..roomy, max_silence: 1000 }) == 1705
 }
 
 test "with the advised room, routes that keep to their contracts lose nothing" (seed: u64) {
