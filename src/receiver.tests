@@ -1,15 +1,7 @@
 import ./sender { Sender }
+import /tests/helpers { deliveries }
 
 fn packet_of(size: Size, seed: Int) -> List<u8> { List.filled_by(size, at => u8.wrap(at + seed)) }
-
-fn deliveries(cells: [Cell], max_packet_size: Size = 1000) -> List<List<u8>> {
-  var receiver = Receiver.new(1, max_packet_size), packets = List<List<u8>>()
-  for cell in cells {
-    if receiver.push(cell) is :packet(bytes) { packets.push(bytes) }
-  }
-
-  packets
-}
 
 test "a packet of any size comes back as it was sent" {
   var sender = Sender.new(1)
@@ -47,7 +39,7 @@ test "whichever cells a packet that's too long loses, none of it is delivered" {
 
   for losses in 0..1 << long.size {
     kept = long.filter(cell => ((losses >> Int(cell.sequence)) & 1) == 0)
-    expect deliveries(kept + next, limit) == [packet_of(limit, 1)]
+    expect deliveries(kept + next, max_packet_size: limit) == [packet_of(limit, 1)]
   }
 }
 
@@ -80,7 +72,7 @@ test "a packet that's too long is reported once, and the next one gets through" 
   expect receiver.push(long[2]) is :damaged
 
   cells = long + sender.cut(packet_of(61, 1)) + sender.cut(packet_of(60, 2))
-  expect deliveries(cells, 60) == [packet_of(60, 2)]
+  expect deliveries(cells, max_packet_size: 60) == [packet_of(60, 2)]
 }
 
 test "another circuit's cell doesn't disturb a packet" {

@@ -1,43 +1,20 @@
-import ./cell { Circuit, payload_size }
 import ./policer { Contract }
-import ./receiver { Receiver }
 import ./sender { Sender }
-
-fn at(port: Port, circuit: Circuit) -> Endpoint { Endpoint { port, circuit } }
+import /tests/helpers { deliveries, drain, entry, offer, packet, route }
 
 fn limits(pool_size: u32, threshold: u32) -> Limits {
   Limits { pool_size, threshold, excess_threshold: threshold, max_silence: 100 }
 }
 
 // Circuits 1 and 2 come in on port 0, and leave by port 1 as circuits 11 and 12.
-const side_by_side: List<Route> = [
-  Route { from: at(0, 1), to: at(1, 11) },
-  Route { from: at(0, 2), to: at(1, 12) },
-]
-
-fn packet(letter: u8, cells: Size) -> List<u8> { List.filled(cells * payload_size, letter) }
-
-fn Switch.offer(edit self, cells: [Cell], now: Tick = 0) -> List<Verdict> {
-  cells.map(cell => @receive(now, 0, cell))
-}
-
-fn Switch.drain(edit self, port: Port = 1) -> List<Cell> {
-  var cells = List<Cell>()
-  while @transmit(port) is some(cell) { cells.push(cell) }
-  cells
-}
-
-fn deliveries(cells: [Cell], circuit: Circuit) -> List<List<u8>> {
-  var receiver = Receiver.new(circuit, 1 << 20)
-  cells.filter_map(cell => if receiver.push(cell) is :packet(bytes) { some(bytes) } else { none })
-}
+const side_by_side: List<Route> = [route(1, 11), route(2, 12)]
 
 test "each cell leaves at once on its new circuit, so a packet can be larger than the pool" {
   var switch = Switch.new(limits(1, 1), side_by_side), sender = Sender.new(2), sent = List<Cell>()
   for cell in sender.cut(packet('a', 5)) {
     expect switch.receive(0, 0, cell) == :accepted
     expect switch.transmit(0) is none
-    sent.append(switch.drain())
+    sent.append(drain(edit switch))
   }
 
   expect deliveries(sent, 12) == [packet('a', 5)]
@@ -45,7 +22,8 @@ test "each cell leaves at once on its new circuit, so a packet can be larger tha
 
 test "a cell with no route takes no room" {
   var switch = Switch.new(limits(4, 2), side_by_side)
-  from = each(at(0, 0), at(0, 3), at(1, 1), at(9, 1))
+  from =
+    each(entry(0), entry(3), Endpoint { port: 1, circuit: 1 }, Endpoint { port: 9, circuit: 1 })
   var sender = Sender.new(from.circuit)
   expect switch.receive(0, from.port, sender.cut("x")[0]) == :no_route
   expect switch.used() == 0 and switch.transmit(9) is none
@@ -55,41 +33,42 @@ test "at the threshold a new packet is refused whole, and one that's under way g
   var switch = Switch.new(limits(4, 2), side_by_side), ann = Sender.new(1), bo = Sender.new(2)
   early = ann.cut(packet('a', 4))
   late = bo.cut(packet('b', 2))
-  expect switch.offer(early[..2]) == [:accepted, :accepted]
-  expect switch.offer(late[..1]) == [:refused]
-  expect switch.offer(early[2..]) == [:accepted, :accepted]
-  expect deliveries(switch.drain(), 11) == [packet('a', 4)]
+  expect offer(edit switch, early[..2]) == [:accepted, :accepted]
+  expect offer(edit switch, late[..1]) == [:refused]
+  expect offer(edit switch, early[2..]) == [:accepted, :accepted]
+  expect deliveries(drain(edit switch), 11) == [packet('a', 4)]
 
   // There's room again, but the rest of the refused packet would be no use to anyone.
-  expect switch.offer(late[1..]) == [:discarded]
-  expect switch.offer(bo.cut(packet('c', 2))) == [:accepted, :accepted]
-  expect deliveries(switch.drain(), 12) == [packet('c', 2)]
+  expect offer(edit switch, late[1..]) == [:discarded]
+  expect offer(edit switch, bo.cut(packet('c', 2))) == [:accepted, :accepted]
+  expect deliveries(drain(edit switch), 12) == [packet('c', 2)]
 }
 
 test "a packet that overflows the pool loses its remains, and the next one is unharmed" {
   var switch = Switch.new(limits(2, 2), side_by_side), sender = Sender.new(1)
   cells = sender.cut(packet('a', 5))
-  expect switch.offer(cells[..3]) == [:accepted, :accepted, :overflowed]
-  head = switch.drain()
-  expect switch.offer(cells[3..]) == [:discarded, :discarded]
-  expect switch.offer(sender.cut(packet('b', 2))) == [:accepted, :accepted]
-  expect deliveries(head + switch.drain(), 11) == [packet('b', 2)]
+  expect offer(edit switch, cells[..3]) == [:accepted, :accepted, :overflowed]
+  head = drain(edit switch)
+  expect offer(edit switch, cells[3..]) == [:discarded, :discarded]
+  expect offer(edit switch, sender.cut(packet('b', 2))) == [:accepted, :accepted]
+  expect deliveries(head + drain(edit switch), 11) == [packet('b', 2)]
 }
 
 test "the remains of a packet that lost a cell on the way in are discarded" {
   var switch = Switch.new(limits(9, 9), side_by_side), sender = Sender.new(1)
   cells = sender.cut(packet('a', 4))
-  expect switch.offer([cells[0], cells[2], cells[3]]) == [:accepted, :discarded, :discarded]
-  expect deliveries(switch.drain(), 11).is_empty()
+  expect offer(edit switch, [cells[0], cells[2], cells[3]]) == [:accepted, :discarded, :discarded]
+  expect deliveries(drain(edit switch), 11).is_empty()
 }
 
 test "all ports share the pool" {
-  routes = [Route { from: at(0, 1), to: at(1, 1) }, Route { from: at(0, 2), to: at(65535, 65535) }]
+  routes = [route(1, 1), route(2, 65535, port: 65535)]
   var switch = Switch.new(limits(3, 2), routes), ann = Sender.new(1), bo = Sender.new(2)
-  expect switch.offer(ann.cut(packet('a', 2)) + bo.cut("b")) == [:accepted, :accepted, :refused]
+  expect offer(edit switch, ann.cut(packet('a', 2)) + bo.cut("b"))
+    == [:accepted, :accepted, :refused]
   _ = switch.transmit(1)
-  expect switch.offer(bo.cut(packet('c', 2))) == [:accepted, :accepted]
-  expect deliveries(switch.drain(65535), 65535) == [packet('c', 2)]
+  expect offer(edit switch, bo.cut(packet('c', 2))) == [:accepted, :accepted]
+  expect deliveries(drain(edit switch, 65535), 65535) == [packet('c', 2)]
 }
 
 test "a switch isn't made from settings that contradict each other" {
@@ -98,7 +77,7 @@ test "a switch isn't made from settings that contradict each other" {
   lenient = Limits { ..limits(3, 2), excess_threshold: 3 }
   expect Switch.new(lenient, side_by_side) fails :excess_threshold_above_threshold
 
-  twice = side_by_side + [Route { from: at(0, 2), to: at(2, 2) }]
+  twice = side_by_side + [route(2, 2, port: 2)]
   expect Switch.new(limits(2, 2), twice) fails :routed_twice(Endpoint { port: 0, circuit: 2 })
 }
 
@@ -110,9 +89,9 @@ const policed: List<Route> = [
 
 test "only early cells and an excess packet's first are marked, and they still arrive" {
   var switch = Switch.new(limits(9, 9), policed), ann = Sender.new(1), bo = Sender.new(2)
-  _ = switch.offer(ann.cut(packet('a', 3)) + bo.cut(packet('b', 3)))
-  _ = switch.offer(ann.cut(packet('c', 1)), now: 10)
-  cells = switch.drain()
+  _ = offer(edit switch, ann.cut(packet('a', 3)) + bo.cut(packet('b', 3)))
+  _ = offer(edit switch, ann.cut(packet('c', 1)), now: 10)
+  cells = drain(edit switch)
   expect cells.map(cell => cell.is_excess) == [false, false, true, false, false, false, true]
   expect deliveries(cells, 11) == [packet('a', 3), packet('c', 1)]
 }
@@ -121,47 +100,47 @@ test "a cell that comes in marked stays marked, and uses none of the allowance" 
   var switch = Switch.new(limits(9, 9), policed), sender = Sender.new(1)
   var cells = sender.cut(packet('a', 3))
   cells[0].is_excess = true
-  _ = switch.offer(cells)
-  expect switch.drain().map(cell => cell.is_excess) == [true, false, false]
+  _ = offer(edit switch, cells)
+  expect drain(edit switch).map(cell => cell.is_excess) == [true, false, false]
 }
 
 test "a circuit that overran is refused sooner, until it has waited for the cells it was charged" {
   var switch = Switch.new(Limits { ..limits(9, 9), excess_threshold: 1 }, policed)
   var ann = Sender.new(1), bo = Sender.new(2)
-  expect switch.offer(ann.cut(packet('a', 3))) == [:accepted, :accepted, :accepted]
-  expect switch.offer(ann.cut("too fast")) == [:refused]
-  expect switch.offer(bo.cut("innocent")) == [:accepted]
-  expect switch.offer(ann.cut("still owing"), now: 19) == [:refused]
-  expect switch.offer(ann.cut("forgiven"), now: 20) == [:accepted]
+  expect offer(edit switch, ann.cut(packet('a', 3))) == [:accepted, :accepted, :accepted]
+  expect offer(edit switch, ann.cut("too fast")) == [:refused]
+  expect offer(edit switch, bo.cut("innocent")) == [:accepted]
+  expect offer(edit switch, ann.cut("still owing"), now: 19) == [:refused]
+  expect offer(edit switch, ann.cut("forgiven"), now: 20) == [:accepted]
 }
 
 test "a packet that loses its first cell doesn't get the next one refused in its place" {
   var switch = Switch.new(Limits { ..limits(9, 9), excess_threshold: 1 }, policed)
   var sender = Sender.new(1)
-  _ = switch.offer(sender.cut(packet('a', 3)))
-  expect switch.offer(sender.cut(packet('b', 2))[1..], now: 100) == [:discarded]
-  expect switch.offer(sender.cut("forgiven"), now: 200) == [:accepted]
+  _ = offer(edit switch, sender.cut(packet('a', 3)))
+  expect offer(edit switch, sender.cut(packet('b', 2))[1..], now: 100) == [:discarded]
+  expect offer(edit switch, sender.cut("forgiven"), now: 200) == [:accepted]
 }
 
 // Circuits 1 and 2 both leave as circuit 10.
-const merging: List<Route> = side_by_side.map(route => Route { ..route, to: at(1, 10) })
+const merging: List<Route> = [route(1, 10), route(2, 10)]
 
 test "merging packets leave whole, in the order that they finished" {
   var switch = Switch.new(limits(9, 9), merging), ann = Sender.new(1), bo = Sender.new(2)
   a = ann.cut(packet('a', 3))
   b = bo.cut(packet('b', 2))
-  _ = switch.offer([a[0], b[0], a[1]])
+  _ = offer(edit switch, [a[0], b[0], a[1]])
   expect switch.transmit(1) is none
-  _ = switch.offer([b[1], a[2]])
-  expect deliveries(switch.drain(), 10) == [packet('b', 2), packet('a', 3)]
+  _ = offer(edit switch, [b[1], a[2]])
+  expect deliveries(drain(edit switch), 10) == [packet('b', 2), packet('a', 3)]
 }
 
 test "a merging packet that lost any cell takes no time on the link, and gives back its room" {
   var switch = Switch.new(limits(3, 1), merging), sender = Sender.new(1)
   var cells = sender.cut(packet('a', 3))
   cells.remove(each(0..3))
-  _ = switch.offer(cells + sender.cut(packet('b', 3)))
-  sent = switch.drain()
+  _ = offer(edit switch, cells + sender.cut(packet('b', 3)))
+  sent = drain(edit switch)
   expect sent.size == 3 and deliveries(sent, 10) == [packet('b', 3)]
   expect switch.used() == 0
 }
@@ -170,44 +149,42 @@ test "when merging packets fill the pool, dropping one lets the other finish" {
   var switch = Switch.new(limits(4, 4), merging), ann = Sender.new(1), bo = Sender.new(2)
   a = ann.cut(packet('a', 3))
   b = bo.cut(packet('b', 3))
-  _ = switch.offer(a[..2] + b[..2])
-  expect switch.offer([a[2], b[2]]) == [:overflowed, :accepted]
-  expect deliveries(switch.drain(), 10) == [packet('b', 3)]
+  _ = offer(edit switch, a[..2] + b[..2])
+  expect offer(edit switch, [a[2], b[2]]) == [:overflowed, :accepted]
+  expect deliveries(drain(edit switch), 10) == [packet('b', 3)]
 }
 
 test "a merging packet whose end was lost can't shut the others out for good" {
   var switch = Switch.new(limits(4, 2), merging), ann = Sender.new(1), bo = Sender.new(2)
   a = ann.cut(packet('a', 3))
-  _ = switch.offer(a[..2])
-  expect switch.offer(bo.cut("early"), now: 100) == [:refused]
-  expect switch.offer(bo.cut("later"), now: 101) == [:accepted]
-  expect switch.offer(a[2..], now: 101) == [:discarded]
-  expect switch.drain().size == 1 and switch.used() == 0
+  _ = offer(edit switch, a[..2])
+  expect offer(edit switch, bo.cut("early"), now: 100) == [:refused]
+  expect offer(edit switch, bo.cut("later"), now: 101) == [:accepted]
+  expect offer(edit switch, a[2..], now: 101) == [:discarded]
+  expect drain(edit switch).size == 1 and switch.used() == 0
 }
 
 test "a slow merging packet is kept for as long as its cells keep coming" {
   var switch = Switch.new(limits(9, 9), merging), sender = Sender.new(1)
   for index, cell in sender.cut(packet('a', 5)) { _ = switch.receive(index * 100, 0, cell) }
   switch.advance(Int.max_value())
-  expect deliveries(switch.drain(), 10) == [packet('a', 5)]
+  expect deliveries(drain(edit switch), 10) == [packet('a', 5)]
 }
 
 test "a packet that doesn't merge holds no room while it's silent, so it never times out" {
   var switch = Switch.new(limits(9, 9), side_by_side), sender = Sender.new(1)
   cells = sender.cut(packet('a', 2))
-  expect switch.offer(cells[..1]) + switch.offer(cells[1..], now: 9999) == [:accepted, :accepted]
+  expect offer(edit switch, cells[..1]) + offer(edit switch, cells[1..], now: 9999)
+    == [:accepted, :accepted]
 }
 
 test "each packet is counted once, by its fate" {
-  routes = [
-    Route { ..merging[0], contract: Contract { cells: 1, ticks: 1, burst: 10 } },
-    merging[1],
-  ]
+  routes = [route(1, 10, Contract { cells: 1, ticks: 1, burst: 10 }), route(2, 10)]
   var switch = Switch.new(limits(3, 1), routes), sender = Sender.new(1)
-  _ = switch.offer(sender.cut(packet('o', 5)))
-  _ = switch.offer(sender.cut(packet('d', 2))[..1])
-  _ = switch.offer(sender.cut(packet('t', 2))[..1])
-  _ = switch.offer(sender.cut(packet('p', 2)) + sender.cut(packet('r', 11)), now: 101)
+  _ = offer(edit switch, sender.cut(packet('o', 5)))
+  _ = offer(edit switch, sender.cut(packet('d', 2))[..1])
+  _ = offer(edit switch, sender.cut(packet('t', 2))[..1])
+  _ = offer(edit switch, sender.cut(packet('p', 2)) + sender.cut(packet('r', 11)), now: 101)
 
   expected = Counts {
     passed: 1,
@@ -218,33 +195,32 @@ test "each packet is counted once, by its fate" {
     marked_cells: 3,
   }
 
-  expect switch.counts(at(0, 1)) == expected
-  expect switch.counts(at(0, 2)) == Counts {} and switch.counts(at(0, 3)) is none
+  expect switch.counts(entry(1)) == expected
+  expect switch.counts(entry(2)) == Counts {} and switch.counts(entry(3)) is none
 }
 
 test "a merging packet may be silent for exactly max_silence, however long that is" {
   max_silence = each(0, 1, 5001, 1 << 32, Int.max_value() - 8)
   var switch = Switch.new(Limits { ..limits(9, 9), max_silence }, merging), sender = Sender.new(1)
-  _ = switch.offer(sender.cut(packet('a', 2))[..1], now: 7)
+  _ = offer(edit switch, sender.cut(packet('a', 2))[..1], now: 7)
   switch.advance(7 + max_silence)
-  expect switch.used() == 1 and switch.counts(at(0, 1)) == Counts {}
+  expect switch.used() == 1 and switch.counts(entry(1)) == Counts {}
   switch.advance(8 + max_silence)
-  expect switch.used() == 0 and switch.counts(at(0, 1)) == Counts { timed_out: 1 }
+  expect switch.used() == 0 and switch.counts(entry(1)) == Counts { timed_out: 1 }
 }
 
 test "a packet is unharmed wherever it falls in the outgoing circuit's numbering" {
-  var switch = Switch.new(limits(9, 9), side_by_side), sender = Sender.new(1)
   start = u64.max_value() >> each(0..64)
-  switch.links.next_sequence[at(1, 11)] = start
-  _ = switch.offer(sender.cut(packet('a', 3)))
-  cells = switch.drain()
+  var switch = Switch.new(limits(9, 9), side_by_side, start), sender = Sender.new(1)
+  _ = offer(edit switch, sender.cut(packet('a', 3)))
+  cells = drain(edit switch)
   expect cells.map(cell => cell.sequence) == [start, start +% 1, start +% 2]
   expect deliveries(cells, 11) == [packet('a', 3)]
 }
 
 test "every circuit of a port can have a merging packet under way at once" {
   count = 1 << 16
-  routes = List.filled_by(count, id => Route { from: at(0, u16(id)), to: at(1, 10) })
+  routes = List.filled_by(count, id => route(id, 10))
   packets = List.filled_by(count, id => concat([packet('a', 1), u16(id).be_bytes()]))
   cells = List.filled_by(count, id => {
     var sender = Sender.new(u16(id))
@@ -252,7 +228,7 @@ test "every circuit of a port can have a merging packet under way at once" {
   })
 
   var switch = Switch.new(limits(u32(2 * count), u32(count)), routes)
-  for index in 0..2 { _ = switch.offer(cells.map(pair => pair[index])) }
+  for index in 0..2 { _ = offer(edit switch, cells.map(pair => pair[index])) }
   expect switch.used() == 2 * count
-  expect deliveries(switch.drain(), 10) == packets
+  expect deliveries(drain(edit switch), 10) == packets
 }

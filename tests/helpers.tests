@@ -2,8 +2,8 @@
 // tick 0, and leave by port 1.
 
 import cellswitch {
-  Cell, Circuit, Contract, Counts, Endpoint, Limits, Port, Receiver, Route, Sender, Switch, Tick,
-  Verdict, payload_size,
+  Cell, Circuit, Contract, Counts, Endpoint, Limits, Policer, Port, Receiver, Route, Sender, Switch,
+  Tick, Verdict, payload_size,
 }
 
 pub const roomy = Limits { pool_size: 512, threshold: 256, excess_threshold: 128, max_silence: 100 }
@@ -14,6 +14,10 @@ pub fn entry(circuit: Int) -> Endpoint { Endpoint { port: 0, circuit: Circuit(ci
 // A route from one circuit to another, which leaves by `port`.
 pub fn route(from: Int, to: Int, contract: Contract? = none, port: Port = 1) -> Route {
   Route { from: entry(from), to: Endpoint { port, circuit: Circuit(to) }, contract }
+}
+
+pub fn contract_of(policed: Route) -> Contract {
+  policed.contract else panic("the route has a contract")
 }
 
 // The bytes of a packet that fills this many cells.
@@ -61,4 +65,15 @@ pub fn deliveries(
 ) -> List<List<u8>> {
   var receiver = Receiver.new(circuit, max_packet_size)
   cells.filter_map(cell => if receiver.push(cell) is :packet(bytes) { some(bytes) } else { none })
+}
+
+// A route's sender, with a policer to pace it and the cells that it has cut but not yet sent.
+pub data Source { route: Route, sender: Sender, pace: Policer, unsent: Deque<Cell> = Deque() }
+
+pub fn Source.new(policed: Route) -> Source {
+  Source {
+    route: policed,
+    sender: Sender.new(policed.from.circuit),
+    pace: Policer.new(contract_of(policed)),
+  }
 }

@@ -1,8 +1,8 @@
 // Checks what senders and receivers see across two crowded switches and links that lose cells.
 
-import cellswitch { Cell, Contract, Limits, Policer, Receiver, Route, Sender, Switch }
+import cellswitch { Contract, Limits, Receiver, Route, Switch }
 import random
-import ./helpers { route }
+import ./helpers { Source, route }
 
 // Source 0 ignores the contract, and the others keep to it. Sources 0 and 1 merge at the edge
 // switch, and source 2 joins them at the core. Source 3 has a circuit to itself all the way.
@@ -17,8 +17,6 @@ const edge_routes: List<Route> = [
 ]
 
 const core_routes: List<Route> = [route(1, 0), route(2, 0), route(3, 1)]
-
-type Source { sender: Sender, pace: Policer, unsent: Deque<Cell> = Deque() }
 
 type Network {
   rng: random.Rng,
@@ -37,10 +35,7 @@ fn Network.new(seed: u64, limits: Limits, loss: F64) -> Network {
   Network {
     rng: random.new(seed),
     loss,
-    sources: List.filled_by(source_count, id => Source {
-      sender: Sender.new(u16(id)),
-      pace: Policer.new(contract),
-    }),
+    sources: edge_routes.map(Source.new),
     edge: Switch.new(limits, edge_routes),
     core: Switch.new(limits, core_routes),
     receivers: [Receiver.new(0, 1000), Receiver.new(1, 1000)],

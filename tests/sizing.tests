@@ -1,13 +1,11 @@
 // Follows README.md's advice on sizing a switch, and checks that what it gives is enough.
 
-import cellswitch { Cell, Contract, Counts, Limits, Policer, Route, Sender, Switch }
+import cellswitch { Cell, Contract, Counts, Limits, Route, Sender, Switch }
 import random
-import ./helpers { cut, offer, roomy, route }
+import ./helpers { Source, contract_of, cut, offer, roomy, route }
 
 // Every rate here is a whole number of cells in this many ticks, so that none is rounded.
 const period = 640
-
-fn contract_of(route: Route) -> Contract { route.contract else panic("the route has a contract") }
 
 fn rate(route: Route) -> Int {
   Int(contract_of(route).cells) * period / contract_of(route).ticks
@@ -80,12 +78,7 @@ fn random_routes(edit rng: random.Rng, total_rate: Int) -> List<Route> {
   })
 }
 
-type Source { route: Route, sender: Sender, pace: Policer, unsent: Deque<Cell> = Deque() }
-
-fn Source.new(route: Route) -> Source {
-  Source { route, sender: Sender.new(route.from.circuit), pace: Policer.new(contract_of(route)) }
-}
-
+// Each packet is as long as its route allows.
 fn Source.next_cell(edit self) -> Cell {
   if @unsent.is_empty() {
     @unsent = Deque.of(cut(edit @sender, longest_packet(@route)))
