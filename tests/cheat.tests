@@ -1,22 +1,8 @@
 // Checks that a sender gains nothing by what it marks, skips, repeats or puts between its packets.
 
-import cellswitch { Cell, Contract, Limits, Route, Sender, Switch }
+import cellswitch { Cell, Contract, Limits, Route, Sender, Switch, Tick }
 import random
-import ./helpers { cut, offer, route }
-
-type Trick = plain | marks_own_cells | adds_marked_empty_packet | skips_a_number
-
-fn cut_with(trick: Trick, edit sender: Sender, cell_count: Size) -> List<Cell> {
-  var cells = cut(edit sender, cell_count)
-  match trick {
-    :plain => {}
-    :marks_own_cells => for edit cell in cells { cell.is_excess = not cell.is_first }
-    :adds_marked_empty_packet => cells.push(Cell { ..sender.cut("")[0], is_excess: true })
-    :skips_a_number => _ = sender.cut("")
-  }
-
-  cells
-}
+import ./helpers { Trick, cut_with, drain, offer, route }
 
 test "a flood can't crowd an honest circuit out, whatever its trick" {
   trick = each(Trick.all)
@@ -46,19 +32,53 @@ fn allowance(contract: Contract, elapsed: Int) -> Int {
   max(with_burst, ((elapsed + 1) * contract.cells).ceil_div(contract.ticks))
 }
 
-// The next cell may have any flags, and may repeat a number or skip one.
-fn forge(edit rng: random.Rng, previous: Cell) -> Cell {
-  Cell {
-    ..previous,
-    sequence: previous.sequence + if rng.chance(0.8) { 1 } else { u64(rng.below(3)) },
-    is_first: rng.chance(0.3),
-    is_last: rng.chance(0.2),
-    is_excess: rng.chance(0.3),
+// Returns 200 cells of circuit 1. Each may have any flags, and may repeat a number or skip one. Its
+// payload has the time at which it's to arrive.
+fn forged_cells(seed: u64, longest_gap: Int) -> List<Cell> {
+  var rng = random.new(seed), sender = Sender.new(1), cells = List<Cell>(), now = 0
+  var cell = sender.cut("")[0]
+  for _ in 0..200 {
+    now += rng.between(0, longest_gap)
+    cell.payload.store_be16(0, u16(now))
+    cell.sequence += if rng.chance(0.8) { 1 } else { u64(rng.below(3)) }
+    cell.is_first = rng.chance(0.3)
+    cell.is_last = rng.chance(0.2)
+    cell.is_excess = rng.chance(0.3)
+    cells.push(cell)
   }
+
+  cells
 }
 
-// No packet can meet this `excess_threshold`, and the tests never fill the pool to `threshold`.
-const strict = Limits { pool_size: 999, threshold: 999, excess_threshold: 0, max_silence: 1 }
+fn arrival_time(cell: Cell) -> Tick { cell.payload.be16(0) else panic("a payload has two bytes") }
+
+// Gives the cells to a new switch that they can't fill to its `threshold`. Returns those that it
+// accepts, and those that then leave.
+fn run_switch(
+  cells: [Cell],
+  contract: Contract,
+  excess_threshold: u32,
+  merges: Bool,
+  is_urgent: Bool = false,
+) -> (List<Cell>, List<Cell>) {
+  limits = Limits { pool_size: 999, threshold: 999, excess_threshold, max_silence: 1 }
+  routes = [route(1, 1, contract), route(2, if merges { 1 } else { 2 }, contract)]
+  var switch = Switch.new(limits, routes.map(it => Route { ..it, is_urgent }))
+  got_in = cells.filter(cell => switch.receive(arrival_time(cell), 0, cell) == :accepted)
+  (got_in, drain(edit switch))
+}
+
+// Each stretch of time has to be within the contract, but for the later cells of its last packet.
+fn expect_within_a_packet(contract: Contract, cells: [Cell]) {
+  times = cells.map(arrival_time)
+  var packet_size = 0
+  for last, cell in cells {
+    packet_size = if cell.is_first { 1 } else { packet_size + 1 }
+    for first in 0..=last {
+      expect last - first + 1 < allowance(contract, times[last] - times[first]) + packet_size
+    }
+  }
+}
 
 test "whatever a circuit sends, it gets in at most one packet more than its contract" (
   cells: Small,
@@ -69,25 +89,12 @@ test "whatever a circuit sends, it gets in at most one packet more than its cont
   seed: u64,
 ) {
   contract = Contract { cells, ticks, burst }
-  other = route(2, if merges { 1 } else { 2 }, contract)
 
   // An urgent route is held to its contract even by a switch that has room for all that it sends.
-  limits = if is_urgent { Limits { ..strict, excess_threshold: strict.threshold } } else { strict }
-  routes = [route(1, 1, contract), other].map(it => Route { ..it, is_urgent })
-  var switch = Switch.new(limits, routes), sender = Sender.new(1)
-  var rng = random.new(seed), cell = sender.cut("")[0], now = 0
-  var times = List<Int>(), packet_size = 0
-  for _ in 0..200 {
-    now += rng.below(3)
-    cell = forge(edit rng, cell)
-    if switch.receive(now, 0, cell) != :accepted { continue }
-
-    times.push(now)
-    packet_size = if cell.is_first { 1 } else { packet_size + 1 }
-    for first, start in times {
-      expect times.size - first < allowance(contract, now - start) + packet_size
-    }
-  }
+  excess_threshold: u32 = if is_urgent { 999 } else { 0 }
+  forged = forged_cells(seed, longest_gap: 2)
+  (got_in, _) = run_switch(forged, contract, excess_threshold, merges, is_urgent)
+  expect_within_a_packet(contract, got_in)
 }
 
 test "whatever a circuit sends, at most one packet beyond its contract leaves unmarked" (
@@ -98,28 +105,14 @@ test "whatever a circuit sends, at most one packet beyond its contract leaves un
   seed: u64,
 ) {
   contract = Contract { cells, ticks, burst }
-  other = route(2, if merges { 1 } else { 2 }, contract)
-  lenient = Limits { ..strict, excess_threshold: strict.threshold }
-  var switch = Switch.new(lenient, [route(1, 1, contract), other]), sender = Sender.new(1)
-  var rng = random.new(seed), cell = sender.cut("")[0], now: u8 = 0
+  (_, left) =
+    run_switch(forged_cells(seed, longest_gap: 1), contract, excess_threshold: 999, merges)
 
-  // Each cell carries the time at which it arrived.
-  for _ in 0..200 {
-    now += u8(rng.below(2))
-    cell = forge(edit rng, cell)
-    cell.payload[0] = now
-    _ = switch.receive(now, 0, cell)
+  var of_unmarked_packets = List<Cell>(), is_marked = false
+  for cell in left {
+    if cell.is_first { is_marked = cell.is_excess }
+    if not is_marked { of_unmarked_packets.push(cell) }
   }
 
-  var times = List<Int>(), packet_size = 0, is_marked = false
-  while switch.transmit(1) is some(sent) {
-    if sent.is_first { is_marked = sent.is_excess }
-    if is_marked { continue }
-
-    times.push(sent.payload[0])
-    packet_size = if sent.is_first { 1 } else { packet_size + 1 }
-    for first, start in times {
-      expect times.size - first < allowance(contract, sent.payload[0] - start) + packet_size
-    }
-  }
+  expect_within_a_packet(contract, of_unmarked_packets)
 }

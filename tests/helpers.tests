@@ -35,6 +35,28 @@ pub fn single_cells(edit sender: Sender, count: Size) -> List<Cell> {
   List.filled_by(count, _ => cut(edit sender, 1)[0])
 }
 
+// The ways in which a sender might try to have a packet's cells forgotten.
+pub type Trick =
+  | plain
+  | marks_own_cells
+  | skips_a_number
+  | adds_empty_packet
+  | adds_marked_empty_packet
+
+// The cells of a sender's next packet, and of any that the trick adds after it.
+pub fn cut_with(trick: Trick, edit sender: Sender, cell_count: Size) -> List<Cell> {
+  var cells = cut(edit sender, cell_count)
+  match trick {
+    :plain => {}
+    :marks_own_cells => for edit cell in cells { cell.is_excess = not cell.is_first }
+    :skips_a_number => _ = sender.cut("")
+    :adds_empty_packet => sender.cut_into("", edit cells)
+    :adds_marked_empty_packet => cells.push(Cell { ..sender.cut("")[0], is_excess: true })
+  }
+
+  cells
+}
+
 pub fn offer(edit switch: Switch, cells: [Cell], now: Tick = 0) -> List<Verdict> {
   cells.map(cell => switch.receive(now, 0, cell))
 }

@@ -2,7 +2,7 @@
 
 import cellswitch { Contract, Counts, Limits, Receiver, Sender, Switch, Tick }
 import random
-import ./helpers { accepted, counts_of, cut, drain, offer, route }
+import ./helpers { Trick, accepted, counts_of, cut, cut_with, drain, offer, route }
 
 const policed = route(1, 1, Contract { cells: 1, ticks: 10, burst: 2 })
 
@@ -22,16 +22,11 @@ test "all of a packet's cells are charged, marked or not" {
   expect switch.counts(policed.from) == Counts { passed: 2, refused: 1, marked_cells: 2 }
 }
 
-type Trick = marks_own_cells | skips_a_number | adds_empty_packet
-
 test "no trick clears what was charged" {
-  trick = each(Trick.all)
   var switch = Switch.new(limits, [policed]), sender = Sender.new(1)
-  var cells = cut(edit sender, 4)
-  for edit cell in cells[1..] { cell.is_excess = trick == :marks_own_cells }
-  expect offer(edit switch, cells) == accepted(4)
-  if trick == :skips_a_number { _ = sender.cut("") }
-  if trick == :adds_empty_packet { expect switch.receive(10, 0, sender.cut("")[0]) == :refused }
+  cells = cut_with(each(Trick.all), edit sender, 4)
+  expect offer(edit switch, cells[..4]) == accepted(4)
+  for added in cells[4..] { expect switch.receive(10, 0, added) == :refused }
   expect_paid_up_at(edit switch, edit sender, 30)
 }
 
