@@ -81,47 +81,6 @@ test "a switch isn't made from settings that contradict each other" {
   expect Switch.new(limits(2, 2), twice) fails :routed_twice(Endpoint { port: 0, circuit: 2 })
 }
 
-// Circuit 1 may send a cell every 10 ticks, and two at once. Circuit 2 isn't policed.
-const policed: List<Route> = [
-  Route { ..side_by_side[0], contract: Contract { cells: 1, ticks: 10, burst: 2 } },
-  side_by_side[1],
-]
-
-test "only early cells and an excess packet's first are marked, and they still arrive" {
-  var switch = Switch.new(limits(9, 9), policed), ann = Sender.new(1), bo = Sender.new(2)
-  _ = offer(edit switch, ann.cut(packet('a', 3)) + bo.cut(packet('b', 3)))
-  _ = offer(edit switch, ann.cut(packet('c', 1)), now: 10)
-  cells = drain(edit switch)
-  expect cells.map(cell => cell.is_excess) == [false, false, true, false, false, false, true]
-  expect deliveries(cells, 11) == [packet('a', 3), packet('c', 1)]
-}
-
-test "a cell that comes in marked stays marked, and uses none of the allowance" {
-  var switch = Switch.new(limits(9, 9), policed), sender = Sender.new(1)
-  var cells = sender.cut(packet('a', 3))
-  cells[0].is_excess = true
-  _ = offer(edit switch, cells)
-  expect drain(edit switch).map(cell => cell.is_excess) == [true, false, false]
-}
-
-test "a circuit that overran is refused sooner, until it has waited for the cells it was charged" {
-  var switch = Switch.new(Limits { ..limits(9, 9), excess_threshold: 1 }, policed)
-  var ann = Sender.new(1), bo = Sender.new(2)
-  expect offer(edit switch, ann.cut(packet('a', 3))) == [:accepted, :accepted, :accepted]
-  expect offer(edit switch, ann.cut("too fast")) == [:refused]
-  expect offer(edit switch, bo.cut("innocent")) == [:accepted]
-  expect offer(edit switch, ann.cut("still owing"), now: 19) == [:refused]
-  expect offer(edit switch, ann.cut("forgiven"), now: 20) == [:accepted]
-}
-
-test "a packet that loses its first cell doesn't get the next one refused in its place" {
-  var switch = Switch.new(Limits { ..limits(9, 9), excess_threshold: 1 }, policed)
-  var sender = Sender.new(1)
-  _ = offer(edit switch, sender.cut(packet('a', 3)))
-  expect offer(edit switch, sender.cut(packet('b', 2))[1..], now: 100) == [:discarded]
-  expect offer(edit switch, sender.cut("forgiven"), now: 200) == [:accepted]
-}
-
 // Circuits 1 and 2 both leave as circuit 10.
 const merging: List<Route> = [route(1, 10), route(2, 10)]
 

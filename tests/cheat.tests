@@ -1,8 +1,9 @@
-// Checks that a sender gains nothing by what it marks, skips, repeats or puts between its packets.
+// Checks how far a circuit can go beyond its contract, and that it can't crowd out an honest one,
+// whatever it marks, skips, repeats or puts between its packets.
 
-import cellswitch { Cell, Contract, Limits, Route, Sender, Switch, Tick }
+import cellswitch { Cell, Contract, Limits, Receiver, Route, Sender, Switch, Tick }
 import random
-import ./helpers { Trick, cut_with, drain, offer, route }
+import ./helpers { Trick, cut, cut_with, drain, offer, roomy, route }
 
 test "a flood can't crowd an honest circuit out, whatever its trick" {
   trick = each(Trick.all)
@@ -22,6 +23,30 @@ test "a flood can't crowd an honest circuit out, whatever its trick" {
   }
 
   expect switch.counts(routes[1].from)?.passed == 1000
+  expect most_used <= 48
+}
+
+test "a cheat can't crowd an honest circuit out at the second switch" {
+  merges = each(false, true)
+  honest_circuit: u16 = if merges { 1 } else { 2 }
+  contract = Contract { cells: 1, ticks: 10, burst: 2 }
+  small = Limits { ..roomy, pool_size: 256, threshold: 128, excess_threshold: 32 }
+  var first = Switch.new(small, [route(1, 1, contract), route(2, honest_circuit, contract)])
+  var second = Switch.new(small, [route(1, 1), route(2, 2)])
+  var cheat = Sender.new(1), honest = Sender.new(2), receiver = Receiver.new(honest_circuit, 1000)
+  var arrived = 0, most_used = 0
+  for now in 0..10_100 {
+    if now % 10 == 0 and now < 10_000 {
+      _ = offer(edit first, cut(edit cheat, 16) + honest.cut("honest"), now)
+    }
+
+    _ = offer(edit second, drain(edit first), now)
+    most_used = max(most_used, second.used())
+    sent = second.transmit(1) else continue
+    if receiver.push(sent) is :packet(bytes) and bytes == "honest".bytes { arrived += 1 }
+  }
+
+  expect arrived == 1000
   expect most_used <= 48
 }
 

@@ -1,31 +1,29 @@
-// Checks that a later switch can tell which packets a circuit's first switch found excess.
+// Checks which cells a switch marks as excess, and how it counts them.
 
-import cellswitch { Contract, Limits, Receiver, Sender, Switch }
-import ./helpers { counts_of, cut, drain, offer, roomy, route }
+import cellswitch { Contract, Limits, Route, Sender, Switch }
+import ./helpers { counts_of, cut, deliveries, drain, offer, packet, roomy, route }
 
 const contract = Contract { cells: 1, ticks: 10, burst: 2 }
+const small = Limits { pool_size: 9, threshold: 9, excess_threshold: 9, max_silence: 100 }
 
-test "a cheat can't crowd an honest circuit out at the second switch" {
-  merges = each(false, true)
-  honest_circuit: u16 = if merges { 1 } else { 2 }
-  small = Limits { ..roomy, pool_size: 256, threshold: 128, excess_threshold: 32 }
-  var first = Switch.new(small, [route(1, 1, contract), route(2, honest_circuit, contract)])
-  var second = Switch.new(small, [route(1, 1), route(2, 2)])
-  var cheat = Sender.new(1), honest = Sender.new(2), receiver = Receiver.new(honest_circuit, 1000)
-  var arrived = 0, most_used = 0
-  for now in 0..10_100 {
-    if now % 10 == 0 and now < 10_000 {
-      _ = offer(edit first, cut(edit cheat, 16) + honest.cut("honest"), now)
-    }
+// Circuit 1 may send a cell every 10 ticks, and two at once. Circuit 2 isn't policed.
+const policed: List<Route> = [route(1, 11, contract), route(2, 12)]
 
-    _ = offer(edit second, drain(edit first), now)
-    most_used = max(most_used, second.used())
-    sent = second.transmit(1) else continue
-    if receiver.push(sent) is :packet(bytes) and bytes == "honest".bytes { arrived += 1 }
-  }
+test "only early cells and an excess packet's first are marked, and they still arrive" {
+  var switch = Switch.new(small, policed), ann = Sender.new(1), bo = Sender.new(2)
+  _ = offer(edit switch, ann.cut(packet('a', 3)) + bo.cut(packet('b', 3)))
+  _ = offer(edit switch, ann.cut(packet('c', 1)), now: 10)
+  cells = drain(edit switch)
+  expect cells.map(cell => cell.is_excess) == [false, false, true, false, false, false, true]
+  expect deliveries(cells, 11) == [packet('a', 3), packet('c', 1)]
+}
 
-  expect arrived == 1000
-  expect most_used <= 48
+test "a cell that comes in marked stays marked, and uses none of the allowance" {
+  var switch = Switch.new(small, policed), sender = Sender.new(1)
+  var cells = sender.cut(packet('a', 3))
+  cells[0].is_excess = true
+  _ = offer(edit switch, cells)
+  expect drain(edit switch).map(cell => cell.is_excess) == [true, false, false]
 }
 
 // Sends four cells at tick 0, and then three at `now`. Returns the marks that those three leave

@@ -31,7 +31,7 @@ test "only shared cells count toward a threshold, and a reserve doesn't let an e
   expect offer(edit switch, cells) == [:refused, :accepted]
 }
 
-test "a merging packet that's cut short or times out gives its room back to its route" {
+test "a merging packet that loses its last cell or times out gives its room back to its route" {
   routes = [Route { ..route(1, 9), reserve: 2 }, route(2, 9), route(3, 3)]
   var switch = Switch.new(limits, routes)
   var ann = Sender.new(1), bo = Sender.new(2), bulk = Sender.new(3)
@@ -56,7 +56,7 @@ test "the reserves and the threshold have to fit in the pool" {
   expect Switch.new(limits, reserving(5, 4)) fails :reserves_too_large
   expect Switch.new(limits, reserving(1 << 31, 1 << 31)) fails :reserves_too_large
 
-  // The older checks come first.
+  // Bad thresholds, and an endpoint with two routes, are reported ahead of the reserves.
   expect Switch.new(limits, reserving(5, 4) + [route(1, 3)]) fails :routed_twice(_)
   expect Switch.new(
     Limits { ..limits, threshold: 13 },

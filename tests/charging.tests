@@ -1,12 +1,13 @@
-// Checks which packets pay when a circuit goes beyond its contract.
+// Checks which cells a circuit is charged for, and which of its later packets that makes excess.
 
 import cellswitch { Contract, Counts, Limits, Receiver, Sender, Switch, Tick }
 import random
-import ./helpers { Trick, accepted, counts_of, cut, cut_with, drain, offer, route }
+import ./helpers { Trick, accepted, counts_of, cut, cut_with, drain, offer, packet, route }
 
 const policed = route(1, 1, Contract { cells: 1, ticks: 10, burst: 2 })
 
-// The pool is never crowded, so a packet is refused exactly when it has to meet `excess_threshold`.
+// No excess packet can get in, and the tests begin no other while the switch is at `threshold`. So
+// a packet is refused exactly when it's excess.
 const limits = Limits { pool_size: 64, threshold: 32, excess_threshold: 0, max_silence: 0 }
 
 // A one-cell packet is refused a tick before this time, and another is then accepted.
@@ -57,6 +58,27 @@ test "one long packet can fill the pool, and is charged for just the cells that 
   expect switch.used() == 64
   _ = drain(edit switch)
   expect_paid_up_at(edit switch, edit sender, 630)
+}
+
+// One queued cell is enough to keep an excess packet out.
+const small = Limits { pool_size: 9, threshold: 9, excess_threshold: 1, max_silence: 100 }
+
+test "a circuit that overran is refused sooner, until it has waited for the cells it was charged" {
+  var switch = Switch.new(small, [policed, route(2, 2)])
+  var ann = Sender.new(1), bo = Sender.new(2)
+  expect offer(edit switch, ann.cut(packet('a', 3))) == [:accepted, :accepted, :accepted]
+  expect offer(edit switch, ann.cut("too fast")) == [:refused]
+  expect offer(edit switch, bo.cut("innocent")) == [:accepted]
+  expect offer(edit switch, ann.cut("still owing"), now: 19) == [:refused]
+  expect offer(edit switch, ann.cut("forgiven"), now: 20) == [:accepted]
+}
+
+test "a packet that loses its first cell doesn't get the next one refused in its place" {
+  var switch = Switch.new(small, [policed, route(2, 2)])
+  var sender = Sender.new(1)
+  _ = offer(edit switch, sender.cut(packet('a', 3)))
+  expect offer(edit switch, sender.cut(packet('b', 2))[1..], now: 100) == [:discarded]
+  expect offer(edit switch, sender.cut("forgiven"), now: 200) == [:accepted]
 }
 
 test "whichever cells are lost, a packet only pays for itself and the cells that got through" (
