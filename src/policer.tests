@@ -44,6 +44,11 @@ test "a clock that goes back earns nothing" {
   expect verdicts(contract, [100, 0, 100, 110]) == [true, false, false, true]
 }
 
+test "a clock that goes back gets cells refused until it has caught up" {
+  contract = Contract { cells: 1, ticks: 10, burst: 2 }
+  expect verdicts(contract, [1_000_000, 10, 500_000, 1_000_000]) == [true, false, false, true]
+}
+
 type Small = u32 where 1 <= it <= 9
 type Gaps = List<u8> where it.size <= 100
 

@@ -1,6 +1,8 @@
+import sim
+import tasks
 import ./policer { Contract }
 import ./sender { Sender }
-import /tests/helpers { deliveries, drain, entry, offer, packet, route }
+import /tests/helpers { counts_of, deliveries, drain, entry, offer, packet, roomy, route }
 
 fn limits(pool_size: u32, threshold: u32) -> Limits {
   Limits { pool_size, threshold, excess_threshold: threshold, max_silence: 100 }
@@ -27,6 +29,25 @@ test "a cell with no route takes no room" {
   var sender = Sender.new(from.circuit)
   expect switch.receive(0, from.port, sender.cut("x")[0]) == :no_route
   expect switch.used() == 0 and switch.transmit(9) is none
+}
+
+test "time may stand still, but going backward panics, even with no routes" {
+  sim.allow_panics(1)
+  var switch = Switch.new(roomy, []), sender = Sender.new(1)
+  cell = sender.cut("x")[0]
+  expect switch.receive(5, 0, cell) == :no_route
+
+  is_receiving = each(false, true)
+  expect call_at(5, switch, cell, is_receiving) succeeds
+  expect call_at(4, switch, cell, is_receiving) fails tasks.StopReport { reason: :panic, .. }
+}
+
+// Calls `receive` or `advance` on a copy of the switch, and turns a panic into a failure.
+fn call_at(now: Tick, switch: Switch, cell: Cell, is_receiving: Bool) {
+  tasks.isolated(() => {
+    var own = copy switch
+    if is_receiving { expect own.receive(now, 0, cell) == :no_route } else { own.advance(now) }
+  })
 }
 
 test "at the threshold a new packet is refused whole, and one that's under way goes on" {
@@ -121,6 +142,13 @@ test "a merging packet whose end was lost can't shut the others out for good" {
   expect offer(edit switch, bo.cut("later"), now: 101) == [:accepted]
   expect offer(edit switch, a[2..], now: 101) == [:discarded]
   expect drain(edit switch).size == 1 and switch.used() == 0
+}
+
+test "even a cell with no route times a silent merging packet out" {
+  var switch = Switch.new(roomy, merging), sender = Sender.new(1), stranger = Sender.new(3)
+  expect offer(edit switch, sender.cut(packet('a', 2))[..1]) == [:accepted]
+  expect offer(edit switch, stranger.cut("x"), now: 101) == [:no_route]
+  expect switch.used() == 0 and counts_of(switch, 1) == Counts { timed_out: 1 }
 }
 
 test "a slow merging packet is kept for as long as its cells keep coming" {

@@ -1,7 +1,7 @@
 // Checks which cells a switch marks as excess, and how it counts them.
 
-import cellswitch { Contract, Limits, Route, Sender, Switch }
-import ./helpers { counts_of, cut, deliveries, drain, offer, packet, roomy, route }
+import cellswitch { Contract, Counts, Limits, Route, Sender, Switch, Verdict }
+import ./helpers { accepted, counts_of, cut, deliveries, drain, offer, packet, roomy, route }
 
 const contract = Contract { cells: 1, ticks: 10, burst: 2 }
 const small = Limits { pool_size: 9, threshold: 9, excess_threshold: 9, max_silence: 100 }
@@ -47,4 +47,18 @@ test "an excess packet's first cell leaves marked, and is counted once" {
 
 test "a refused packet's first cell isn't counted as marked if it came on time" {
   expect marks_after_overrun(29, excess_threshold: 0) == ([], 3)
+}
+
+test "an urgent route at a later switch refuses just the packet that the first one found excess" {
+  var first = Switch.new(roomy, [route(1, 1, contract)])
+  var second = Switch.new(roomy, [Route { ..route(1, 1), is_urgent: true }])
+  var sender = Sender.new(1), verdicts = List<Verdict>()
+  for (now, cell_count) in [(0, 4), (29, 1), (39, 1)] {
+    _ = offer(edit first, cut(edit sender, cell_count), now)
+    verdicts += offer(edit second, drain(edit first), now)
+  }
+
+  expect verdicts == accepted(4) + [:refused, :accepted]
+  expect counts_of(first, 1) == Counts { passed: 3, marked_cells: 3 }
+  expect counts_of(second, 1) == Counts { passed: 2, refused: 1 }
 }

@@ -113,6 +113,13 @@ test "an urgent route's excess packet is refused, however much room there is" {
 
 fn urgent(from: Int, to: Int) -> Route { Route { ..route(from, to), is_urgent: true } }
 
+test "with a burst of 1, an urgent route that's slightly too fast loses half of its packets" {
+  contract = Contract { cells: 1, ticks: 1000, burst: 1 }
+  var switch = Switch.new(roomy, [Route { ..urgent(1, 1), contract }]), sender = Sender.new(1)
+  for at in 0..100 { _ = offer(edit switch, cut(edit sender, 1), now: at * 999) }
+  expect switch.counts(entry(1)) == Counts { passed: 50, refused: 50, marked_cells: 50 }
+}
+
 test "urgent packets leave in the middle of an ordinary one, and all of them are delivered" {
   var switch = Switch.new(limits, [urgent(1, 9), urgent(2, 9), route(3, 3)])
   var ann = Sender.new(1), bo = Sender.new(2), bulk = Sender.new(3)

@@ -1,7 +1,7 @@
 // Checks that a route's `max_packet_cells` stops a packet that goes on too long.
 
-import cellswitch { Contract, Counts, Limits, Route, Sender, Switch }
-import ./helpers { accepted, cut, deliveries, drain, offer, packet, roomy, route }
+import cellswitch { Contract, Counts, Limits, Route, Sender, Switch, Verdict }
+import ./helpers { accepted, counts_of, cut, deliveries, drain, offer, packet, roomy, route }
 
 const contract = Contract { cells: 1, ticks: 20, burst: 2 }
 
@@ -72,4 +72,45 @@ test "an endless merging packet can't get another circuit's packets refused" {
   }
 
   expect switch.counts(other.from) == Counts { passed: 1250 }
+}
+
+test "a limit of one cell lets through a packet of up to 48 bytes" {
+  var switch = Switch.new(roomy, [Route { ..route(1, 1), max_packet_cells: 1 }])
+  var sender = Sender.new(1)
+  packets = [0, 48, 49, 1].map(size => List.filled(size, u8('x')))
+  expect offer(edit switch, packets.flat_map(bytes => sender.cut(bytes)))
+    == accepted(3) + [:too_long, :accepted]
+  expect switch.used() == 4 and counts_of(switch, 1) == Counts { passed: 3, too_long: 1 }
+  expect deliveries(drain(edit switch)) == [packets[0], packets[1], packets[3]]
+}
+
+test "a packet that's cut short at its limit is damaged, and not too long" {
+  var switch = Switch.new(roomy, [short]), sender = Sender.new(1)
+  cells = cut(edit sender, 5)
+  expect offer(edit switch, cells[..3]) == accepted(3)
+  expect switch.clear_port(1) == 3
+  expect offer(edit switch, cells[3..]) == [:discarded, :discarded]
+  expect counts_of(switch, 1) == Counts { damaged: 1 }
+}
+
+test "a merging packet at its limit is only too long if it hasn't timed out" {
+  (now, verdict, counts) = each(
+    (100, Verdict.too_long, Counts { too_long: 1 }),
+    (101, Verdict.discarded, Counts { timed_out: 1 }),
+  )
+
+  var switch = Switch.new(roomy, [Route { ..route(1, 1), max_packet_cells: 2 }, route(2, 1)])
+  var sender = Sender.new(1)
+  cells = cut(edit sender, 3)
+  expect offer(edit switch, cells[..2]) == accepted(2)
+  expect offer(edit switch, cells[2..], now) == [verdict]
+  expect switch.used() == 0 and counts_of(switch, 1) == counts
+}
+
+test "a repeated first cell starts the count again" {
+  var switch = Switch.new(roomy, [short]), sender = Sender.new(1)
+  cells = sender.cut(packet('a', 3))
+  expect offer(edit switch, cells[..2] + cells) == accepted(5)
+  expect switch.used() == 5 and counts_of(switch, 1) == Counts { passed: 1, damaged: 1 }
+  expect deliveries(drain(edit switch)) == [packet('a', 3)]
 }
