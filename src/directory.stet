@@ -2,12 +2,12 @@
 // highest port, and not by the circuits' numbers.
 
 import ./cell { Circuit }
-import ./config { Endpoint, Port }
+import ./config { Endpoint, Port, Route, are_distinct }
 
 data Shortcut { circuit: Circuit, index: u32 }
 
 pub type Directory {
-  pub readonly indexes: Map<Endpoint, u32>,
+  indexes: Map<Endpoint, u32>,
 
   // A small table for each port, since searching the map for every cell can double a large switch's
   // time. Where two circuits want the same slot, one is only in the map.
@@ -15,20 +15,25 @@ pub type Directory {
 }
   claim agree(@shortcuts, @indexes)
 
-pub fn Directory.new(take indexes: Map<Endpoint, u32>) -> Directory {
-  claim identical(result.indexes, indexes)
+pub fn Directory.new(routes: [Route]) -> Directory {
+  proved require are_distinct(routes)
+  claim result.lists(routes) and routes.size <= 1 << 32
 
-  var by_port = List<List<Shortcut>>()
-  for from, index in indexes {
-    invariant agree(by_port, indexes)
+  // There are only so many endpoints, so a route's position fits in a u32.
+  proof pigeonhole_in_range(
+    routes,
+    route => Int(route.from.port) * 65_536 + route.from.circuit,
+    0,
+    1 << 32,
+  )
+  var indexes = Map<Endpoint, u32>()
+  for index, route in routes { indexes[route.from] = u32(index) }
 
-    by_port.grow_to(Int(from.port) + 1, [])
-    by_port[from.port].push(Shortcut { circuit: from.circuit, index })
-  }
-
-  Directory { indexes, shortcuts: by_port.map(table_of) }
+  shortcuts = shortcuts_for(indexes)
+  Directory { indexes, shortcuts }
 }
 
+// Returns the position of the route that starts at an endpoint, if there is one.
 pub fn Directory.get(self, from: Endpoint) -> u32? {
   claim result == @indexes.get(from)
 
@@ -39,6 +44,20 @@ pub fn Directory.get(self, from: Endpoint) -> u32? {
   }
 
   @indexes.get(from)
+}
+
+fn shortcuts_for(indexes: Map<Endpoint, u32>) -> List<List<Shortcut>> {
+  claim agree(result, indexes)
+
+  var by_port = List<List<Shortcut>>()
+  for from, index in indexes {
+    invariant agree(by_port, indexes)
+
+    by_port.grow_to(Int(from.port) + 1, [])
+    by_port[from.port].push(Shortcut { circuit: from.circuit, index })
+  }
+
+  by_port.map(table_of)
 }
 
 // Puts each of a port's shortcuts in its slot. The spare slots repeat the first.
@@ -57,6 +76,12 @@ fn table_of(shortcuts: List<Shortcut>) -> List<Shortcut> {
 // spreads most others.
 fn slot_of(circuit: Circuit, size: Size) -> Int {
   Int(circuit ^ (circuit >> 5) ^ (circuit >> 10)) & (size - 1)
+}
+
+// Whether it finds each of these routes by where it starts, and finds no other.
+pub spec fn Directory.lists(self, routes: [Route]) -> Bool {
+  (every index, route in routes { @indexes.get(route.from) is some(found) and found == index })
+    and every from, index in @indexes { routes.get(index)?.from == from }
 }
 
 // Whether each port's shortcuts say what the map does.

@@ -2,12 +2,16 @@ test "each endpoint finds its own index, and its neighbors find none" (
   circuits: List<Circuit>,
   shift: u8,
 ) {
-  var indexes = Map<Endpoint, u32>()
-  for index, circuit in circuits {
-    indexes[Endpoint { port: u16(index % 2 * 2), circuit: circuit <<% (shift % 16) }] = u32(index)
+  var indexes = Map<Endpoint, u32>(), routes = List<Route>()
+  for at, circuit in circuits {
+    from = Endpoint { port: u16(at % 2 * 2), circuit: circuit <<% (shift % 16) }
+    if indexes.has(from) { continue }
+
+    indexes[from] = u32(routes.size)
+    routes.push(Route { from, to: from })
   }
 
-  directory = Directory.new(indexes)
+  directory = Directory.new(routes)
   for from, _ in indexes {
     for port in 0..4 {
       for circuit in [from.circuit, from.circuit +% 1, from.circuit ^ 0x8000] {

@@ -3,10 +3,10 @@
 part switch_terms
 
 import ./cell { Cell }
-import ./config {
-  ConfigError, Endpoint, Limits, Port, Route, are_distinct, are_valid, merges, total_reserve,
-}
+import ./config { ConfigError, Endpoint, Limits, Port, Route, are_valid, merges, total_reserve }
 import ./directory { Directory }
+import ./lanes { lane_index, lanes_for }
+import ./numbering { Numbering }
 import ./policer { Account, Contract, Policer, Positive, Tick, account_is_full, fits }
 import ./pool { Pool, Queue, Source }
 import ./recency { Recency }
@@ -75,19 +75,6 @@ type Input {
   counts: Counts = Counts {},
 }
 
-// The tables of the circuits that routes use, on all of the switch's links.
-type Links {
-  // Where each incoming circuit is in the switch's inputs.
-  input_of: Directory,
-  next_sequence: Map<Endpoint, u64>,
-
-  // Where each input's outgoing circuit is in `next_sequence`, which saves a search for each cell.
-  output_of: List<Size>,
-}
-
-// Where a port's urgent or ordinary queue is in the switch's lanes.
-fn lane_index(port: Port, is_urgent: Bool) -> Size { 2 * Int(port) + Int(is_urgent) }
-
 pub type Switch {
   pub readonly limits: Limits,
   pub readonly routes: ProofOnly<List<Route>>,
@@ -98,7 +85,8 @@ pub type Switch {
   pool: Pool,
   room: Room,
   inputs: List<Input>,
-  links: Links,
+  directory: Directory,
+  numbering: Numbering,
 
   // The outgoing queues. Each port has an urgent one and an ordinary one.
   lanes: List<Queue>,
@@ -111,7 +99,7 @@ pub type Switch {
   claim every method {
     @limits == old @limits and @routes == old @routes and @first_sequence == old @first_sequence
   }
-  // The inputs and the links' tables say what the routes do.
+  // The inputs and the tables say what the routes do.
   claim @inputs.size == @routes.size <= 1 << 32
   claim every index, input in @inputs {
     input.to == @routes[index].to
@@ -122,7 +110,7 @@ pub type Switch {
       and input.max_packet_cells == @routes[index].max_packet_cells
       and input.is_merging == merges(@routes, input.to)
   }
-  claim has_tables_for(@links, @routes)
+  claim @directory.lists(@routes) and @numbering.covers(@routes)
   claim @lanes.size % 2 == 0
   claim every route in @routes { lane_index(route.to.port, true) < @lanes.size }
   // Each cell is where its route leads, and so on a circuit that its port can number.
@@ -206,8 +194,7 @@ pub fn Switch.new(limits: Limits, routes: [Route], first_sequence: u64 = 0) -> S
     held: Queue.new(index),
   })
 
-  links = links_for(routes, first_sequence)
-  lanes = List.filled_by(2 * outgoing_port_count(routes), at => Queue.new(routes.size + at))
+  lanes = lanes_for(routes, first_id: routes.size)
   switch = Switch {
     limits,
     routes: proof_only(routes),
@@ -215,7 +202,8 @@ pub fn Switch.new(limits: Limits, routes: [Route], first_sequence: u64 = 0) -> S
     pool: Pool.new(limits.pool_size, inputs.size + lanes.size),
     room: Room.new(limits.pool_size, routes.map(route => route.reserve)),
     inputs,
-    links,
+    directory: Directory.new(routes),
+    numbering: Numbering.new(routes, first_sequence),
     lanes,
     holding: Recency.new(routes.size),
   }
@@ -226,39 +214,6 @@ pub fn Switch.new(limits: Limits, routes: [Route], first_sequence: u64 = 0) -> S
 
   proof inputs_are_found(switch)
   switch
-}
-
-fn links_for(routes: [Route], first_sequence: u64) -> Links {
-  proved require are_distinct(routes)
-  claim has_tables_for(result, routes) and routes.size <= 1 << 32
-  claim every _, sequence in result.next_sequence { sequence == first_sequence }
-
-  // There are only so many endpoints, so a route's position fits in a u32.
-  proof pigeonhole_in_range(
-    routes,
-    route => Int(route.from.port) * 65_536 + route.from.circuit,
-    0,
-    1 << 32,
-  )
-  var input_of = Map<Endpoint, u32>()
-  var next_sequence = Map<Endpoint, u64>()
-  var output_of = List<Size>()
-  for index, route in routes {
-    input_of[route.from] = u32(index)
-    output_of.push(next_sequence.position_or_insert(route.to, first_sequence))
-  }
-
-  Links { input_of: Directory.new(input_of), next_sequence, output_of }
-}
-
-// How many ports there are, up to the highest that a route leaves by.
-fn outgoing_port_count(routes: [Route]) -> Size {
-  claim result <= 1 << 16 and every route in routes { route.to.port < result }
-
-  var count = 0
-  for route in routes { count = max(count, Int(route.to.port) + 1) }
-
-  count
 }
 
 // How many cells the switch holds.
@@ -273,7 +228,7 @@ pub fn Switch.used_by(self, from: Endpoint) -> Size? {
   claim if result is some(used) { used == @state(from).held.size + @queued_from(from) }
   claim (result is none) == (@state(from).to is none)
 
-  @room.holdings[try @input_index(from)].used
+  @room.holdings[try @directory.get(from)].used
 }
 
 // Returns the counts for the route that starts at an endpoint, if there is one.
@@ -281,7 +236,7 @@ pub fn Switch.counts(self, from: Endpoint) -> Counts? {
   claim if result is some(counts) { tally(counts) == @state(from).counts }
   claim (result is none) == (@state(from).to is none)
 
-  @inputs[try @input_index(from)].counts
+  @inputs[try @directory.get(from)].counts
 }
 
 // Takes in a cell that has arrived at a port. Time can't go backward from one call to the next.
@@ -365,7 +320,7 @@ pub fn Switch.receive(edit self, now: Tick, port: Port, cell: Cell) -> Verdict {
   claim if result is not :accepted { @used() <= (old self).used() }
 
   @advance(now)
-  index = @input_index(Endpoint { port, circuit: cell.circuit }) else return :no_route
+  index = @directory.get(Endpoint { port, circuit: cell.circuit }) else return :no_route
   if cell.is_first { @start_packet(index, cell) } else { @continue_packet(index, cell) }
 }
 
@@ -377,13 +332,13 @@ pub fn Switch.advance(edit self, now: Tick) {
 
   // It drops every packet that has been silent for too long, and changes nothing else.
   claim every from: Endpoint { @state(from) == (old self).state_at(from, now) }
-  claim identical(@links, old @links) and identical(@lanes, old @lanes)
+  claim @has_tables_of(old self) and identical(@lanes, old @lanes)
   claim @now == now and @used() == (old self).used_at(now) and @used() <= (old self).used()
   claim @shared_used() == (old self).shared_used_at(now) <= (old self).shared_used()
 
   @now = now
   while @holding.oldest_before(now - @limits.max_silence) is some(index) {
-    invariant @now == now and identical(@links, old @links) and @used() <= (old self).used()
+    invariant @now == now and @has_tables_of(old self) and @used() <= (old self).used()
     invariant @limits == old @limits and @routes == old @routes
     invariant identical(@lanes, old @lanes) and @shared_used() <= (old self).shared_used()
     invariant every at in 0..@inputs.size {
@@ -613,10 +568,7 @@ pub fn Switch.transmit(edit self, port: Port) -> Cell? {
 
   // Numbering the cells afresh hides those that were dropped here. That's safe, since a drop takes
   // the rest of the packet with it, and what went before has no last cell.
-  edit next = @links.next_sequence.value_at(@links.output_of[index])
-  sequence = next
-  next +%= 1
-  Cell { ..cell, sequence }
+  Cell { ..cell, sequence: @numbering.take_next(index) }
 }
 
 // Throws away every cell that's queued on a port, and returns how many. Call it when the port's
@@ -695,5 +647,3 @@ fn Input.cut_short(edit self) {
 }
 
 fn Switch.has_lanes_for(self, port: Port) -> Bool { lane_index(port, true) < @lanes.size }
-
-fn Switch.input_index(self, from: Endpoint) -> u32? { @links.input_of.get(from) }

@@ -54,7 +54,7 @@ pub spec fn tally(counts: Counts) -> Tally {
 
 // The state of the route that starts at an endpoint. It's blank if there's no such route.
 pub spec fn Switch.state(self, from: Endpoint) -> RouteState {
-  if @input_index(from) is some(index) { @input_state(index) } else { RouteState {} }
+  if @directory.get(from) is some(index) { @input_state(index) } else { RouteState {} }
 }
 
 // A route's state in a new switch.
@@ -90,7 +90,7 @@ pub spec fn Switch.shared_used_at(self, now: Tick) -> Int {
 
 // How many of the queued cells came in by a route.
 pub spec fn Switch.queued_from(self, from: Endpoint) -> Int {
-  if @input_index(from) is some(index) { @input_queued(index) } else { 0 }
+  if @directory.get(from) is some(index) { @input_queued(index) } else { 0 }
 }
 
 // The cells that are waiting to leave by a port, in order. The urgent ones come first.
@@ -109,7 +109,7 @@ pub spec fn Switch.origin(self, port: Port, is_urgent: Bool, at: Int) -> Endpoin
 
 // The number that the next cell to leave on a circuit will have.
 pub spec fn Switch.next_sequence(self, to: Endpoint) -> u64 {
-  @links.next_sequence.get(to) else @first_sequence
+  @numbering.next_on(to) else @first_sequence
 }
 
 // A merging packet is dropped once it has been silent for longer than `max_silence`. Nothing else
@@ -400,7 +400,7 @@ spec fn Switch.has_only_lost_cells(self, before: Switch, at: Int) -> Bool {
     and @limits == before.limits
     and @routes == before.routes
     and @first_sequence == before.first_sequence
-    and identical(@links, before.links)
+    and @has_tables_of(before)
     and every index in 0..@inputs.size {
       lost = before.input_queued(index) - @input_queued(index)
       lost >= 0 and @input_state(index) == before.input_state(index).after_losing(lost)
@@ -425,30 +425,24 @@ spec fn Switch.is_same_except(self, before: Switch, index: Int) -> Bool {
   @now == before.now
     and @limits == before.limits
     and @routes == before.routes
-    and identical(@links, before.links)
+    and @has_tables_of(before)
     and every other in 0..@inputs.size {
       other == index or @input_state(other) == before.input_state(other)
     }
 }
 
-// Whether the links find each route by where it starts, find no other, and can number its cells.
-spec fn has_tables_for(links: Links, routes: [Route]) -> Bool {
-  links.output_of.size == routes.size
-    and (every index, route in routes {
-      links.input_of.indexes.get(route.from) is some(found)
-        and found == index
-        and links.next_sequence.position(route.to) == links.output_of[index]
-    })
-    and every from, index in links.input_of.indexes { routes.get(index)?.from == from }
+// Whether routes are found as before, and no outgoing number has been used.
+spec fn Switch.has_tables_of(self, before: Switch) -> Bool {
+  identical(@directory, before.directory) and identical(@numbering, before.numbering)
 }
 
 proof fn inputs_are_found(switch: Switch) {
   claim every index, route in switch.routes {
-    switch.input_index(route.from) is some(found) and found == index
+    switch.directory.get(route.from) is some(found) and found == index
   }
 
   claim every from: Endpoint {
-    if switch.input_index(from) is some(index) { switch.routes.get(index)?.from == from }
+    if switch.directory.get(from) is some(index) { switch.routes.get(index)?.from == from }
   }
 }
 
