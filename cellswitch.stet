@@ -6,6 +6,7 @@ must only panic explicitly
 
 import ./src/cell
 import ./src/config
+import ./src/outcome
 import ./src/policer
 import ./src/receiver
 import ./src/sender
@@ -35,8 +36,8 @@ pub type Limits = config.Limits
 pub type ConfigError = config.ConfigError
 
 pub type Switch = switch.Switch
-pub type Verdict = switch.Verdict
-pub type Counts = switch.Counts
+pub type Verdict = outcome.Verdict
+pub type Counts = outcome.Counts
 
 // These are only for claims about a switch.
 pub type RouteState = switch.RouteState

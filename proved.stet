@@ -5,11 +5,12 @@ part laws/bytes, laws/cheat, laws/contract, laws/length, laws/neighbors, laws/re
 import ./cellswitch { decode, encode }
 import ./src/cell { Cell, Circuit, payload_size }
 import ./src/config { ConfigError, Endpoint, Limits, Port, Route, are_valid }
+import ./src/outcome { Verdict }
 import ./src/policer { Contract, Tick, fits, permits }
 import ./src/receiver { Arrival, Receiver }
 import ./src/sender { Sender, cell_count, is_piece }
 import ./src/switch {
-  RouteState, Switch, Verdict, circuit_has_one_lane, lone_route_owns_its_cells, shared_routes_merge,
+  RouteState, Switch, circuit_has_one_lane, lone_route_owns_its_cells, shared_routes_merge,
 }
 
 // Sends a packet over a link that loses the cells whose positions are in `lost`, and returns all

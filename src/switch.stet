@@ -5,75 +5,14 @@ part switch_terms
 import ./cell { Cell }
 import ./config { ConfigError, Endpoint, Limits, Port, Route, are_valid, merges, total_reserve }
 import ./directory { Directory }
+import ./input { DropReason, Input, inputs_for }
 import ./lanes { lane_index, lanes_for }
 import ./numbering { Numbering }
-import ./policer { Account, Contract, Policer, Positive, Tick, account_is_full, fits }
+import ./outcome { Counts, Verdict, add_one }
+import ./policer { Contract, Positive, Tick, account_is_full, fits }
 import ./pool { Pool, Queue, Source }
 import ./recency { Recency }
 import ./room { Room, beyond }
-
-// What a switch did with a cell.
-pub type Verdict =
-  | accepted
-  // It began a packet while the switch was crowded, or one that its route's settings rule out.
-  | refused
-  // Its packet was under way, but its route's reserve and the shared room were full.
-  | overflowed
-  // It's part of a packet that had already been dropped, or had lost a cell.
-  | discarded
-  | no_route
-  // It would have taken its packet beyond its route's `max_packet_cells`.
-  | too_long
-
-// What has happened on one route. Each packet whose first cell arrived is counted once, when its
-// fate is settled.
-pub data Counts {
-  // Its last cell joined the outgoing queue.
-  passed: Size = 0,
-  refused: Size = 0,
-  overflowed: Size = 0,
-  too_long: Size = 0,
-
-  // It lost a cell on its way to this switch, or was cut short when its port was cleared.
-  damaged: Size = 0,
-  timed_out: Size = 0,
-
-  // How many cells, not packets, this switch marked as excess.
-  marked_cells: Size = 0,
-}
-
-// It's a function so that the claims can allow a count to overflow.
-fn add_one(edit count: Size) { count += 1 }
-
-type DropReason = overflowed | too_long | damaged | timed_out
-
-// The state of one route.
-type Input {
-  to: Endpoint,
-  policer: Policer?,
-  account: Account?,
-  ceiling: u32?,
-  is_urgent: Bool,
-  max_packet_cells: Positive?,
-
-  // How many more cells the latest packet to be let in may have, if the route has a limit.
-  cells_left: u32? = none,
-
-  // Whether the latest packet to be let in wasn't excess. Its cells are then charged.
-  has_priority: Bool = false,
-
-  // The sequence number that continues the packet that's under way, if there is one.
-  expected: u64? = none,
-
-  // Whether clearing a port ended the latest packet. The route's next cell counts it as damaged.
-  is_cut_short: Bool = false,
-
-  // Whether other routes lead to the same circuit. If so, a packet waits in `held` until it's
-  // whole, and then joins the outgoing queue in one piece.
-  is_merging: Bool,
-  held: Queue,
-  counts: Counts = Counts {},
-}
 
 pub type Switch {
   pub readonly limits: Limits,
@@ -174,26 +113,7 @@ pub fn Switch.new(limits: Limits, routes: [Route], first_sequence: u64 = 0) -> S
 
   config.validate(limits, routes)
 
-  var routes_to = Map<Endpoint, Int>()
-  for at, route in routes {
-    invariant every to: Endpoint {
-      (routes_to.get(to) else 0) == routes[..at].count(other => other.to == to)
-    }
-
-    routes_to.increment(route.to)
-  }
-
-  inputs = List.filled_by(routes.size, index => Input {
-    to: routes[index].to,
-    policer: routes[index].contract.map(Policer.new),
-    account: routes[index].contract.map(Account.new),
-    ceiling: routes[index].ceiling,
-    is_urgent: routes[index].is_urgent,
-    max_packet_cells: routes[index].max_packet_cells,
-    is_merging: routes_to.get(routes[index].to) != 1,
-    held: Queue.new(index),
-  })
-
+  inputs = inputs_for(routes)
   lanes = lanes_for(routes, first_id: routes.size)
   switch = Switch {
     limits,
@@ -367,14 +287,11 @@ fn Switch.start_packet(edit self, index: Size, cell: Cell) -> Verdict {
   is_excess = @inputs[index].police(cell, @now)
   has_priority = not is_excess and @inputs[index].can_afford(@now)
   if not @lets_in(index, has_priority) {
-    add_one(edit @inputs[index].counts.refused)
+    @inputs[index].count_refusal()
     return :refused
   }
 
-  // A later switch has only the first cell's mark to tell it that the packet is excess.
-  if not has_priority and not is_excess { add_one(edit @inputs[index].counts.marked_cells) }
-  @inputs[index].has_priority = has_priority
-  @inputs[index].cells_left = @inputs[index].max_packet_cells
+  @inputs[index].begin_packet(has_priority, is_excess)
   @store(index, cell, is_excess: not has_priority)
   :accepted
 }
@@ -444,10 +361,7 @@ fn Switch.store(edit self, index: Size, cell: Cell, is_excess: Bool) {
   @room.occupy(index)
   edit input = @inputs[index]
   edit outgoing = @lanes[lane_index(input.to.port, input.is_urgent)]
-  input.expected = if cell.is_last { none } else { cell.sequence +% 1 }
-  if edit input.cells_left is some(left) { left -= 1 }
-  if cell.is_last { add_one(edit input.counts.passed) }
-  if input.has_priority and edit input.account is some(account) { account.charge(@now) }
+  input.accept(cell, @now)
 
   forwarded = Cell { ..cell, circuit: input.to.circuit, is_excess }
   if not input.is_merging {
@@ -476,38 +390,10 @@ fn Switch.drop_packet(edit self, index: Size, reason: DropReason) {
   claim @holding.times == (old @holding.times).with_item_at(index, none)
 
   edit input = @inputs[index]
-  input.expected = none
-  input.is_cut_short = false
+  input.drop_packet(reason)
   @room.release(index, input.held.size)
   @pool.clear(edit input.held)
   @holding.remove(index)
-
-  match reason {
-    :overflowed => add_one(edit input.counts.overflowed)
-    :too_long => add_one(edit input.counts.too_long)
-    :damaged => add_one(edit input.counts.damaged)
-    :timed_out => add_one(edit input.counts.timed_out)
-  }
-}
-
-// Whether a packet has begun and has yet to be counted.
-fn Input.has_open_packet(self) -> Bool { @expected is not none or @is_cut_short }
-
-// Returns whether a cell is excess, because it came marked or goes beyond the route's contract.
-fn Input.police(edit self, cell: Cell, now: Tick) -> Bool {
-  is_marked = not cell.is_excess and not @admit(now)
-  if is_marked { add_one(edit @counts.marked_cells) }
-  cell.is_excess or is_marked
-}
-
-fn Input.admit(edit self, now: Tick) -> Bool {
-  edit policer = @policer else return true
-  policer.admit(now)
-}
-
-fn Input.can_afford(self, now: Tick) -> Bool {
-  account = @account else return true
-  account.can_afford(now)
 }
 
 // Returns the next cell to leave by a port. Call it each time that the port's link can take one.
@@ -635,15 +521,6 @@ fn Switch.clear_lane(edit self, at: Size) -> Size {
   }
 
   count
-}
-
-// Ends a packet that's under way and doesn't merge, when its route's queued cells are thrown away.
-// Its latest cell is one of them, and no gap in the numbers would tell a receiver so.
-fn Input.cut_short(edit self) {
-  if @is_merging or @expected is none { return }
-
-  @expected = none
-  @is_cut_short = true
 }
 
 fn Switch.has_lanes_for(self, port: Port) -> Bool { lane_index(port, true) < @lanes.size }
