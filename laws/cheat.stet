@@ -29,7 +29,7 @@ pub fn cheat(
     invariant switch.state(route.from).reserve == route.reserve
     invariant switch.state(route.from).is_urgent == route.is_urgent
     invariant if is_counted {
-      switch.state(route.from).has_priority and entries.last()?.index == index
+      not switch.state(route.from).is_excess_packet and entries.last()?.index == index
     }
 
     invariant if route.contract is some(contract) {

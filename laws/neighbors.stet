@@ -27,7 +27,7 @@ pub fn arrive_after_neighbors(
   }
 
   // So does a new packet that isn't excess, unless a route with no contract is at its own ceiling.
-  claim if cell.is_first and was.gives_priority(cell, now) {
+  claim if cell.is_first and not was.begins_excess_packet(cell, now) {
     result is :accepted
       or (was.contract is none and was.ceiling is some(ceiling) and used >= ceiling)
   }

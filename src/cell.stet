@@ -17,8 +17,8 @@ pub data Cell {
   is_first: Bool,
   is_last: Bool,
 
-  // Whether the cell went beyond its circuit's agreed rate and burst, or began a packet that a
-  // switch found excess.
+  // The cell's mark. It went beyond its circuit's agreed rate and burst, or began a packet that a
+  // switch found excess. A mark only makes the packet excess if it's on the first cell.
   is_excess: Bool = false,
 
   // How many bytes of the payload belong to the packet.

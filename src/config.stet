@@ -41,8 +41,9 @@ pub data Limits {
   // route's reserve has room. The rest of the shared room is kept for packets that are under way.
   threshold: Positive,
 
-  // The same, for a new packet on a circuit that's going beyond its contract. It can't be greater
-  // than `threshold`, and at 0 such packets are always refused.
+  // The same for an excess packet, which a reserve never lets in. A packet is excess if its first
+  // cell arrives marked, or its circuit is going beyond its contract. This can't be greater than
+  // `threshold`, and at 0 excess packets are always refused.
   excess_threshold: u32,
 
   // How many ticks a merging packet may wait for its next cell. After that it's dropped, since its

@@ -19,8 +19,8 @@ pub type Input {
   // How many more cells the latest packet to be let in may have, if the route has a limit.
   pub readonly cells_left: u32? = none,
 
-  // Whether the latest packet to be let in wasn't excess. Its cells are then charged.
-  pub readonly has_priority: Bool = false,
+  // Whether the latest packet to be let in was excess. Its cells then aren't charged.
+  pub readonly is_excess_packet: Bool = false,
 
   // The sequence number that continues the packet that's under way, if there is one.
   pub readonly expected: u64? = none,
@@ -61,11 +61,10 @@ pub fn inputs_for(routes: [Route]) -> List<Input> {
 // Whether a packet has begun and has yet to be counted.
 pub fn Input.has_open_packet(self) -> Bool { @expected is not none or @is_cut_short }
 
-// Returns whether a cell is excess, because it came marked or goes beyond the route's contract.
-pub fn Input.police(edit self, cell: Cell, now: Tick) -> Bool {
-  is_marked = not cell.is_excess and not @admit(now)
-  if is_marked { add_one(edit @counts.marked_cells) }
-  cell.is_excess or is_marked
+// Marks a cell that comes too soon for the route's contract. One that's marked already uses none of
+// the allowance.
+pub fn Input.police(edit self, edit cell: Cell, now: Tick) {
+  if not cell.is_excess and not @admit(now) { @mark(edit cell) }
 }
 
 fn Input.admit(edit self, now: Tick) -> Bool {
@@ -73,19 +72,27 @@ fn Input.admit(edit self, now: Tick) -> Bool {
   policer.admit(now)
 }
 
-pub fn Input.can_afford(self, now: Tick) -> Bool {
-  account = @account else return true
-  account.can_afford(now)
+// Marks a cell and counts it, unless it's marked already.
+pub fn Input.mark(edit self, edit cell: Cell) {
+  if cell.is_excess { return }
+
+  cell.is_excess = true
+  add_one(edit @counts.marked_cells)
+}
+
+// Whether the packet that begins with this cell is excess, once the cell has been policed. A first
+// cell can be on time however fast the rest follow, so it's also judged by the cells that the
+// circuit has been charged for.
+pub fn Input.begins_excess_packet(self, cell: Cell, now: Tick) -> Bool {
+  cell.is_excess or (@account is some(account) and not account.can_afford(now))
+}
+
+pub fn Input.begin_packet(edit self, is_excess_packet: Bool) {
+  @is_excess_packet = is_excess_packet
+  @cells_left = @max_packet_cells
 }
 
 pub fn Input.count_refusal(edit self) { add_one(edit @counts.refused) }
-
-pub fn Input.begin_packet(edit self, has_priority: Bool, is_excess: Bool) {
-  // A later switch has only the first cell's mark to tell it that the packet is excess.
-  if not has_priority and not is_excess { add_one(edit @counts.marked_cells) }
-  @has_priority = has_priority
-  @cells_left = @max_packet_cells
-}
 
 // Records that the switch has accepted a cell.
 pub fn Input.accept(edit self, cell: Cell, now: Tick) {
@@ -94,7 +101,7 @@ pub fn Input.accept(edit self, cell: Cell, now: Tick) {
   @expected = if cell.is_last { none } else { cell.sequence +% 1 }
   if edit @cells_left is some(left) { left -= 1 }
   if cell.is_last { add_one(edit @counts.passed) }
-  if @has_priority and edit @account is some(account) { account.charge(now) }
+  if not @is_excess_packet and edit @account is some(account) { account.charge(now) }
 }
 
 // Forgets the current packet, and counts it. It's up to the switch to free the cells in `held`.

@@ -210,7 +210,7 @@ pub fn Switch.receive(edit self, now: Tick, port: Port, cell: Cell) -> Verdict {
   }
 
   // An excess one needs an ordinary route, and fewer other shared cells than `excess_threshold`.
-  claim if cell.is_first and result is :accepted and not was.gives_priority(cell, now) {
+  claim if cell.is_first and result is :accepted and was.begins_excess_packet(cell, now) {
     is_shared = (@used_by(from) else 0) > was.reserve
     not was.is_urgent and @shared_used() - Int(is_shared) < @limits.excess_threshold
   }
@@ -223,7 +223,7 @@ pub fn Switch.receive(edit self, now: Tick, port: Port, cell: Cell) -> Verdict {
   }
 
   // A reserve lets in any packet that isn't excess, unless the route's own ceiling rules it out.
-  claim if cell.is_first and has_reserve and was.gives_priority(cell, now) {
+  claim if cell.is_first and has_reserve and not was.begins_excess_packet(cell, now) {
     result is :accepted or was.rules_out(cell, now, (old self).queued_from(from))
   }
 
@@ -276,47 +276,49 @@ pub fn Switch.advance(edit self, now: Tick) {
   proof totals_after_waiting(old self, self, now)
 }
 
-fn Switch.start_packet(edit self, index: Size, cell: Cell) -> Verdict {
-  proved require index < @inputs.size and cell.is_first
-  claim @has_handled(old self, index, cell, result)
+fn Switch.start_packet(edit self, index: Size, arrived: Cell) -> Verdict {
+  proved require index < @inputs.size and arrived.is_first
+  claim @has_handled(old self, index, arrived, result)
 
   if @inputs[index].has_open_packet() { @drop_packet(index, :damaged) }
 
-  // A first cell can be on time however fast the rest follow, so it's also judged by the cells that
-  // the circuit has been charged for.
-  is_excess = @inputs[index].police(cell, @now)
-  has_priority = not is_excess and @inputs[index].can_afford(@now)
-  if not @lets_in(index, has_priority) {
+  var cell = arrived
+  @inputs[index].police(edit cell, @now)
+  is_excess_packet = @inputs[index].begins_excess_packet(cell, @now)
+  if not @lets_in(index, is_excess_packet) {
     @inputs[index].count_refusal()
     return :refused
   }
 
-  @inputs[index].begin_packet(has_priority, is_excess)
-  @store(index, cell, is_excess: not has_priority)
+  // A later switch has only the first cell's mark to tell it that the packet is excess.
+  if is_excess_packet { @inputs[index].mark(edit cell) }
+  @inputs[index].begin_packet(is_excess_packet)
+  @store(index, cell)
   :accepted
 }
 
 // Whether a new packet may begin at an input.
-fn Switch.lets_in(self, index: Size, has_priority: Bool) -> Bool {
+fn Switch.lets_in(self, index: Size, is_excess_packet: Bool) -> Bool {
   proved require index < @inputs.size
 
   input = @inputs[index]
-  if input.is_urgent and not has_priority { return false }
+  if input.is_urgent and is_excess_packet { return false }
 
   is_at_ceiling = input.ceiling is some(ceiling) and @room.holdings[index].used >= ceiling
-  is_within_contract = has_priority and input.account is not none
+  is_within_contract = not is_excess_packet and input.account is not none
   if is_at_ceiling and not is_within_contract { return false }
-  if has_priority and @room.has_reserve_for(index) { return true }
+  if not is_excess_packet and @room.has_reserve_for(index) { return true }
 
-  threshold = if has_priority { @limits.threshold } else { @limits.excess_threshold }
+  threshold = if is_excess_packet { @limits.excess_threshold } else { @limits.threshold }
   @room.shared_used < threshold
 }
 
-fn Switch.continue_packet(edit self, index: Size, cell: Cell) -> Verdict {
-  proved require index < @inputs.size and not cell.is_first
-  claim @has_handled(old self, index, cell, result)
+fn Switch.continue_packet(edit self, index: Size, arrived: Cell) -> Verdict {
+  proved require index < @inputs.size and not arrived.is_first
+  claim @has_handled(old self, index, arrived, result)
 
-  is_excess = @inputs[index].police(cell, @now)
+  var cell = arrived
+  @inputs[index].police(edit cell, @now)
   if @inputs[index].expected != cell.sequence {
     if @inputs[index].has_open_packet() { @drop_packet(index, :damaged) }
     return :discarded
@@ -332,18 +334,18 @@ fn Switch.continue_packet(edit self, index: Size, cell: Cell) -> Verdict {
     return :overflowed
   }
 
-  @store(index, cell, is_excess)
+  @store(index, cell)
   :accepted
 }
 
-fn Switch.store(edit self, index: Size, cell: Cell, is_excess: Bool) {
+fn Switch.store(edit self, index: Size, cell: Cell) {
   proved require index < @inputs.size and @room.has_space_for(index)
   proved require not @inputs[index].is_cut_short and @inputs[index].cells_left != 0
 
   spec was = (old self).input_state(index)
-  spec cells = was.held + [Cell { ..cell, circuit: (old @routes)[index].to.circuit, is_excess }]
+  spec cells = was.held + [Cell { ..cell, circuit: (old @routes)[index].to.circuit }]
   spec is_held = was.is_merging and not cell.is_last
-  spec is_charged = was.has_priority and was.contract is not none
+  spec is_charged = not was.is_excess_packet and was.contract is not none
 
   claim @input_state(index) == RouteState {
     ..was,
@@ -363,7 +365,7 @@ fn Switch.store(edit self, index: Size, cell: Cell, is_excess: Bool) {
   edit outgoing = @lanes[lane_index(input.to.port, input.is_urgent)]
   input.accept(cell, @now)
 
-  forwarded = Cell { ..cell, circuit: input.to.circuit, is_excess }
+  forwarded = Cell { ..cell, circuit: input.to.circuit }
   if not input.is_merging {
     @pool.push(edit outgoing, forwarded, Source(index))
     return

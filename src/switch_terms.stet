@@ -21,8 +21,8 @@ pub spec data RouteState {
   // The times of the cells that were charged to the circuit.
   charged: List<Tick> = [],
 
-  // Whether the latest packet to be let in wasn't excess.
-  has_priority: Bool = false,
+  // Whether the latest packet to be let in was excess.
+  is_excess_packet: Bool = false,
 
   // The sequence number that continues the packet that's under way, if there is one.
   awaited: u64? = none,
@@ -128,25 +128,25 @@ pub spec fn RouteState.marks(self, cell: Cell, now: Tick) -> Bool {
   not cell.is_excess and @contract is some(contract) and not fits(contract, @admitted, now)
 }
 
-// Whether a packet that begins with this cell isn't excess. The cell has to be unmarked, and within
-// the contract together with the cells that were charged.
-pub spec fn RouteState.gives_priority(self, cell: Cell, now: Tick) -> Bool {
+// A packet is excess if its first cell is marked, here or earlier, or goes beyond the contract
+// together with the cells that were charged.
+pub spec fn RouteState.begins_excess_packet(self, cell: Cell, now: Tick) -> Bool {
   is_overdrawn = @contract is some(contract) and not fits(contract, @charged, now)
-  not (cell.is_excess or @marks(cell, now) or is_overdrawn)
+  cell.is_excess or @marks(cell, now) or is_overdrawn
 }
 
 // Whether a cell has a mark once it's accepted. A first cell does exactly if its packet is excess.
 pub spec fn RouteState.leaves_marked(self, cell: Cell, now: Tick) -> Bool {
-  if cell.is_first { not @gives_priority(cell, now) } else { cell.is_excess or @marks(cell, now) }
+  if cell.is_first { @begins_excess_packet(cell, now) } else { cell.is_excess or @marks(cell, now) }
 }
 
 // Whether a route's own settings refuse a new packet, when `queued` of its cells are queued.
 pub spec fn RouteState.rules_out(self, cell: Cell, now: Tick, queued: Int) -> Bool {
   is_at_ceiling = @ceiling is some(ceiling) and queued >= ceiling
-  if @gives_priority(cell, now) {
-    is_at_ceiling and @contract is none
-  } else {
+  if @begins_excess_packet(cell, now) {
     is_at_ceiling or @is_urgent
+  } else {
+    is_at_ceiling and @contract is none
   }
 }
 
@@ -184,11 +184,11 @@ pub spec fn RouteState.verdict(
   if cell.is_first {
     if @rules_out(cell, now, queued) { return :refused }
 
-    has_priority = @gives_priority(cell, now)
-    if has_priority and queued < @reserve { return :accepted }
+    is_excess_packet = @begins_excess_packet(cell, now)
+    if not is_excess_packet and queued < @reserve { return :accepted }
 
     freed = @shared_cells(queued) - beyond(queued, @reserve)
-    threshold = if has_priority { limits.threshold } else { limits.excess_threshold }
+    threshold = if is_excess_packet { limits.excess_threshold } else { limits.threshold }
     return if shared_used - freed < threshold { :accepted } else { :refused }
   }
 
@@ -233,16 +233,16 @@ pub spec fn RouteState.after(self, cell: Cell, now: Tick, verdict: Verdict) -> R
 
   is_admitted = @contract is not none and not cell.is_excess and not @marks(cell, now)
   is_let_in = verdict is :accepted and cell.is_first
-  has_priority = if is_let_in { @gives_priority(cell, now) } else { @has_priority }
+  is_excess_packet = if is_let_in { @begins_excess_packet(cell, now) } else { @is_excess_packet }
   allowed: Int? = if cell.is_first { @max_packet_cells } else { @cells_left }
-  is_charged = @contract is not none and verdict is :accepted and has_priority
+  is_charged = @contract is not none and verdict is :accepted and not is_excess_packet
   goes_on = verdict is :accepted and not cell.is_last
   is_damaged = @is_cut_short or (@awaited is not none and not @awaits(cell))
   RouteState {
     ..self,
     admitted: if is_admitted { @admitted + [now] } else { @admitted },
     charged: if is_charged { @charged + [now] } else { @charged },
-    has_priority,
+    is_excess_packet,
     cells_left: if verdict is :accepted { one_fewer(allowed) } else { @cells_left },
     awaited: if goes_on { cell.sequence +% 1 } else { none },
     is_cut_short: false,
@@ -318,7 +318,7 @@ spec fn Switch.input_state(self, index: Int) -> RouteState {
     cells_left: input.cells_left,
     admitted: if input.policer is some(policer) { policer.admitted } else { [] },
     charged: if input.account is some(account) { account.charged } else { [] },
-    has_priority: input.has_priority,
+    is_excess_packet: input.is_excess_packet,
     awaited: input.expected,
     is_cut_short: input.is_cut_short,
     held: input.held.cells,

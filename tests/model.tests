@@ -8,7 +8,7 @@ type PlainRoute {
   route: Route,
   conforming_times: List<Int> = [],
   charged_times: List<Int> = [],
-  is_suspect: Bool = false,
+  is_excess_packet: Bool = false,
 
   // The accepted cells of the packet that's under way.
   packet: List<Cell> = [],
@@ -43,13 +43,14 @@ fn PlainSwitch.shared_cells(self) -> Int {
 }
 
 fn PlainSwitch.accepts_packet(self, state: PlainRoute) -> Bool {
-  if state.is_suspect and state.route.is_urgent { return false }
+  if state.is_excess_packet and state.route.is_urgent { return false }
   if state.route.ceiling is some(ceiling) and @holds(state) >= ceiling {
-    if state.route.contract is none or state.is_suspect { return false }
+    if state.route.contract is none or state.is_excess_packet { return false }
   }
 
-  if not state.is_suspect and @holds(state) < state.route.reserve { return true }
-  @shared_cells() < if state.is_suspect { @limits.excess_threshold } else { @limits.threshold }
+  if not state.is_excess_packet and @holds(state) < state.route.reserve { return true }
+  @shared_cells()
+    < if state.is_excess_packet { @limits.excess_threshold } else { @limits.threshold }
 }
 
 fn PlainSwitch.accepts_next_cell(self, state: PlainRoute) -> Bool {
@@ -93,8 +94,9 @@ fn PlainSwitch.receive(edit self, now: Int, port: u16, cell: Cell) -> Verdict {
   at = @routes.find_where(state => state.route.from == from) else return :no_route
   route = @routes[at].route
   is_marked = @routes[at].marks_cell(now, cell)
-  is_suspect = cell.is_excess or is_marked or goes_beyond(route, @routes[at].charged_times, now)
-  if cell.is_first { @routes[at].is_suspect = is_suspect }
+  begins_excess_packet =
+    cell.is_excess or is_marked or goes_beyond(route, @routes[at].charged_times, now)
+  if cell.is_first { @routes[at].is_excess_packet = begins_excess_packet }
   if is_marked { @routes[at].counts.marked_cells += 1 }
 
   is_whole = not replace(edit @routes[at].has_lost_cell, false)
@@ -124,9 +126,9 @@ fn PlainSwitch.receive(edit self, now: Int, port: u16, cell: Cell) -> Verdict {
     return :overflowed
   }
 
-  if not @routes[at].is_suspect { @routes[at].charged_times.push(now) }
+  if not @routes[at].is_excess_packet { @routes[at].charged_times.push(now) }
   var kept = Cell { ..cell, is_excess: cell.is_excess or is_marked }
-  if cell.is_first and is_suspect and not kept.is_excess {
+  if cell.is_first and begins_excess_packet and not kept.is_excess {
     kept.is_excess = true
     @routes[at].counts.marked_cells += 1
   }
