@@ -41,6 +41,8 @@ pub type Counts = outcome.Counts
 
 // These are only for claims about a switch.
 pub type RouteState = switch.RouteState
+pub type PacketState = switch.PacketState
+pub type ProgressState = switch.ProgressState
 pub type Tally = switch.Tally
 
 // Returns a cell's bytes, with a checksum, for a real link.

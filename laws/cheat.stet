@@ -28,8 +28,8 @@ pub fn cheat(
     invariant switch.limits == limits and switch.state(route.from).contract == route.contract
     invariant switch.state(route.from).reserve == route.reserve
     invariant switch.state(route.from).is_urgent == route.is_urgent
-    invariant if is_counted {
-      not switch.state(route.from).is_excess_packet and entries.last()?.index == index
+    invariant if is_counted and switch.state(route.from).packet is :under_way(progress) {
+      not progress.is_excess_packet and entries.last()?.index == index
     }
 
     invariant if route.contract is some(contract) {

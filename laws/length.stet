@@ -18,14 +18,13 @@ pub fn judge_lengths(limits: Limits, routes: [Route], route: Route, events: [Eve
   }
 
   var switch = Switch.new(limits, routes), cells = List<Judged>()
-  var awaited: u64? = none, accepted: Size = 0
+  var expected: u64? = none, accepted: Size = 0
   for event in events {
     invariant every judged in cells { keeps_to_limit(route, judged) }
     invariant switch.state(route.from).max_packet_cells == route.max_packet_cells
-    invariant if switch.state(route.from).awaited is some(sequence) {
-      awaited == sequence
-        and switch.state(route.from).cells_left
-          == route.max_packet_cells.map(most => most - accepted)
+    invariant if switch.state(route.from).packet is :under_way(progress) {
+      expected == progress.expected
+        and progress.cells_left == route.max_packet_cells.map(most => most - accepted)
     }
 
     match event {
@@ -33,10 +32,10 @@ pub fn judge_lengths(limits: Limits, routes: [Route], route: Route, events: [Eve
         verdict = switch.receive(now, port, cell)
         if route.from == (Endpoint { port, circuit: cell.circuit }) {
           if cell.is_first { accepted = 0 }
-          is_in_packet = cell.is_first or awaited == cell.sequence
+          is_in_packet = cell.is_first or expected == cell.sequence
           cells.push(Judged { verdict, length: if is_in_packet { accepted + 1 } else { none } })
           if verdict is :accepted { accepted += 1 }
-          awaited = if verdict is :accepted and not cell.is_last {
+          expected = if verdict is :accepted and not cell.is_last {
             cell.sequence +% 1
           } else {
             none

@@ -22,8 +22,8 @@ pub fn arrive_after_neighbors(
 
   // The next cell of its packet gets in, unless its own silence has timed that packet out, or
   // clearing its own port has cut it short, or the packet has reached its route's limit.
-  claim if was.awaits(cell) and not may_be_cut {
-    if was.cells_left == 0 { result is :too_long } else { result is :accepted }
+  claim if was.expects(cell) and not may_be_cut {
+    if was.is_at_limit() { result is :too_long } else { result is :accepted }
   }
 
   // So does a new packet that isn't excess, unless a route with no contract is at its own ceiling.

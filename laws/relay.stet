@@ -48,8 +48,8 @@ pub spec fn waiting(switch: Switch, to: Endpoint) -> [Cell] {
 // Whether all of a route's packet so far is either held, or else at the end of the outgoing stream.
 spec fn keeps_up(state: RouteState, incoming: [Piece], outgoing: [Piece]) -> Bool {
   if not is_orderly(incoming) or incoming.size >= 1 << 64 { return false }
-  awaited = state.awaited else return true
-  latest = incoming.get(Int(awaited) - 1) else return false
+  expected = state.progress()?.expected else return true
+  latest = incoming.get(Int(expected) - 1) else return false
   if not state.is_merging { return outgoing.last() == latest }
 
   state.held.size == latest.index + 1

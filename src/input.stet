@@ -6,6 +6,25 @@ import ./outcome { Counts, add_one }
 import ./policer { Account, Policer, Positive, Tick }
 import ./pool { Queue }
 
+// How far a packet has got.
+pub data Progress {
+  // The sequence number that continues it.
+  expected: u64,
+
+  // How many more cells it may have, if its route has a limit.
+  cells_left: u32?,
+
+  // An excess packet's cells aren't charged.
+  is_excess_packet: Bool,
+}
+
+// The packet that a route has let in, and has yet to count.
+pub type CurrentPacket =
+  | idle
+  | under_way(Progress)
+  // Clearing a port ended it. The route's next cell counts it as damaged.
+  | cut_short
+
 pub type DropReason = overflowed | too_long | damaged | timed_out
 
 pub type Input {
@@ -15,18 +34,7 @@ pub type Input {
   pub readonly ceiling: u32?,
   pub readonly is_urgent: Bool,
   pub readonly max_packet_cells: Positive?,
-
-  // How many more cells the latest packet to be let in may have, if the route has a limit.
-  pub readonly cells_left: u32? = none,
-
-  // Whether the latest packet to be let in was excess. Its cells then aren't charged.
-  pub readonly is_excess_packet: Bool = false,
-
-  // The sequence number that continues the packet that's under way, if there is one.
-  pub readonly expected: u64? = none,
-
-  // Whether clearing a port ended the latest packet. The route's next cell counts it as damaged.
-  pub readonly is_cut_short: Bool = false,
+  pub readonly packet: CurrentPacket = :idle,
 
   // Whether other routes lead to the same circuit. If so, a packet waits in `held` until it's
   // whole, and then joins the outgoing queue in one piece.
@@ -58,9 +66,6 @@ pub fn inputs_for(routes: [Route]) -> List<Input> {
   })
 }
 
-// Whether a packet has begun and has yet to be counted.
-pub fn Input.has_open_packet(self) -> Bool { @expected is not none or @is_cut_short }
-
 // Marks a cell that comes too soon for the route's contract. One that's marked already uses none of
 // the allowance.
 pub fn Input.police(edit self, edit cell: Cell, now: Tick) {
@@ -87,27 +92,34 @@ pub fn Input.begins_excess_packet(self, cell: Cell, now: Tick) -> Bool {
   cell.is_excess or (@account is some(account) and not account.can_afford(now))
 }
 
-pub fn Input.begin_packet(edit self, is_excess_packet: Bool) {
-  @is_excess_packet = is_excess_packet
-  @cells_left = @max_packet_cells
+// Returns the progress of the packet that's under way, if this is the cell that continues it.
+pub fn Input.continued_by(self, cell: Cell) -> Progress? {
+  if @packet is :under_way(progress) and progress.expected == cell.sequence {
+    progress
+  } else {
+    none
+  }
 }
 
 pub fn Input.count_refusal(edit self) { add_one(edit @counts.refused) }
 
-// Records that the switch has accepted a cell.
-pub fn Input.accept(edit self, cell: Cell, now: Tick) {
-  proved require @cells_left != 0
+// Records that the switch has accepted a cell. `progress` is how far its packet had got before it.
+pub fn Input.accept(edit self, cell: Cell, progress: Progress, now: Tick) {
+  proved require progress.cells_left != 0
 
-  @expected = if cell.is_last { none } else { cell.sequence +% 1 }
-  if edit @cells_left is some(left) { left -= 1 }
-  if cell.is_last { add_one(edit @counts.passed) }
-  if not @is_excess_packet and edit @account is some(account) { account.charge(now) }
+  if not progress.is_excess_packet and edit @account is some(account) { account.charge(now) }
+  if cell.is_last {
+    @packet = :idle
+    add_one(edit @counts.passed)
+  } else {
+    cells_left = progress.cells_left.map(left => left - 1)
+    @packet = :under_way(Progress { ..progress, expected: cell.sequence +% 1, cells_left })
+  }
 }
 
 // Forgets the current packet, and counts it. It's up to the switch to free the cells in `held`.
 pub fn Input.drop_packet(edit self, reason: DropReason) {
-  @expected = none
-  @is_cut_short = false
+  @packet = :idle
   match reason {
     :overflowed => add_one(edit @counts.overflowed)
     :too_long => add_one(edit @counts.too_long)
@@ -119,8 +131,5 @@ pub fn Input.drop_packet(edit self, reason: DropReason) {
 // Ends a packet that's under way and doesn't merge, when its route's queued cells are thrown away.
 // Its latest cell is one of them, and no gap in the numbers would tell a receiver so.
 pub fn Input.cut_short(edit self) {
-  if @is_merging or @expected is none { return }
-
-  @expected = none
-  @is_cut_short = true
+  if @packet is :under_way(_) and not @is_merging { @packet = :cut_short }
 }

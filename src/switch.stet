@@ -5,7 +5,7 @@ part switch_terms
 import ./cell { Cell }
 import ./config { ConfigError, Endpoint, Limits, Port, Route, are_valid, merges, total_reserve }
 import ./directory { Directory }
-import ./input { DropReason, Input, inputs_for }
+import ./input { CurrentPacket, DropReason, Input, Progress, inputs_for }
 import ./lanes { lane_index, lanes_for }
 import ./numbering { Numbering }
 import ./outcome { Counts, Verdict, add_one }
@@ -77,14 +77,12 @@ pub type Switch {
   // Only a merging packet that's under way holds cells back, and every such packet is being timed.
   claim @holding.times.size == @inputs.size
   claim every index, input in @inputs {
-    if input.is_merging and input.expected is not none {
+    if input.is_merging and input.packet is :under_way(_) {
       @holding.times[index] is some(heard_at) and heard_at <= @now
     } else {
       @holding.times[index] is none and input.held.cells.size == 0
     }
   }
-  // A packet that was cut short isn't under way.
-  claim every input in @inputs { not input.is_cut_short or input.expected is none }
 
 // Makes a switch with these routes. It takes all of its memory now. Each outgoing circuit's cells
 // are numbered from `first_sequence`. If it replaces a switch, start it above every number that
@@ -229,14 +227,14 @@ pub fn Switch.receive(edit self, now: Tick, port: Port, cell: Cell) -> Verdict {
 
   // A packet that's under way goes on, up to its limit, while there's any room that its route may
   // use.
-  claim if was.awaits(cell)
-      and was.cells_left != 0
+  claim if was.expects(cell)
+      and not was.is_at_limit()
       and (has_reserve or (old self).shared_used() < @limits.pool_size - total_reserve(@routes)) {
     result is :accepted
   }
 
   // Once a packet has lost a cell, here or earlier, its other cells get no room.
-  claim if not cell.is_first and not was.awaits(cell) { result is not :accepted }
+  claim if not cell.is_first and not was.expects(cell) { result is not :accepted }
   claim if result is not :accepted { @used() <= (old self).used() }
 
   @advance(now)
@@ -280,7 +278,7 @@ fn Switch.start_packet(edit self, index: Size, arrived: Cell) -> Verdict {
   proved require index < @inputs.size and arrived.is_first
   claim @has_handled(old self, index, arrived, result)
 
-  if @inputs[index].has_open_packet() { @drop_packet(index, :damaged) }
+  if @inputs[index].packet is not :idle { @drop_packet(index, :damaged) }
 
   var cell = arrived
   @inputs[index].police(edit cell, @now)
@@ -292,8 +290,8 @@ fn Switch.start_packet(edit self, index: Size, arrived: Cell) -> Verdict {
 
   // A later switch has only the first cell's mark to tell it that the packet is excess.
   if is_excess_packet { @inputs[index].mark(edit cell) }
-  @inputs[index].begin_packet(is_excess_packet)
-  @store(index, cell)
+  cells_left = @inputs[index].max_packet_cells
+  @store(index, cell, Progress { expected: cell.sequence, cells_left, is_excess_packet })
   :accepted
 }
 
@@ -319,12 +317,12 @@ fn Switch.continue_packet(edit self, index: Size, arrived: Cell) -> Verdict {
 
   var cell = arrived
   @inputs[index].police(edit cell, @now)
-  if @inputs[index].expected != cell.sequence {
-    if @inputs[index].has_open_packet() { @drop_packet(index, :damaged) }
+  progress = @inputs[index].continued_by(cell) else {
+    if @inputs[index].packet is not :idle { @drop_packet(index, :damaged) }
     return :discarded
   }
 
-  if @inputs[index].cells_left == 0 {
+  if progress.cells_left == 0 {
     @drop_packet(index, :too_long)
     return :too_long
   }
@@ -334,24 +332,23 @@ fn Switch.continue_packet(edit self, index: Size, arrived: Cell) -> Verdict {
     return :overflowed
   }
 
-  @store(index, cell)
+  @store(index, cell, progress)
   :accepted
 }
 
-fn Switch.store(edit self, index: Size, cell: Cell) {
-  proved require index < @inputs.size and @room.has_space_for(index)
-  proved require not @inputs[index].is_cut_short and @inputs[index].cells_left != 0
+// Keeps a cell that has been accepted. `progress` is how far its packet had got before it.
+fn Switch.store(edit self, index: Size, cell: Cell, progress: Progress) {
+  proved require index < @inputs.size and @room.has_space_for(index) and progress.cells_left != 0
 
   spec was = (old self).input_state(index)
   spec cells = was.held + [Cell { ..cell, circuit: (old @routes)[index].to.circuit }]
   spec is_held = was.is_merging and not cell.is_last
-  spec is_charged = not was.is_excess_packet and was.contract is not none
+  spec is_charged = not progress.is_excess_packet and was.contract is not none
 
   claim @input_state(index) == RouteState {
     ..was,
     charged: if is_charged { was.charged + [@now] } else { was.charged },
-    cells_left: one_fewer(was.cells_left),
-    awaited: if cell.is_last { none } else { cell.sequence +% 1 },
+    packet: progress_state(progress).after(cell),
     held: if is_held { cells } else { [] },
     heard_at: if is_held { @now } else { none },
     counts: Tally { ..was.counts, passed: was.counts.passed + Int(cell.is_last) },
@@ -363,7 +360,7 @@ fn Switch.store(edit self, index: Size, cell: Cell) {
   @room.occupy(index)
   edit input = @inputs[index]
   edit outgoing = @lanes[lane_index(input.to.port, input.is_urgent)]
-  input.accept(cell, @now)
+  input.accept(cell, progress, @now)
 
   forwarded = Cell { ..cell, circuit: input.to.circuit }
   if not input.is_merging {
@@ -383,7 +380,7 @@ fn Switch.store(edit self, index: Size, cell: Cell) {
   }
 }
 
-// Gives up on the packet that's under way at an input.
+// Gives up on an input's current packet, and frees what's held of it.
 fn Switch.drop_packet(edit self, index: Size, reason: DropReason) {
   proved require index < @inputs.size
   claim @input_state(index) == (old self).input_state(index).dropped(reason)

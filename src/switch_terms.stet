@@ -12,29 +12,24 @@ pub spec data RouteState {
   is_urgent: Bool = false,
   max_packet_cells: Positive? = none,
 
-  // How many more cells the latest packet to be let in may have, if the route has a limit.
-  cells_left: Int? = none,
-
   // The times of the cells that were within the contract.
   admitted: List<Tick> = [],
 
   // The times of the cells that were charged to the circuit.
   charged: List<Tick> = [],
 
-  // Whether the latest packet to be let in was excess.
-  is_excess_packet: Bool = false,
-
-  // The sequence number that continues the packet that's under way, if there is one.
-  awaited: u64? = none,
-
-  // Whether clearing a port ended the latest packet, and that has yet to be counted.
-  is_cut_short: Bool = false,
+  // The packet that has been let in, and has yet to be counted.
+  packet: PacketState = :idle,
 
   // The cells of a merging packet that's under way, and when the latest of them arrived.
   held: List<Cell> = [],
   heard_at: Tick? = none,
   counts: Tally = Tally {},
 }
+
+// These two are input.stet's CurrentPacket and Progress, with a count that has no limits.
+pub spec type PacketState = idle | under_way(ProgressState) | cut_short
+pub spec data ProgressState { expected: u64, cells_left: Int?, is_excess_packet: Bool }
 
 // Counts with no upper limit.
 pub spec data Tally {
@@ -117,7 +112,7 @@ pub spec fn Switch.next_sequence(self, to: Endpoint) -> u64 {
 pub spec fn RouteState.at(self, now: Tick, limits: Limits) -> RouteState {
   if @heard_at is some(heard_at) and now - heard_at > limits.max_silence {
     counts = Tally { ..@counts, timed_out: @counts.timed_out + 1 }
-    RouteState { ..self, awaited: none, held: [], heard_at: none, counts }
+    RouteState { ..self, packet: :idle, held: [], heard_at: none, counts }
   } else {
     self
   }
@@ -150,9 +145,19 @@ pub spec fn RouteState.rules_out(self, cell: Cell, now: Tick, queued: Int) -> Bo
   }
 }
 
+// How far the packet that's under way has got, if there is one.
+pub spec fn RouteState.progress(self) -> ProgressState? {
+  if @packet is :under_way(progress) { progress } else { none }
+}
+
 // Whether a cell is the next one of the packet that's under way.
-pub spec fn RouteState.awaits(self, cell: Cell) -> Bool {
-  not cell.is_first and @awaited == cell.sequence
+pub spec fn RouteState.expects(self, cell: Cell) -> Bool {
+  not cell.is_first and @progress()?.expected == cell.sequence
+}
+
+// Whether the packet that's under way has all the cells that its route allows.
+pub spec fn RouteState.is_at_limit(self) -> Bool {
+  @packet is :under_way(progress) and progress.cells_left == 0
 }
 
 // How many of a route's cells are shared, when `queued` of them are queued.
@@ -192,9 +197,9 @@ pub spec fn RouteState.verdict(
     return if shared_used - freed < threshold { :accepted } else { :refused }
   }
 
-  if not @awaits(cell) {
+  if not @expects(cell) {
     :discarded
-  } else if @cells_left == 0 {
+  } else if @is_at_limit() {
     :too_long
   } else if queued + @held.size < @reserve or shared_used < limits.pool_size - reserved {
     :accepted
@@ -232,20 +237,15 @@ pub spec fn RouteState.after(self, cell: Cell, now: Tick, verdict: Verdict) -> R
   }
 
   is_admitted = @contract is not none and not cell.is_excess and not @marks(cell, now)
-  is_let_in = verdict is :accepted and cell.is_first
-  is_excess_packet = if is_let_in { @begins_excess_packet(cell, now) } else { @is_excess_packet }
-  allowed: Int? = if cell.is_first { @max_packet_cells } else { @cells_left }
-  is_charged = @contract is not none and verdict is :accepted and not is_excess_packet
+  joined = if verdict is :accepted { @progress_before(cell, now) } else { none }
+  is_charged = @contract is not none and joined is some(progress) and not progress.is_excess_packet
   goes_on = verdict is :accepted and not cell.is_last
-  is_damaged = @is_cut_short or (@awaited is not none and not @awaits(cell))
+  is_damaged = @packet is not :idle and not @expects(cell)
   RouteState {
     ..self,
     admitted: if is_admitted { @admitted + [now] } else { @admitted },
     charged: if is_charged { @charged + [now] } else { @charged },
-    is_excess_packet,
-    cells_left: if verdict is :accepted { one_fewer(allowed) } else { @cells_left },
-    awaited: if goes_on { cell.sequence +% 1 } else { none },
-    is_cut_short: false,
+    packet: if joined is some(progress) { progress.after(cell) } else { :idle },
     held: if goes_on and @is_merging { @unqueued(cell, now) } else { [] },
     heard_at: if goes_on and @is_merging { now } else { none },
     counts: Tally {
@@ -260,13 +260,30 @@ pub spec fn RouteState.after(self, cell: Cell, now: Tick, verdict: Verdict) -> R
   }
 }
 
-spec fn one_fewer(count: Int?) -> Int? { (try count) - 1 }
+// How far a cell's packet had got before it. A first cell's is a new packet.
+spec fn RouteState.progress_before(self, cell: Cell, now: Tick) -> ProgressState? {
+  if not cell.is_first { return @progress() }
+
+  ProgressState {
+    expected: cell.sequence,
+    cells_left: @max_packet_cells,
+    is_excess_packet: @begins_excess_packet(cell, now),
+  }
+}
+
+// What becomes of a packet when its next cell is accepted.
+spec fn ProgressState.after(self, cell: Cell) -> PacketState {
+  if cell.is_last { return :idle }
+
+  cells_left = @cells_left.map(left => left - 1)
+  :under_way(ProgressState { ..self, expected: cell.sequence +% 1, cells_left })
+}
 
 // What a route's state becomes when `count` of its queued cells are thrown away, and none is left.
 // If a packet that doesn't merge is under way, its latest cell was one of them.
 pub spec fn RouteState.after_losing(self, count: Int) -> RouteState {
-  if count > 0 and @awaited is not none and not @is_merging {
-    RouteState { ..self, awaited: none, is_cut_short: true }
+  if count > 0 and @packet is :under_way(_) and not @is_merging {
+    RouteState { ..self, packet: :cut_short }
   } else {
     self
   }
@@ -315,16 +332,26 @@ spec fn Switch.input_state(self, index: Int) -> RouteState {
     ceiling: input.ceiling,
     is_urgent: input.is_urgent,
     max_packet_cells: input.max_packet_cells,
-    cells_left: input.cells_left,
     admitted: if input.policer is some(policer) { policer.admitted } else { [] },
     charged: if input.account is some(account) { account.charged } else { [] },
-    is_excess_packet: input.is_excess_packet,
-    awaited: input.expected,
-    is_cut_short: input.is_cut_short,
+    packet: packet_state(input.packet),
     held: input.held.cells,
     heard_at: @holding.times[index],
     counts: tally(input.counts),
   }
+}
+
+spec fn packet_state(packet: CurrentPacket) -> PacketState {
+  match packet {
+    :idle => :idle
+    :under_way(progress) => :under_way(progress_state(progress))
+    :cut_short => :cut_short
+  }
+}
+
+spec fn progress_state(progress: Progress) -> ProgressState {
+  Progress { expected, cells_left, is_excess_packet } = progress
+  ProgressState { expected, cells_left, is_excess_packet }
 }
 
 spec fn Switch.input_state_at(self, index: Int, now: Tick) -> RouteState {
@@ -417,7 +444,7 @@ spec fn RouteState.dropped(self, reason: DropReason) -> RouteState {
     timed_out: @counts.timed_out + Int(reason is :timed_out),
   }
 
-  RouteState { ..self, awaited: none, is_cut_short: false, held: [], heard_at: none, counts }
+  RouteState { ..self, packet: :idle, held: [], heard_at: none, counts }
 }
 
 // Whether nothing has changed but one input and what's in the queues.
