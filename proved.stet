@@ -1,73 +1,24 @@
-// Laws about several calls. This file is only here for its proofs, and users can't import it.
+// The package's laws, which say more than any one function's claims do. They're only here to be
+// proved, and users can't import them. Each is in one of these parts:
+// - bytes: a cell reads back from its encoding.
+// - cheat: how far a circuit can go beyond its contract.
+// - contract: what a circuit gets for keeping to its contract.
+// - delivery: which packets cross a link that loses cells.
+// - events: the calls that several laws put a switch through.
+// - length: no packet gets past `max_packet_cells`.
+// - neighbors: what reserves and urgency are worth.
+// - relay: only whole packets cross a switch.
+// - routes: how routes share circuits, lanes and room.
+// - stream: what a receiver is handed if cells are also repeated or reordered.
 
-part laws/bytes, laws/cheat, laws/contract, laws/length, laws/neighbors, laws/relay, laws/stream
+part laws/bytes, laws/cheat, laws/contract, laws/delivery, laws/events, laws/length
+part laws/neighbors, laws/relay, laws/routes, laws/stream
 
 import ./cellswitch { decode, encode }
 import ./src/cell { Cell, Circuit, payload_size }
-import ./src/config { ConfigError, Endpoint, Limits, Port, Route, are_valid }
+import ./src/config { ConfigError, Endpoint, Limits, Port, Route, are_valid, total_reserve }
 import ./src/outcome { Verdict }
 import ./src/policer { Contract, Tick, fits, permits }
 import ./src/receiver { Arrival, Receiver }
 import ./src/sender { Sender, cell_count, is_piece }
-import ./src/switch {
-  RouteState, Switch, circuit_has_one_lane, lone_route_owns_its_cells, shared_routes_merge,
-}
-
-// Sends a packet over a link that loses the cells whose positions are in `lost`, and returns all
-// that the receiver delivers meanwhile. It leaves the two ends as it needs to find them, so its
-// claims hold for each packet in turn, whatever became of the earlier ones.
-pub fn carry(
-  edit sender: Sender,
-  edit receiver: Receiver,
-  packet: [u8],
-  lost: [Int],
-) -> List<List<u8>> {
-  proved require are_connected(sender, receiver)
-  proved require sender.next_sequence + cell_count(packet.size) < 1 << 64
-
-  claim never panics
-  claim are_connected(sender, receiver) and receiver.max_packet_size == old receiver.max_packet_size
-  claim sender.next_sequence == old sender.next_sequence + cell_count(packet.size)
-  claim if packet.size > receiver.max_packet_size
-      or any index in 0..cell_count(packet.size) { lost.has(index) } {
-    result.size == 0
-  } else {
-    result.size == 1 and result[0] == packet
-  }
-
-  spec start = sender.next_sequence
-  cells = sender.cut(packet)
-  var delivered = List<List<u8>>()
-  spec var is_whole = true
-  for index, cell in cells {
-    invariant is_whole
-      == (min(index * payload_size, packet.size) <= receiver.max_packet_size
-        and every earlier in 0..index { not lost.has(earlier) })
-    invariant if receiver.expected is some(next) { next <= start + index }
-    invariant if not is_whole { receiver.expected != u64(start + index) }
-    invariant if is_whole and 0 < index < cells.size {
-      receiver.expected == u64(start + index) and receiver.bytes == packet[..index * payload_size]
-    }
-
-    invariant if is_whole and index == cells.size {
-      delivered.size == 1 and delivered[0] == packet
-    } else {
-      delivered.size == 0
-    }
-
-    spec size_so_far = min((index + 1) * payload_size, packet.size)
-    spec is_whole = is_whole and not lost.has(index) and size_so_far <= receiver.max_packet_size
-    if not lost.has(index) and receiver.push(cell) is :packet(bytes) { delivered.push(bytes) }
-  }
-
-  delivered
-}
-
-pub proof fn new_ends_are_connected(circuit: u16, first_sequence: u64, max_packet_size: Size) {
-  claim are_connected(Sender.new(circuit, first_sequence), Receiver.new(circuit, max_packet_size))
-}
-
-// The two are on one circuit, and the receiver has had no cell that the sender has yet to make.
-pub spec fn are_connected(sender: Sender, receiver: Receiver) -> Bool {
-  sender.circuit == receiver.circuit and (receiver.expected else 0) <= sender.next_sequence
-}
+import ./src/switch { RouteState, Switch, first_state }

@@ -48,19 +48,16 @@ pub fn arrive_on_time(
 
 // A route starts in good standing. The other circuits can't spoil that, since to this one their
 // cells are only the passing of time. Nor can clearing a port.
-pub proof fn standing_is_kept(state: RouteState, times: [Tick], now: Tick, limits: Limits) {
-  claim is_in_good_standing(
-    RouteState {
-      to: state.to,
-      is_merging: state.is_merging,
-      contract: state.contract,
-      reserve: state.reserve,
-      ceiling: state.ceiling,
-      is_urgent: state.is_urgent,
-      max_packet_cells: state.max_packet_cells,
-    },
-    [],
-  )
+pub proof fn standing_is_kept(
+  route: Route,
+  routes: [Route],
+  state: RouteState,
+  times: [Tick],
+  now: Tick,
+  limits: Limits,
+) {
+  claim is_in_good_standing(first_state(route, routes), [])
+    and is_in_good_standing(RouteState {}, [])
   claim if is_in_good_standing(state, times) { is_in_good_standing(state.at(now, limits), times) }
   claim if is_in_good_standing(state, times) {
     every count: Int { is_in_good_standing(state.after_losing(count), times) }

@@ -236,8 +236,6 @@ pub fn Relay.restart(edit self, limits: Limits, routes: [Route], first_sequence:
   @stream = proof_only(restarted(@stream[..sent], first_sequence))
 }
 
-pub type Event = arrive(Tick, Port, Cell) | wait(Tick) | leave(Port) | clear(Port) | restart(u64)
-
 // Puts the laws together. A new switch goes through any events, and a receiver on `to` then gets
 // the cells that left for it, picked by position so that any may be lost, repeated or reordered.
 // The switch is only replaced by one that starts above the numbers of all those cells.

@@ -1,6 +1,6 @@
 // Forwards cells from circuit to circuit, and drops whole packets when it's crowded.
 
-part switch_terms
+part switch_lemmas, switch_terms
 
 import ./cell { Cell }
 import ./config { ConfigError, Endpoint, Limits, Port, Route, are_valid, merges, total_reserve }

@@ -289,38 +289,7 @@ pub spec fn RouteState.after_losing(self, count: Int) -> RouteState {
   }
 }
 
-// A route that doesn't merge has its outgoing circuit to itself.
-pub proof fn shared_routes_merge(switch: Switch, one: Endpoint, other: Endpoint) {
-  claim if one != other and switch.state(one).to is some(to) and switch.state(other).to == to {
-    switch.state(one).is_merging
-  }
-}
-
-// So if such a route has no cells queued, nor has that circuit.
-pub proof fn lone_route_owns_its_cells(switch: Switch, to: Endpoint, from: Endpoint) {
-  spec state = switch.state(from)
-  claim if state.to == to and not state.is_merging and switch.queued_from(from) == 0 {
-    every cell in switch.queued(to.port) { cell.circuit != to.circuit }
-  }
-}
-
-// The shared cells are those that the routes hold beyond their reserves, and fit in the shared
-// room.
-pub proof fn shared_cells_add_up(switch: Switch) {
-  claim switch.shared_used() == switch.routes.sum(
-    route => switch.state(route.from).shared_cells(switch.queued_from(route.from))
-  )
-  claim switch.shared_used() <= switch.limits.pool_size - total_reserve(switch.routes)
-}
-
-// A circuit's cells all wait in the same one of its port's two queues, so none overtakes another.
-pub proof fn circuit_has_one_lane(switch: Switch, to: Endpoint, from: Endpoint) {
-  claim if switch.state(from).to == to {
-    every cell in switch.lane(to.port, not switch.state(from).is_urgent) {
-      cell.circuit != to.circuit
-    }
-  }
-}
+// The rest is private. It ties the terms above to the fields that the switch really keeps.
 
 spec fn Switch.input_state(self, index: Int) -> RouteState {
   input = @inputs.get(index) else return RouteState {}
@@ -461,41 +430,4 @@ spec fn Switch.is_same_except(self, before: Switch, index: Int) -> Bool {
 // Whether routes are found as before, and no outgoing number has been used.
 spec fn Switch.has_tables_of(self, before: Switch) -> Bool {
   identical(@directory, before.directory) and identical(@numbering, before.numbering)
-}
-
-proof fn inputs_are_found(switch: Switch) {
-  claim every index, route in switch.routes {
-    switch.directory.get(route.from) is some(found) and found == index
-  }
-
-  claim every from: Endpoint {
-    if switch.directory.get(from) is some(index) { switch.routes.get(index)?.from == from }
-  }
-}
-
-proof fn counts_after_joining(earlier: [Source], added: [Source], index: Int) {
-  require every source in added { source == index }
-  claim every other: Int {
-    (earlier + added).count(source => source == other)
-      == earlier.count(source => source == other) + if other == index { added.size } else { 0 }
-  }
-}
-
-proof fn totals_after_waiting(before: Switch, after: Switch, now: Tick) {
-  require after.routes == before.routes and identical(after.lanes, before.lanes)
-  require every at in 0..after.inputs.size {
-    after.input_state(at) == before.input_state_at(at, now)
-  }
-
-  claim after.used() == before.used_at(now)
-  claim after.shared_used() == before.shared_used_at(now)
-
-  prove every at, input in after.inputs {
-    input.held.cells.size == before.input_state_at(at, now).held.size
-  }
-
-  prove every at, holding in after.room.holdings {
-    beyond(holding.used, holding.reserve)
-      == before.input_state_at(at, now).shared_cells(before.input_queued(at))
-  }
 }
