@@ -1,7 +1,7 @@
 // What a switch keeps about one route: its settings, its current packet, and its counts.
 
 import ./cell { Cell }
-import ./config { Endpoint, Route }
+import ./config { Endpoint, Route, merges }
 import ./outcome { Counts, add_one }
 import ./policer { Account, Policer, Positive, Tick }
 import ./pool { Queue }
@@ -45,6 +45,11 @@ pub type Input {
 
 // Makes an input for each route. The id of its queue in the pool is the route's position.
 pub fn inputs_for(routes: [Route]) -> List<Input> {
+  claim result.size == routes.size
+  claim every index, input in result {
+    input.is_for(routes[index], routes) and input.is_new() and input.held == Queue.new(index)
+  }
+
   var routes_to = Map<Endpoint, Int>()
   for at, route in routes {
     invariant every to: Endpoint {
@@ -132,4 +137,23 @@ pub fn Input.drop_packet(edit self, reason: DropReason) {
 // Its latest cell is one of them, and no gap in the numbers would tell a receiver so.
 pub fn Input.cut_short(edit self) {
   if @packet is :under_way(_) and not @is_merging { @packet = :cut_short }
+}
+
+// Whether it has the settings of one of these routes.
+pub spec fn Input.is_for(self, route: Route, routes: [Route]) -> Bool {
+  @to == route.to
+    and @policer?.contract == route.contract
+    and @account?.contract == route.contract
+    and @ceiling == route.ceiling
+    and @is_urgent == route.is_urgent
+    and @max_packet_cells == route.max_packet_cells
+    and @is_merging == merges(routes, @to)
+}
+
+// Whether nothing has happened on its route.
+pub spec fn Input.is_new(self) -> Bool {
+  @packet is :idle
+    and @counts == Counts {}
+    and (if @policer is some(policer) { policer.admitted.size == 0 })
+    and (if @account is some(account) { account.charged.size == 0 })
 }

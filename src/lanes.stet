@@ -9,6 +9,10 @@ pub fn lane_index(port: Port, is_urgent: Bool) -> Size { 2 * Int(port) + Int(is_
 // Makes empty lanes for every port that these routes need. Their ids in the pool run on from
 // `first_id`.
 pub fn lanes_for(routes: [Route], first_id: Size) -> List<Queue> {
+  claim result.size % 2 == 0 and result.size <= 1 << 17
+  claim every route in routes { lane_index(route.to.port, true) < result.size }
+  claim every at, lane in result { lane == Queue.new(first_id + at) }
+
   List.filled_by(2 * outgoing_port_count(routes), at => Queue.new(first_id + at))
 }
 

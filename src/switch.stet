@@ -40,15 +40,7 @@ pub type Switch {
   }
   // The inputs and the tables say what the routes do.
   claim @inputs.size == @routes.size <= 1 << 32
-  claim every index, input in @inputs {
-    input.to == @routes[index].to
-      and input.policer?.contract == @routes[index].contract
-      and input.account?.contract == @routes[index].contract
-      and input.ceiling == @routes[index].ceiling
-      and input.is_urgent == @routes[index].is_urgent
-      and input.max_packet_cells == @routes[index].max_packet_cells
-      and input.is_merging == merges(@routes, input.to)
-  }
+  claim every index, input in @inputs { input.is_for(@routes[index], @routes) }
   claim @directory.lists(@routes) and @numbering.covers(@routes)
   claim @lanes.size % 2 == 0
   claim every route in @routes { lane_index(route.to.port, true) < @lanes.size }
