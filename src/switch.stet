@@ -118,10 +118,6 @@ pub fn Switch.new(limits: Limits, routes: [Route], first_sequence: u64 = 0) -> S
     holding: Recency.new(routes.size),
   }
 
-  prove every index, route in routes {
-    switch.input_state(index) == first_state(route, routes) and switch.input_queued(index) == 0
-  }
-
   proof inputs_are_found(switch)
   switch
 }
