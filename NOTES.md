@@ -32,22 +32,8 @@ None.
     a packet within that limit too long.
 
 ## Other rules
-- A switch's routes are fixed when it's made. Each has one way out, so there's no multicast.
 - A port's urgent cells leave in the order that they were queued, and so do its ordinary ones. A merging
   packet is queued at its last cell.
-- One circuit or port may fill the shared room up to the threshold, even within its contract. New packets
-  are then refused for every port, apart from those that a reserve lets in.
-- Excess cells travel on. A mark only matters on a first cell, where it makes the packet excess.
-- A new packet is excess if its first cell is marked, here or earlier, or if that cell, with the cells
-  charged so far, would go beyond the contract in some stretch of time that ends now.
-- The first of these that applies decides on a new packet, and every refusal counts as refused:
-  1. An excess packet on an urgent route is refused.
-  2. If its route holds its ceiling or more, it's refused, unless the route has a contract and the packet
-     isn't excess.
-  3. If it isn't excess, and its route holds less than its reserve, it's accepted.
-  4. It's accepted if the shared cells are below `threshold`, or `excess_threshold` if it's excess.
-- On a route with a contract, each accepted cell of a packet that isn't excess is charged when it
-  arrives, marked or not. It stays charged if the packet is dropped. Nothing else is charged.
 - A first cell, even a repeated one, ends any packet that's under way on its route, which counts as
   damaged. What was held of that one is freed before the new one is judged, and so are packets that
   have timed out.
@@ -56,9 +42,9 @@ None.
   first route that differs from an earlier one.
 - Only the cell that would continue a packet can be `too_long`, and it is even if there's also no room.
   If that cell is lost, the packet counts as damaged.
-- A cell that arrives marked stays marked. Neither it nor a cell that's marked here for coming too soon
-  counts toward marking later cells. Any other cell does, even if the switch then drops it, or marks it
-  for beginning an excess packet.
+- Neither a cell that arrives marked nor one that's marked here for coming too soon counts toward marking
+  later cells. Any other cell does, even if the switch then drops it, or marks it for beginning an excess
+  packet.
 - `marked_cells` counts a cell once if it arrived unmarked, and either came too soon or began an excess
   packet that was accepted.
 - On a route that doesn't merge, the cells that were queued before a packet was dropped still leave.

@@ -1,12 +1,24 @@
 # cellswitch
 
-A Stet package that carries packets over simulated virtual circuits as small fixed cells. It polices
-each circuit's rate, merges circuits without interleaving their packets, and drops whole packets
-early when a switch is crowded. A circuit can have room of its own, and leave ahead of the others. The
-package does no input or output: you move the cells, and say what time it is, in ticks of any length.
+This is a Stet package for programs that simulate a network, or that share a link among many senders. It cuts
+packets into small cells, carries the cells through switches, and puts the packets together again.
 
-Add it to a project with `stet add PATH/TO/THIS/FOLDER net/cellswitch`.
+Losing one cell makes the rest of its packet useless. So a crowded switch refuses whole packets at their first
+cell, and spends its room on packets that can still arrive. It can also hold each sender to an agreed rate,
+keep room for a sender, and let urgent cells leave first.
 
+The package does no input or output. You move the cells, and you say what time it is, in *ticks* of any length.
+
+## Sending a packet through a switch
+Make a project, and add this package to it:
+```sh
+stet new hello tool empty
+cd hello
+stet add PATH/TO/THIS/FOLDER net/cellswitch
+```
+Put this program in src/main.stet, and run it with `stet run`. It sends a 120-byte packet as three cells, a
+little faster than its sender agreed to. The switch marks the cell that comes too soon, and the packet still
+arrives.
 ```stet
 import net/cellswitch { Contract, Endpoint, Limits, Receiver, Route, Sender, Switch }
 
@@ -38,6 +50,54 @@ cell 2 is excess
 received 120 bytes
 ```
 
+## How it works
+### Cells, circuits and routes
+A *cell* carries up to 48 bytes of a packet. It has a number, so that a lost cell leaves a gap, and a receiver
+never hands you a packet that has one. Each of a switch's links is a *port*, and a link carries many numbered
+*circuits*, each with one sender at a time. A *route* tells a switch that the cells which come in on one port
+and circuit are to leave on another. A packet is *under way* from when its first cell is accepted until its last
+one is, or until the switch drops it.
+
+Routes with the same `to` *merge*. Their packets mustn't be interleaved, so each waits in the switch until it's
+whole. On any other route, each cell can leave at once.
+
+### The pool, reserves and shared cells
+A switch keeps all of its cells in one *pool* of a fixed size. A route *holds* each cell that came in by it,
+queued or waiting to merge, until that cell leaves or is dropped.
+
+A route may have a *reserve*, which is a part of the pool that's kept for it alone. Any cells that it holds beyond
+its reserve are *shared*. They go in the *shared room*, which is the pool less all of the reserves. If there are
+no reserves, every cell is shared, and the shared room is the whole pool.
+
+### Contracts, marks and excess packets
+A route may have a *contract*, which is the rate and burst that its sender has agreed to. The switch *marks* a
+cell that comes too soon, by setting its `is_excess`. A marked cell travels on, and stays marked.
+
+A first cell can be on time however fast the rest follow, so a route with a contract is also *charged* for the
+cells that it gets in. A new packet is *excess* if its first cell is marked, here or at an earlier switch. It's
+also excess if that cell, with the cells charged so far, would go beyond the contract in some stretch of time that
+ends now. A mark on any later cell changes nothing for its packet.
+
+Each accepted cell of a packet that isn't excess is charged when it arrives, marked or not, and nothing else is.
+It stays charged even if its packet is then dropped, so only waiting clears a charge. An excess packet that's
+accepted leaves with its first cell marked, so that later switches treat it as excess too.
+
+### Which packets get in
+A route may be *urgent*, so that its cells leave before ordinary ones. It may also have a *ceiling*, which is a
+number of cells at which its new packets are refused. A switch judges a new packet at its first cell, by the first
+of these steps that applies:
+1. An excess packet on an urgent route is refused.
+2. If the route holds its ceiling or more, the packet is refused, unless the route has a contract and the packet
+   isn't excess.
+3. If the packet isn't excess, and its route holds less than its reserve, it's accepted.
+4. Otherwise it's accepted if the number of shared cells is below the switch's `threshold`, or below its
+   `excess_threshold` for an excess packet. If not, it's refused.
+
+Every refusal counts as `refused`. Once a packet is under way, those steps no longer apply to it. It goes on while
+its route's reserve or the shared room has space, and it *overflows* and is dropped if neither has. When a packet
+is refused or dropped, or loses a cell, the switch discards the rest of its cells.
+
+## The calls
 | Call | What it does |
 |-|-|
 | `Sender.cut(packet)`, `cut_into` | Cuts a packet into numbered cells of up to 48 bytes. Use one sender at a time for each circuit. |
@@ -49,45 +109,42 @@ received 120 bytes
 | `Switch.counts(from)`, `used()` | Say what became of a route's packets, and how many cells are in the pool. |
 | `Switch.used_by(from)`, `shared_used()` | Say how many cells a route holds, or none if there's no such route, and how many of the switch's cells are shared. |
 | `Policer.admit(now)` | Checks a cell's time against a contract. A sender can pace itself with one. |
-| `encode(cell)`, `decode(bytes)` | Write and read a cell as 64 bytes with a checksum. It isn't ATM's format. |
+| `encode(cell)`, `decode(bytes)` | Write and read a cell as 64 bytes with a checksum. The format is this package's own, and isn't ATM's. |
 
 ## Setting up a switch
-- **`Contract`.** A circuit may send `burst + t * cells / ticks` cells between two times that are `t`
-  ticks apart. However small the burst, it gets its whole rate: `n` ticks in a row may always hold
-  `n * cells / ticks` cells, rounded up. Cells beyond both are marked as excess. Give a contract only
-  at a circuit's first switch, since queues bunch cells together.
-- **`pool_size`** is how many cells all of the switch's queues can hold together.
-- **`threshold`.** With this many shared cells, new packets are refused, and the rest of the shared room
-  is for packets that are under way. If it fills anyway, the packet whose cell doesn't fit is dropped.
-  With no reserves (see below), every cell is shared, and the shared room is the whole pool.
-- **`excess_threshold`** is the same for an *excess* packet, whose first cell is marked or whose circuit
-  has used up its contract. A circuit is charged for each accepted cell of its other packets, marked or
-  not, and only waiting clears that. So even if it cheats, the packets that it begins in a switch that's
-  this crowded go beyond its contract by one packet at most. An excess packet that's accepted leaves
-  with its first cell marked, so later switches treat it as excess too.
-- **`max_packet_cells`** is an optional limit on a route, with or without a contract. Once that many of a
-  packet's cells have been accepted, the next is `:too_long`, even if the route's reserve has room. The
-  packet is dropped as one that overflows is, and counts as `too_long`. **Set it on every route whose sender
-  you don't trust.** Without it, one endless packet can fill the shared room for as long as it likes,
-  whatever its contract or ceiling.
-- **Merging.** Routes with the same `to` merge. Their packets wait in the pool until they're whole, so
-  all those under way have to fit together (see "Room for merging"). One is dropped if it has no cell for
-  more than **`max_silence`** ticks. On other routes each cell can leave at once, and a packet can be
-  larger than the pool.
-- **Memory** goes by the pool, the number of routes and the highest port, whichever circuits you use.
+`Switch.new` takes a `Limits` and a list of routes. The limits are for the whole switch:
+- **`pool_size`** is how many cells the pool has.
+- **`threshold`** is the number of shared cells at which new packets are refused. The rest of the shared room is
+  for packets that are under way.
+- **`excess_threshold`** is the same for excess packets, and can't be greater than `threshold`. Even if a circuit
+  cheats, the packets that it begins in a switch that's this crowded go beyond its contract by one packet at most.
+  Those that it began earlier, while there was room, can still go on.
+- **`max_silence`** is how many ticks a merging packet may wait for its next cell. After that, it times out and is
+  dropped. Until then it's under way, and all such packets have to fit together (see "Room for merging"). A packet
+  that doesn't merge never times out, and can be larger than the pool.
+
+A `Route` needs only its `from` and `to`. These settings are optional, and each works with or without the others:
+- **`contract`** lets a circuit send `burst + t * cells / ticks` cells between two times that are `t` ticks
+  apart. However small the burst, it gets its whole rate: `n` ticks in a row may always hold `n * cells / ticks`
+  cells, rounded up. Cells beyond both are marked. Give a contract only at a circuit's first switch. Queues bunch
+  cells together, so a later switch could mark cells that were sent on time.
+- **`max_packet_cells`** limits a packet's length. Once that many of its cells have been accepted, the next is
+  `:too_long`, even if the route's reserve has room. The packet is dropped as one that overflows is, and counts as
+  `too_long`. **Set it on every route whose sender you don't trust.** Without it, one endless packet can fill the
+  shared room for as long as it likes, whatever its contract or ceiling.
+- **`reserve`** is how many of the pool's cells are kept for this route, and they're never lent. While it holds
+  fewer, crowding can't stop its packets, apart from new ones that are excess.
+- **`ceiling`** refuses the route's new packets while it holds this many cells or more, even if its reserve has
+  room. If it has a contract, that's only the excess ones.
+- **`is_urgent`** makes the route's cells leave first. A port only sends an ordinary cell when no urgent one is
+  queued. Routes that merge have to agree on this setting, or `Switch.new` fails with `:mixed_urgency(to)`.
+
+A switch's memory goes by the pool, the number of routes and the highest port, whichever circuits you use.
 
 ## Protecting a circuit from its neighbors
-A route has three more settings. Each is optional, and works with or without a contract. A route *holds*
-each cell that came in by it, queued or waiting to merge, until that cell leaves or is dropped.
-
-- **`reserve`** is how many of the pool's cells are kept for this route alone, and never lent. While it
-  holds fewer, crowding can't stop its packets, apart from new ones that are excess. Whatever it holds
-  beyond that is *shared*, and the *shared room* is the pool less all of the reserves.
-- **`ceiling`.** While the route holds this many cells or more, its new packets are refused, even if its
-  reserve has room. If it has a contract, that's only the excess ones. A packet that's under way goes on.
-- **`is_urgent`.** A port only sends an ordinary cell when no urgent one is queued. An urgent route's
-  excess packets are always refused. Routes that merge have to agree on this setting, or `Switch.new`
-  fails with `:mixed_urgency(to)`.
+One circuit or port may fill the shared room up to `threshold`, even within its contract. New packets are then
+refused for every port, apart from those that a reserve lets in. So give a circuit a reserve if it mustn't lose
+packets, and make it urgent if it mustn't wait.
 
 **An urgent route with no contract can starve its port.** If it sends as fast as the link, no ordinary
 cell leaves, and a ceiling doesn't prevent that. So police every urgent circuit at its first switch, and
@@ -129,6 +186,14 @@ fn main() {
 ```text
 500 of 500 voice packets left at once
 ```
+
+## Limits of the package
+- **Routes are fixed when a switch is made,** so a circuit can't be set up or torn down. Each route has one way
+  out, so there's no multicast.
+- **With a small burst, an urgent route that's only slightly too fast can lose half of its packets.** That
+  happens to a one-cell packet every 999 ticks, if the contract is 1 cell in 1,000 ticks with a burst of 1.
+- **If a `Policer`'s clock is set back, it doesn't panic,** but it may refuse cells until the clock catches up.
+  A switch does panic if time goes backward.
 
 ## How much room to give
 This supposes that each link takes cells at a steady rate. First work out two numbers for each route:
@@ -237,7 +302,8 @@ bench/main.stet times cutting, policing, switching and reassembly together. On o
 took about 50 ns a cell with 16 circuits, and 175 to 245 ns with 65,536.
 
 ## What's proved
-The numbers are those of the rules in NOTES.md.
+Stet's prover checks each of these for every input, within the bounds under "Where the proofs stop". To check
+them yourself, run `stet prove` in this folder. The numbers are for maintainers, and name the rules in NOTES.md.
 
 - **Marking (1).** A switch marks an unmarked cell exactly when that cell, with the circuit's earlier
   ones that stayed unmarked, would go beyond the contract, or when it begins an excess packet that's
@@ -247,8 +313,8 @@ The numbers are those of the rules in NOTES.md.
 - **Cheating (8).** Whatever a circuit sends, it gets in at most one packet beyond its contract, in
   any stretch of time. Only `max_packet_cells` limits that packet's length. On an ordinary route, this only
   counts the packets that go on with an unmarked first cell, or that began while the switch held
-  `excess_threshold` shared cells or more. On an urgent one, it counts them all. Just the cells that
-  NOTES.md names are charged.
+  `excess_threshold` shared cells or more. On an urgent one, it counts them all. A route with a contract is
+  charged for exactly the accepted cells of its packets that aren't excess.
 - **Long packets (12).** Whatever a circuit sends, no more of a packet's cells are accepted than its route's
   `max_packet_cells`. A cell is only too long if it's the next of its packet, and beyond that limit.
 - **Reserves (9).** If a route holds less than its reserve, then whatever the other circuits go on to do,
@@ -275,10 +341,10 @@ The numbers are those of the rules in NOTES.md.
 - **Restarts (2).** A sender, and each of a switch's outgoing circuits, numbers its cells from the first
   number that it's given. However often either is replaced by one that starts above the numbers used so
   far, a receiver is still only handed packets that were sent.
-- **Crowding (4, 5).** A new packet is refused exactly when the four steps in NOTES.md say so. The next
-  cell of a packet that's under way is accepted exactly when it isn't too long, and either its route holds
-  less than its reserve or the shared room isn't full. A cell that neither begins a packet nor continues
-  one is never accepted, and a dropped cell ends its packet.
+- **Crowding (4, 5).** A new packet is refused exactly when the four steps under "Which packets get in" say
+  so. The next cell of a packet that's under way is accepted exactly when it isn't too long, and either its
+  route holds less than its reserve or the shared room isn't full. A cell that neither begins a packet nor
+  continues one is never accepted, and a dropped cell ends its packet.
 - **Timeouts (4).** `receive` and `advance` time a packet out exactly when it's merging and has been
   silent for more than `max_silence` ticks.
 - **The pool (7).** `used()` is the number of cells that are queued or held for merging, and never goes
@@ -312,21 +378,23 @@ The numbers are those of the rules in NOTES.md.
   brings a full burst and the cells after it closer together.
 - A queued cell only leaves when you call `transmit`. Nothing is proved about speed or memory.
 
-The claims on a switch's methods are written in the terms of src/switch_terms.stet. proved.stet and
-laws/ have those about several calls.
+The claims on a switch's methods are written in the terms of src/switch_terms.stet. The laws about several
+calls are in laws/, and proved.stet lists them.
 
 ## What's only tested
-- Paths through up to five crowded switches, over links that lose, corrupt, repeat and reorder cells.
-- That a cheat doesn't crowd an honest circuit out at a second switch.
-- That over a link that loses cells, a whole packet is delivered unless its first cell is marked, or
-  the cells that got through before it have used up the contract.
-- That the advice under "How much room to give" is enough at a circuit's first switch. What it adds for later
+Run `stet test` in this folder to try these, which aren't proved:
+- Only packets that were sent arrive through up to five crowded switches, over links that lose, corrupt, repeat
+  and reorder cells.
+- A cheat doesn't crowd an honest circuit out at a second switch.
+- Over a link that loses cells, a whole packet is delivered unless its first cell is marked, or the cells that
+  got through before it have used up the contract.
+- The advice under "How much room to give" is enough at a circuit's first switch. What it adds for later
   switches isn't tested.
-- A packet that spans the point where a circuit's numbers start again from 0.
-- That a switch's memory doesn't grow with its circuits' numbers.
-- The byte layout, and that the checksum catches a flipped bit or a corrupt byte.
-- Which of `:partial`, `:damaged` and `:too_long` a receiver reports, and which `ConfigError` a bad
-  setting gives.
+- A packet is delivered even if it spans the point where a circuit's numbers start again from 0.
+- A switch's memory doesn't grow with its circuits' numbers.
+- A cell's bytes have the documented layout, and the checksum catches a flipped bit or a corrupt byte.
+- A receiver reports the right one of `:partial`, `:damaged` and `:too_long`.
+- A bad setting gives the right `ConfigError`, with the right text.
 
 The switch is also tested against a plain model, cell for cell and count for count, including with
 reserves, ceilings, urgency, packet limits, cleared ports, long silences, large numbers, and cells that are
