@@ -94,8 +94,9 @@ of these steps that applies:
    `excess_threshold` for an excess packet. If not, it's refused.
 
 Every refusal counts as `refused`. Once a packet is under way, those steps no longer apply to it. It goes on while
-its route's reserve or the shared room has space, and it *overflows* and is dropped if neither has. When a packet
-is refused or dropped, or loses a cell, the switch discards the rest of its cells.
+its route's reserve or the shared room has space, and it *overflows* and is dropped if neither has. It's also
+dropped if it gets too long, if it falls silent while it waits to merge, or if clearing its port cuts it short. When
+a packet is refused or dropped, or loses a cell, the switch discards the rest of its cells.
 
 ## The calls
 | Call | What it does |
